@@ -5,3 +5,39 @@ pub type Decibels = Decimal(1)
 
 // A level that a user gives. Sound in air can't be louder than about 194 dB.
 pub type Level = Decibels where 0 <= it <= 200
+
+// Returns the level's sound energy in one second, as a multiple of that of 0 dB.
+fn power(level: Decibels) -> F64 { F64(10).pow(F64(level) / 10.0) }
+
+fn level_of(power: F64) -> Decibels {
+  Decibels.from_float(10.0 * power.log10(), :half_up) else panic("a power is positive and finite")
+}
+
+// The sound that was heard over some seconds, which needn't be in a row. It's never empty, since
+// no time at all has no level, and mustn't pass for silence.
+pub type Exposure { pub readonly seconds: Int, pub readonly energy: F64 }
+  claim @seconds >= 1
+
+pub fn Exposure.new(level: Decibels, seconds: Int) -> Exposure {
+  require seconds >= 1
+
+  claim result.seconds == seconds
+
+  Exposure { seconds, energy: power(level) * F64(seconds) }
+}
+
+pub fn Exposure.plus(self, other: Exposure) -> Exposure {
+  claim result.seconds == @seconds + other.seconds
+
+  Exposure { seconds: @seconds + other.seconds, energy: @energy + other.energy }
+}
+
+// Returns the steady level that has the same energy in the same time, which is known as Leq.
+pub fn Exposure.level(self) -> Decibels { level_of(@energy / F64(@seconds)) }
+
+// Returns the level that's left when the background's energy is taken away.
+pub fn without_background(measured: Decibels, background: Decibels) -> Decibels {
+  require background < measured
+
+  level_of(power(measured) - power(background))
+}

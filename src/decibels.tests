@@ -1,0 +1,45 @@
+type Seconds = Int where 1 <= it <= 100_000
+
+fn total(first: (Level, Seconds), rest: [(Level, Seconds)]) -> Exposure {
+  var sum = Exposure(first.0, first.1)
+  for (level, seconds) in rest { sum = sum.plus(Exposure(level, seconds)) }
+  sum
+}
+
+test "every steady level is its own average" {
+  for tenths in -80..=2022 {
+    level = Decibels.units(tenths)
+    expect Exposure(level, 1).level() == level and Exposure(level, 86_400).level() == level
+  }
+}
+
+test "one loud minute dominates a quiet hour" {
+  expect total((40, 3540), [(80, 60)]).level() == 62.2
+}
+
+test "a level counts for as long as it lasted" {
+  expect total((60, 100), [(70, 100)]).level() == 67.4
+  expect total((60, 900), [(70, 100)]).level() == 62.8
+}
+
+test "the average is no louder than the loudest, and no quieter than the mean of the decibels" (
+  first: (Level, Seconds),
+  rest: List<(Level, Seconds)>,
+) {
+  parts = rest + [first]
+  level = total(first, rest).level()
+  mean = parts.sum(part => part.0.units * part.1) / parts.sum(part => part.1)
+  expect parts.any(part => level <= part.0) and level.units >= mean
+}
+
+test "subtraction agrees with the table in acoustics handbooks" {
+  expect without_background(53, 50) == 50
+  expect without_background(56, 50) == 54.7
+  expect without_background(60, 50) == 59.5
+  expect without_background(80, 50) == 80
+}
+
+test "the smallest and the largest differences can be subtracted" {
+  expect without_background(-7.9, -8) == -24.3
+  expect without_background(202.2, -8) == 202.2
+}
