@@ -1,0 +1,80 @@
+// Rating periods, which are the days and the nights by the local clock.
+
+import time
+import zone { Zone }
+
+// Seconds since 1970 began in UTC. This covers the years 1 to 9998, so that the local date of any
+// period can be written.
+pub type Instant = Int where -62_135_596_800 <= it <= 253_370_764_800
+
+// What the local clock shows, as seconds since it showed the start of 1970. The range holds any
+// Instant at any offset from UTC.
+type WallClock = Int where -(1 << 38) <= it <= 1 << 38
+
+const seconds_per_day = 86_400
+
+pub type SecondOfDay = Int where 0 <= it < seconds_per_day
+pub type Part = day | night
+
+// A night has the date of the day before it, on both sides of midnight.
+pub data Period { day_number: Int, part: Part }
+
+Period is Shown {
+  fn text(self) -> Text {
+    "{@part.name} of {time.Date.from_day_number(time.DayNumber(@day_number))}"
+  }
+}
+
+pub data Hours { day_starts: SecondOfDay, night_starts: SecondOfDay }
+  where @day_starts != @night_starts
+
+fn Hours.day_length(self) -> Int { (@night_starts - @day_starts).floor_mod(seconds_per_day) }
+
+fn Hours.period_at(self, clock: WallClock) -> Period {
+  spec shown = clock.floor_mod(seconds_per_day)
+  claim (result.part == :day)
+    == if @day_starts < @night_starts {
+      @day_starts <= shown < @night_starts
+    } else {
+      not (@night_starts <= shown < @day_starts)
+    }
+
+  // A period is dated by the last time that a day started.
+  claim 0 <= clock - (result.day_number * seconds_per_day + @day_starts) < seconds_per_day
+
+  since_day_started = (clock - @day_starts).floor_mod(seconds_per_day)
+  Period {
+    day_number: (clock - @day_starts).floor_div(seconds_per_day),
+    part: if since_day_started < @day_length() { :day } else { :night },
+  }
+}
+
+// Returns how long the period has left to run, if the clocks aren't changed.
+fn Hours.seconds_left(self, clock: WallClock) -> Int {
+  claim 1 <= result <= seconds_per_day
+  claim every later: WallClock {
+    if clock <= later < clock + result { @period_at(later) == @period_at(clock) }
+  }
+
+  since_day_started = (clock - @day_starts).floor_mod(seconds_per_day)
+  end = if since_day_started < @day_length() { @day_length() } else { seconds_per_day }
+  end - since_day_started
+}
+
+pub data Schedule { zone: Zone, hours: Hours }
+
+fn Schedule.clock(self, at: Instant) -> WallClock {
+  at + @zone.offset_at(Moment.from_seconds(at)).seconds
+}
+
+pub fn Schedule.period_at(self, at: Instant) -> Period { @hours.period_at(@clock(at)) }
+
+// Returns the next instant at which the period may be another, because it ends or the clocks
+// change.
+pub fn Schedule.next_boundary(self, at: Instant) -> Int {
+  claim result > at
+
+  period_end = at + @hours.seconds_left(@clock(at))
+  clock_change = @zone.next_change(Moment.from_seconds(at)) else return period_end
+  min(period_end, clock_change.round_up(1s).seconds())
+}

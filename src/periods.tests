@@ -1,0 +1,47 @@
+import ./helpers { instant, schedule_in }
+
+fn period_name(schedule: Schedule, at: Str) -> Text { "{schedule.period_at(instant(at))}" }
+
+test "a period has its first second, and a night keeps its date after midnight" {
+  utc = schedule_in("UTC")
+  expect period_name(utc, "2026-06-12T06:59:59Z") == "night of 2026-06-11"
+  expect period_name(utc, "2026-06-12T07:00:00Z") == "day of 2026-06-12"
+  expect period_name(utc, "2026-06-12T21:59:59Z") == "day of 2026-06-12"
+  expect period_name(utc, "2026-06-12T22:00:00Z") == "night of 2026-06-12"
+  expect period_name(utc, "2026-06-13T00:00:00Z") == "night of 2026-06-12"
+}
+
+test "night can start after midnight" {
+  late = schedule_in("UTC", Hours { day_starts: 8 * 3600, night_starts: 3600 })
+  expect period_name(late, "2026-06-13T00:59:59Z") == "day of 2026-06-12"
+  expect period_name(late, "2026-06-13T01:00:00Z") == "night of 2026-06-12"
+}
+
+test "periods go by the local clock, in summer and in winter" {
+  london = schedule_in("Europe/London")
+  expect period_name(london, "2026-06-12T21:30:00Z") == "night of 2026-06-12"
+  expect period_name(london, "2026-12-12T21:30:00Z") == "day of 2026-12-12"
+}
+
+test "the first and the last instant have a period" {
+  expect period_name(schedule_in("Etc/GMT+12"), "0001-01-01T00:00:00Z") == "day of 0000-12-31"
+  expect period_name(schedule_in("Etc/GMT-14"), "9999-01-01T00:00:00Z") == "day of 9999-01-01"
+}
+
+test "a period holds until the next boundary, even as the clocks change" {
+  // 01:30 is skipped on the first of these nights, and comes twice on the second.
+  hours = Hours { day_starts: 7 * 3600, night_starts: each(22 * 3600, 5400) }
+  london = schedule_in("Europe/London", hours)
+  start = instant(each("2026-03-28T21:00:00Z", "2026-10-24T20:00:00Z"))
+
+  var period = london.period_at(start), boundary = london.next_boundary(start)
+  for second in start..start + 12 * 3600 {
+    at = Instant(second)
+    if at == boundary {
+      period = london.period_at(at)
+      boundary = london.next_boundary(at)
+    }
+
+    expect london.period_at(at) == period
+  }
+}
