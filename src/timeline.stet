@@ -1,0 +1,150 @@
+// Decides what each measured second counts toward.
+
+import ./decibels { Level }
+import ./periods { Instant, Period, Schedule }
+
+// The seconds from `start` up to, but not including, `end`.
+pub data Span { start: Instant, end: Instant } where @start < @end
+
+pub fn Span.seconds(self) -> Int { @end - @start }
+
+// The meter's average level over a span, before it's corrected.
+pub data Reading { span: Span, level: Level }
+
+// A span in which the meter heard something other than the premises.
+pub data Interruption { span: Span, reason: Text }
+
+// A visit's readings and interruptions, in order. Interruptions may overlap, but readings may not.
+pub type Timeline {
+  pub readonly readings: List<Reading>,
+  pub readonly interruptions: List<Interruption>,
+}
+  claim not @readings.is_empty()
+  claim every j in 0..@readings.size {
+    every i in 0..j { @readings[i].span.end <= @readings[j].span.start }
+  }
+  claim every j in 0..@interruptions.size {
+    every i in 0..j { @interruptions[i].span.start <= @interruptions[j].span.start }
+  }
+
+pub type InvalidReadings = no_readings | overlap(Instant)
+
+pub fn Timeline.new(
+  take readings: List<Reading>,
+  take interruptions: List<Interruption>,
+) -> Timeline {
+  claim if succeeds { is_permutation(result.readings, old readings) }
+  claim if succeeds { is_permutation(result.interruptions, old interruptions) }
+
+  if readings.is_empty() { fail InvalidReadings.no_readings }
+  readings.sort_by(reading => reading.span.start)
+  for i in 1..readings.size {
+    start = readings[i].span.start
+    if start < readings[i - 1].span.end { fail InvalidReadings.overlap(start) }
+  }
+
+  interruptions.sort_by(interruption => interruption.span.start)
+  Timeline { readings, interruptions }
+}
+
+// An excluded piece has the position of its interruption in the timeline.
+pub type Use = rated(Period) | excluded(Size)
+
+// A part of one reading whose seconds all count toward the same thing.
+pub data Piece { span: Span, level: Level, use: Use }
+
+// Cuts the readings wherever an interruption or a period starts or ends.
+pub fn Timeline.pieces(self, schedule: Schedule) -> List<Piece> {
+  // No second is counted twice.
+  claim are_apart(result)
+
+  // No measured second is lost.
+  claim seconds_in(result) == seconds_read(@readings)
+
+  // Nothing is made up for a gap.
+  claim every piece in result {
+    any reading in @readings { piece.is_part_of(reading) }
+  }
+
+  claim every piece in result { piece.is_used_rightly(@interruptions, schedule) }
+
+  var pieces = List<Piece>()
+  var ended = 0  // The interruptions before this position are over.
+  for at, reading in @readings {
+    invariant every piece in pieces { piece.is_used_rightly(@interruptions, schedule) }
+    invariant seconds_in(pieces) == seconds_read(@readings[..at])
+    invariant are_apart(pieces)
+    invariant every piece in pieces { at > 0 and piece.span.end <= @readings[at - 1].span.end }
+    invariant 0 <= ended <= @interruptions.size
+    invariant every i in 0..ended {
+      at > 0 and @interruptions[i].span.end <= @readings[at - 1].span.end
+    }
+
+    var start = reading.span.start
+    while start < reading.span.end {
+      invariant every piece in pieces { piece.is_used_rightly(@interruptions, schedule) }
+      invariant seconds_in(pieces) == seconds_read(@readings[..at]) + start - reading.span.start
+      invariant are_apart(pieces)
+      invariant every piece in pieces { piece.span.end <= start }
+      invariant 0 <= ended <= @interruptions.size and start <= reading.span.end
+      invariant every i in 0..ended { @interruptions[i].span.end <= start }
+
+      while ended < @interruptions.size and @interruptions[ended].span.end <= start { ended += 1 }
+
+      (use, until) = use_from(start, @interruptions, ended, schedule)
+      end = Instant(min(until, reading.span.end))
+      pieces.push(Piece { span: Span { start, end }, level: reading.level, use })
+      start = end
+    }
+  }
+
+  pieces
+}
+
+// Returns what the second at `start` counts toward, and until when that holds. `next` is the
+// position of the first interruption that isn't over by then.
+fn use_from(
+  start: Instant,
+  interruptions: [Interruption],
+  next: Size,
+  schedule: Schedule,
+) -> (Use, Int) {
+  rated = Use.rated(schedule.period_at(start))
+  boundary = schedule.next_boundary(start)
+  interruption = interruptions.get(next) else return (rated, boundary)
+  if interruption.span.start <= start { return (:excluded(next), interruption.span.end) }
+  (rated, min(boundary, interruption.span.start))
+}
+
+pub spec fn seconds_read(readings: [Reading]) -> Int {
+  readings.sum(reading => reading.span.end - reading.span.start)
+}
+
+pub spec fn seconds_in(pieces: [Piece]) -> Int {
+  pieces.sum(piece => piece.span.end - piece.span.start)
+}
+
+spec fn are_apart(pieces: [Piece]) -> Bool {
+  every j in 0..pieces.size {
+    every i in 0..j { pieces[i].span.end <= pieces[j].span.start }
+  }
+}
+
+spec fn Span.is_inside(self, other: Span) -> Bool { other.start <= @start and @end <= other.end }
+
+spec fn Span.is_clear_of(self, other: Span) -> Bool { @end <= other.start or other.end <= @start }
+
+spec fn Piece.is_part_of(self, reading: Reading) -> Bool {
+  @span.is_inside(reading.span) and @level == reading.level
+}
+
+// An excluded piece is wholly interrupted. A rated one isn't interrupted at all, and doesn't run
+// past its period.
+spec fn Piece.is_used_rightly(self, interruptions: [Interruption], schedule: Schedule) -> Bool {
+  match @use {
+    :excluded(at) => at < interruptions.size and @span.is_inside(interruptions[at].span)
+    :rated(period) => period == schedule.period_at(@span.start)
+      and @span.end <= schedule.next_boundary(@span.start)
+      and every interruption in interruptions { @span.is_clear_of(interruption.span) }
+  }
+}
