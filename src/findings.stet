@@ -1,0 +1,47 @@
+// What a level means, given a limit and the background.
+
+import ./decibels { Decibels, Level }
+
+pub type Finding = within | exceeds | inconclusive
+
+// How far a measured level has to be above the background. At 0, nothing would be left to rate.
+pub type Margin = Level where it > 0
+
+// The level of the premises alone, or why it can't be known.
+pub type Rating = level(Decibels) | too_close | no_background
+
+pub fn rate(measured: Decibels, background: Decibels?, min_margin: Margin) -> Rating {
+  claim (result is :no_background) == (background is none)
+  claim (result is :too_close) == (background is some(quiet) and measured < quiet + min_margin)
+
+  quiet = background else return :no_background
+  if measured - quiet < min_margin { return :too_close }
+  :level(decibels.without_background(measured, quiet))
+}
+
+pub fn compare(level: Decibels, limit: Level) -> Finding {
+  if level > limit { :exceeds } else { :within }
+}
+
+pub fn Rating.finding(self, limit: Level) -> Finding {
+  claim (result == :exceeds) == (self is :level(level) and level > limit)
+  claim (result == :within) == (self is :level(level) and level <= limit)
+
+  match self {
+    :level(level) => compare(level, limit)
+    :too_close | :no_background => :inconclusive
+  }
+}
+
+// Returns a visit's finding from those of its periods.
+pub fn overall(periods: [Finding]) -> Finding {
+  // A quiet period never makes up for a loud one.
+  claim (result == :exceeds) == any finding in periods { finding == :exceeds }
+
+  // Nobody is cleared without evidence.
+  claim (result == :within)
+    == (periods.size > 0 and every finding in periods { finding == :within })
+
+  if periods.has(:exceeds) { return :exceeds }
+  if periods.is_empty() or periods.has(:inconclusive) { :inconclusive } else { :within }
+}
