@@ -1,0 +1,29 @@
+const example: Str = embed "../examples/rules.json"
+
+fn complaint(part: Str, replacement: Str) -> Text {
+  _ = parse(example.replace(part, replacement)) catch e { return "{e}" }
+  "accepted"
+}
+
+test "the example is read" {
+  rules = parse(example)
+  expect rules.limit(:day) == 55 and rules.limit(:night) == 45 and rules.min_margin == 3
+  expect rules.schedule.hours == Hours { day_starts: 25_200, night_starts: 79_200 }
+  expect rules.schedule.zone.name() == "Europe/London"
+}
+
+test "a start may have minutes and seconds" {
+  expect parse(example.replace("07:00", "06:30:15")).schedule.hours.day_starts == 23_415
+}
+
+test "a mistake is refused, with its place" {
+  expect complaint("London", "Atlantis")
+    == `"time_zone": must be a time zone, such as Europe/London`
+  expect complaint("22:00", "07:00") == "day and night can't start at the same time"
+  expect complaint("22:00", "24:00") == `"night.starts": must be a time of day, such as 09:30`
+  expect complaint("22:00", "22:00:00.500") == `"night.starts": must be a whole second`
+  expect complaint("45", "450") == `"night.limit": must be 0 to 200`
+  expect complaint("45", "45.05") == `"night.limit": must have at most 1 digits after the point`
+  expect complaint(": 3", ": 0") == `"min_margin": must be more than 0`
+  expect complaint("min_margin", "margin").ends_with("Did you mean min_margin?")
+}
