@@ -2,7 +2,12 @@
 
 import time
 import tzdata
+import ./decibels { Level }
+import ./legacy { Meter }
 import ./periods { Hours, Instant, Schedule }
+import ./rules { Rules }
+import ./timeline { Interruption, Reading, Span, Timeline }
+import ./visits { Background, Visit }
 
 pub fn instant(text: Str) -> Instant {
   Instant((time.parse(text) else panic("that's a time")).seconds())
@@ -14,3 +19,38 @@ pub fn schedule_in(zone_name: Str, hours: Hours = usual_hours) -> Schedule {
 
 // Day is from 07:00 to 22:00.
 pub const usual_hours = Hours { day_starts: 7 * 3600, night_starts: 22 * 3600 }
+
+pub fn usual_rules() -> Rules {
+  Rules { schedule: schedule_in("UTC"), day_limit: 55, night_limit: 45, min_margin: 3 }
+}
+
+// Returns the span that starts at this time of day on 12 June 2026.
+pub fn minutes_from(start: Str, minutes: Int) -> Span {
+  at = instant("2026-06-12T{start}:00Z")
+  Span { start: at, end: Instant(at + minutes * 60) }
+}
+
+// Returns a visit with a meter that needs no correction. A reading is its start, minutes and level,
+// and an interruption is its start and minutes.
+pub fn visit_with(
+  readings: [(Str, Int, Level)],
+  interruptions: [(Str, Int)] = [],
+  background: Background = Background { day: 10, night: 10 },
+) -> Visit {
+  Visit {
+    id: "V1",
+    complaint: "",
+    meter: Meter { calibrator: 94, check_before: 94, check_after: 94 },
+    background,
+    timeline: Timeline(
+      readings.map(((start, minutes, level)) => Reading {
+        span: minutes_from(start, minutes),
+        level,
+      }),
+      interruptions.map(((start, minutes)) => Interruption {
+        span: minutes_from(start, minutes),
+        reason: "siren",
+      }),
+    ),
+  }
+}

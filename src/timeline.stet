@@ -1,6 +1,6 @@
 // Decides what each measured second counts toward.
 
-import ./decibels { Level }
+import ./decibels { Decibels, Exposure, Level }
 import ./periods { Instant, Period, Schedule }
 
 // The seconds from `start` up to, but not including, `end`.
@@ -52,6 +52,10 @@ pub type Use = rated(Period) | excluded(Size)
 
 // A part of one reading whose seconds all count toward the same thing.
 pub data Piece { span: Span, level: Level, use: Use }
+
+pub fn Piece.exposure(self, correction: Decibels) -> Exposure {
+  Exposure(@level + correction, @span.seconds())
+}
 
 // Cuts the readings wherever an interruption or a period starts or ends.
 pub fn Timeline.pieces(self, schedule: Schedule) -> List<Piece> {

@@ -1,0 +1,111 @@
+// The new rating of a visit: time-weighted energy for each period, less the background.
+
+import ./decibels { Decibels, Exposure, Level }
+import ./findings { Finding, Rating }
+import ./legacy { Correction }
+import ./periods { Period }
+import ./rules { Rules }
+import ./timeline { Piece }
+import ./visits { Visit }
+
+// `exposure` and `background` have been corrected.
+pub data RatedPeriod {
+  period: Period,
+  exposure: Exposure,
+  background: Decibels?,
+  rating: Rating,
+  limit: Level,
+}
+
+pub fn RatedPeriod.finding(self) -> Finding { @rating.finding(@limit) }
+
+// `periods` has those in which a second was rated, from the earliest.
+pub data Assessment { periods: List<RatedPeriod>, excluded_seconds: Int, finding: Finding }
+
+pub fn assess(visit: Visit, correction: Correction, rules: Rules) -> Assessment {
+  claim result.excluded_seconds + result.periods.sum(rated => rated.exposure.seconds)
+    == timeline.seconds_read(visit.timeline.readings)
+
+  // A visit is only found to exceed on the evidence of a period that's clear of its background,
+  // and is only cleared if every period is.
+  claim if result.finding == :exceeds {
+    any rated in result.periods { is_clear_of_background(rated, visit, correction, rules) }
+  }
+
+  claim if result.finding == :within {
+    every rated in result.periods { is_clear_of_background(rated, visit, correction, rules) }
+  }
+
+  totals = tally(visit.timeline.pieces(rules.schedule), correction)
+  periods = totals.by_period.map((period, exposure) => {
+    background = visit.background.during(period.part).map(level => level + correction)
+    rate_period(period, exposure, background, rules)
+  })
+
+  finding = findings.overall(periods.map(rated => rated.finding()))
+  Assessment { periods, excluded_seconds: totals.excluded_seconds, finding }
+}
+
+spec fn is_clear_of_background(
+  rated: RatedPeriod,
+  visit: Visit,
+  correction: Correction,
+  rules: Rules,
+) -> Bool {
+  background = if rated.period.part == :day { visit.background.day } else { visit.background.night }
+  background is some(level) and rated.exposure.level() >= level + correction + rules.min_margin
+}
+
+fn rate_period(
+  period: Period,
+  exposure: Exposure,
+  background: Decibels?,
+  rules: Rules,
+) -> RatedPeriod {
+  claim result.limit == if period.part == :day { rules.day_limit } else { rules.night_limit }
+
+  rating = findings.rate(exposure.level(), background, rules.min_margin)
+  RatedPeriod { period, exposure, background, rating, limit: rules.limit(period.part) }
+}
+
+data Tally { by_period: Map<Period, Exposure>, excluded_seconds: Int }
+
+fn tally(pieces: [Piece], correction: Correction) -> Tally {
+  claim result.excluded_seconds + result.by_period.values().sum(exposure => exposure.seconds)
+    == timeline.seconds_in(pieces)
+  claim every period: Period {
+    seconds_tallied(result.by_period, period) == seconds_assigned(pieces, period)
+  }
+
+  var by_period = Map<Period, Exposure>(), excluded_seconds = 0
+  for at, piece in pieces {
+    invariant excluded_seconds + by_period.values().sum(exposure => exposure.seconds)
+      == timeline.seconds_in(pieces[..at])
+
+    match piece.use {
+      :excluded(_) => excluded_seconds += piece.span.seconds()
+      :rated(period) => {
+        heard = piece.exposure(correction)
+        by_period[period] = if by_period.get(period) is some(before) {
+          before.plus(heard)
+        } else {
+          heard
+        }
+      }
+    }
+  }
+
+  Tally { by_period, excluded_seconds }
+}
+
+spec fn seconds_tallied(by_period: Map<Period, Exposure>, period: Period) -> Int {
+  if by_period.get(period) is some(exposure) { exposure.seconds } else { 0 }
+}
+
+spec fn seconds_assigned(pieces: [Piece], period: Period) -> Int {
+  pieces.sum(piece => if piece.use == :rated(period) {
+    piece.span.end - piece.span.start
+  } else {
+    0
+  })
+}
