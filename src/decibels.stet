@@ -32,6 +32,13 @@ pub fn Exposure.plus(self, other: Exposure) -> Exposure {
   Exposure { seconds: @seconds + other.seconds, energy: @energy + other.energy }
 }
 
+// Returns none if there's nothing to add up.
+pub fn total(exposures: [Exposure]) -> Exposure? {
+  var sum = try exposures.first()
+  for exposure in exposures[1..] { sum = sum.plus(exposure) }
+  sum
+}
+
 // Returns the steady level that has the same energy in the same time, which is known as Leq.
 pub fn Exposure.level(self) -> Decibels { level_of(@energy / F64(@seconds)) }
 

@@ -1,10 +1,11 @@
 type Seconds = Int where 1 <= it <= 100_000
 
-fn total(first: (Level, Seconds), rest: [(Level, Seconds)]) -> Exposure {
-  var sum = Exposure(first.0, first.1)
-  for (level, seconds) in rest { sum = sum.plus(Exposure(level, seconds)) }
-  sum
+fn combined(first: (Level, Seconds), rest: [(Level, Seconds)]) -> Exposure {
+  parts = rest + [first]
+  total(parts.map(((level, seconds)) => Exposure(level, seconds))) else panic("there's a first")
 }
+
+test "no time at all has no level" { expect total([]) is none }
 
 test "every steady level is its own average" {
   for tenths in -80..=2022 {
@@ -14,12 +15,12 @@ test "every steady level is its own average" {
 }
 
 test "one loud minute dominates a quiet hour" {
-  expect total((40, 3540), [(80, 60)]).level() == 62.2
+  expect combined((40, 3540), [(80, 60)]).level() == 62.2
 }
 
 test "a level counts for as long as it lasted" {
-  expect total((60, 100), [(70, 100)]).level() == 67.4
-  expect total((60, 900), [(70, 100)]).level() == 62.8
+  expect combined((60, 100), [(70, 100)]).level() == 67.4
+  expect combined((60, 900), [(70, 100)]).level() == 62.8
 }
 
 test "the average is no louder than the loudest, and no quieter than the mean of the decibels" (
@@ -27,7 +28,7 @@ test "the average is no louder than the loudest, and no quieter than the mean of
   rest: List<(Level, Seconds)>,
 ) {
   parts = rest + [first]
-  level = total(first, rest).level()
+  level = combined(first, rest).level()
   mean = parts.sum(part => part.0.units * part.1) / parts.sum(part => part.1)
   expect parts.any(part => level <= part.0) and level.units >= mean
 }

@@ -1,0 +1,104 @@
+// Goes from the city's earlier finding to the new one a change at a time, to show which mattered.
+
+import ./assessment { Assessment }
+import ./decibels { Decibels, Exposure, Level }
+import ./findings { Finding }
+import ./legacy { Correction, Legacy }
+import ./rules { Rules }
+import ./visits { Visit }
+
+// Each step keeps the changes of those above it.
+pub table Step  | title: Str {
+  earlier       | "average of decibels"
+  energy        | "time-weighted energy"
+  interruptions | "excluding interruptions"
+  periods       | "separating day and night"
+  background    | "allowing for background"
+}
+
+pub data LevelAndLimit { level: Decibels, limit: Level }
+
+// `deciding` is the level that's highest against its limit, or none if the step is inconclusive.
+pub data Outcome { step: Step, finding: Finding, deciding: LevelAndLimit? }
+
+pub data Comparison {
+  correction: Correction,
+  assessment: Assessment,
+  outcomes: [Outcome; 5],  // one for each step, in order
+}
+
+pub fn compare(visit: Visit, rules: Rules) -> Comparison {
+  // The old method has one limit for a whole visit, which is the one in force when it began.
+  readings = visit.timeline.readings
+  limit = rules.limit(rules.schedule.period_at(readings[0].span.start).part)
+  earlier = Legacy.rate(visit.meter, readings.map(reading => reading.level), limit)
+
+  correction = Legacy.correction(visit.meter)
+  assessed = assessment.assess(visit, correction, rules)
+  everything = readings.map(reading => Exposure(reading.level + correction, reading.span.seconds()))
+  uninterrupted = assessed.periods.map(rated => rated.exposure)
+  measured = assessed.periods.map(rated => LevelAndLimit {
+    level: rated.exposure.level(),
+    limit: rated.limit,
+  })
+
+  outcomes = [
+    Outcome {
+      step: :earlier,
+      finding: if earlier.exceeds { :exceeds } else { :within },
+      deciding: LevelAndLimit { level: earlier.average, limit },
+    },
+    judge(:energy, as_one(everything, limit)),
+    judge(:interruptions, as_one(uninterrupted, limit)),
+    judge(:periods, highest(measured)),
+    final_outcome(assessed),
+  ]
+
+  Comparison { correction, assessment: assessed, outcomes }
+}
+
+fn as_one(exposures: [Exposure], limit: Level) -> LevelAndLimit? {
+  LevelAndLimit { level: (try decibels.total(exposures)).level(), limit }
+}
+
+fn highest(levels: [LevelAndLimit]) -> LevelAndLimit? {
+  levels.max_by(one => one.level - one.limit)
+}
+
+fn judge(step: Step, deciding: LevelAndLimit?) -> Outcome {
+  finding = deciding.map(one => findings.compare(one.level, one.limit)) else :inconclusive
+  Outcome { step, finding, deciding }
+}
+
+fn final_outcome(assessed: Assessment) -> Outcome {
+  ratings = assessed.periods.filter_map(rated => {
+    :level(level) = rated.rating else return none
+    LevelAndLimit { level, limit: rated.limit }
+  })
+
+  deciding = if assessed.finding == :inconclusive { none } else { highest(ratings) }
+  Outcome { step: :background, finding: assessed.finding, deciding }
+}
+
+pub fn Comparison.after(self, step: Step) -> Finding { @outcomes[Int(step)].finding }
+
+pub fn Comparison.earlier(self) -> Finding { @after(:earlier) }
+
+pub fn Comparison.now(self) -> Finding { @after(:background) }
+
+// This can be true of a finding that stands, if a later step changes it back.
+pub fn Comparison.relied_on_averaging(self) -> Bool { @after(:energy) != @earlier() }
+
+// Returns the step from which the finding is the new one, or none if the earlier finding stands.
+pub fn Comparison.changed_by(self) -> Step? {
+  claim (result is none) == (@earlier() == @now())
+  claim if result is some(step) {
+    @outcomes[Int(step) - 1].finding != @now()
+      and every i in Int(step)..5 { @outcomes[i].finding == @now() }
+  }
+
+  if @earlier() == @now() { return none }
+  last_other = @outcomes.find_last_where(outcome => outcome.finding != @now())
+    else panic("the earlier finding is another")
+  Step.all[last_other + 1]
+}

@@ -1,0 +1,77 @@
+// These tests call the real C module.
+import ./helpers { usual_rules, visit_with }
+import ./legacy { Meter, Position }
+import ./visits { Background }
+
+fn Comparison.levels(self) -> List<Decibels?> { @outcomes.map(outcome => outcome.deciding?.level) }
+
+test "a loud spell that the average hid" {
+  visit = visit_with([("12:00", 10, 45), ("12:10", 10, 45), ("12:20", 10, 70)])
+  result = compare(visit, usual_rules())
+  expect result.levels() == [53.3, 65.3, 65.3, 65.3, 65.3]
+  expect result.earlier() == :within and result.now() == :exceeds
+  expect result.relied_on_averaging() and result.changed_by() == :energy
+}
+
+test "a brief reading that the average gave too much weight" {
+  result = compare(visit_with([("12:00", 59, 52), ("12:59", 1, 60)]), usual_rules())
+  expect result.earlier() == :exceeds and result.now() == :within
+  expect result.relied_on_averaging() and result.changed_by() == :energy
+}
+
+test "a finding that relied on the average can stand, if the loud spell was an interruption" {
+  visit = visit_with([("12:00", 10, 45), ("12:10", 10, 45), ("12:20", 10, 70)], [("12:20", 10)])
+  result = compare(visit, usual_rules())
+  expect result.levels() == [53.3, 65.3, 45, 45, 45]
+  expect result.relied_on_averaging() and result.changed_by() is none
+}
+
+test "a change that an interruption caused isn't blamed on the average" {
+  result =
+    compare(visit_with([("12:00", 10, 50), ("12:10", 10, 80)], [("12:10", 10)]), usual_rules())
+  expect result.now() == :within
+  expect not result.relied_on_averaging() and result.changed_by() == :interruptions
+}
+
+test "a visit that runs into the night had the day's limit" {
+  result = compare(visit_with([("21:30", 30, 54), ("22:00", 30, 48)]), usual_rules())
+  expect result.outcomes[0].deciding == LevelAndLimit { level: 51, limit: 55 }
+  expect result.outcomes[4].deciding == LevelAndLimit { level: 48, limit: 45 }
+  expect not result.relied_on_averaging() and result.changed_by() == :periods
+}
+
+test "a level that's close to the background has no deciding level" {
+  visit = visit_with([("22:30", 60, 47)], background: Background { night: 45 })
+  result = compare(visit, usual_rules())
+  expect result.levels() == [47, 47, 47, 47, none]
+  expect result.now() == :inconclusive and result.changed_by() == :background
+}
+
+test "a visit that was all interrupted is inconclusive from that step on" {
+  result = compare(visit_with([("12:00", 10, 60)], [("12:00", 10)]), usual_rules())
+  expect result.levels() == [60, 60, none, none, none] and result.changed_by() == :interruptions
+}
+
+type Check = Level where 92 <= it <= 96
+
+test "the old and the new agree on a steady noise, whatever the meter's corrections" (
+  level: Level,
+  check_before: Check,
+  check_after: Check,
+  has_windscreen: Bool,
+  position: Position,
+) {
+  meter = Meter { calibrator: 94, check_before, check_after, has_windscreen, position }
+  visit = Visit { ..visit_with([("12:00", 1, level), ("13:00", 7, level)]), meter }
+  result = compare(visit, usual_rules())
+  expect result.levels()[..4].all(one => one == level + result.correction)
+  expect not result.relied_on_averaging()
+}
+
+test "with readings of one length, energy never clears a visit that the average didn't" (
+  levels: [Level; 3],
+) {
+  visit = visit_with([("12:00", 5, levels[0]), ("12:05", 5, levels[1]), ("12:10", 5, levels[2])])
+  result = compare(visit, usual_rules())
+  if result.relied_on_averaging() { expect result.earlier() == :within }
+}
