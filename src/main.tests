@@ -1,0 +1,76 @@
+// These tests run the real main, and the real C module, on a simulated machine.
+import server/scenarios { CommandResult, run_command, start_command, write_file }
+
+const example_rules: Str = embed "../examples/rules.json"
+const example_visits: Str = embed "../examples/visits.json"
+
+fn with_examples(scene: fn()) {
+  files = [("rules", example_rules), ("visits", example_visits)]
+  scenarios.run(main, autostart: false, files: files.map(x => (x.0, x.1.bytes)), scene)
+}
+
+fn refused(exit_code: u8, message: Str) -> CommandResult {
+  CommandResult { exit_code, stderr: "noise-levels: {message}\n" }
+}
+
+const summary = """
+  Visit  Earlier  Now           Relied on averaging  Changed by
+  V1     within   exceeds       yes                  time-weighted energy
+  V2     exceeds  exceeds       no                   -
+  V3     exceeds  within        no                   excluding interruptions
+  V4     within   exceeds       no                   separating day and night
+  V5     exceeds  inconclusive  no                   allowing for background
+  V6     within   within        no                   -
+
+  Of 6 earlier findings, 4 changed, and 1 relied on averaging decibels directly.
+
+  """
+
+test "the example visits are compared" with scenarios {
+  with_examples(() => {
+    expect run_command("--rules rules visits") == CommandResult { stdout: summary }
+  })
+}
+
+test "the user's rules decide the findings" with scenarios {
+  with_examples(() => {
+    write_file("rules", example_rules.replace(`"min_margin": 3`, `"min_margin": 1.9`))
+    expect run_command("--rules rules visits").stdout.contains("V5     exceeds  within")
+  })
+}
+
+test "a file with no visits has no findings" with scenarios {
+  with_examples(() => {
+    write_file("visits", "[]")
+    expect run_command("--rules rules visits").stdout.contains("Of 0 earlier findings, 0 changed")
+  })
+}
+
+test "a mistake in either file stops the run before anything is printed" with scenarios {
+  with_examples(() => {
+    write_file("bad", example_rules.replace("45", "450"))
+    expect run_command("--rules bad visits") == refused(1, `bad: "night.limit": must be 0 to 200`)
+
+    write_file("bad", example_visits.replace("V6", "V1"))
+    expect run_command("--rules rules bad") == refused(1, "bad: visit V1 is listed twice")
+
+    write_file("bad", example_visits.replace("93.8", "9.4"))
+    expect run_command("--rules rules bad")
+      == refused(1, "bad: visit V6 has a check that's more than 2 dB from its calibrator")
+  })
+}
+
+test "a missing file or option exits with 2" with scenarios {
+  with_examples(() => {
+    expect run_command("--rules rules gone") == refused(2, "gone: no such file or folder")
+    expect run_command("visits").exit_code == 2
+  })
+}
+
+test "a report that can't be written exits with 3" with scenarios {
+  with_examples(() => {
+    process = start_command("--rules rules visits")
+    process.close_output()
+    expect process.wait_for_exit(1m) == 3
+  })
+}
