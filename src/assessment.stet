@@ -20,7 +20,12 @@ pub data RatedPeriod {
 pub fn RatedPeriod.finding(self) -> Finding { @rating.finding(@limit) }
 
 // `periods` has those in which a second was rated, from the earliest.
-pub data Assessment { periods: List<RatedPeriod>, excluded_seconds: Int, finding: Finding }
+pub data Assessment {
+  pieces: List<Piece>,
+  periods: List<RatedPeriod>,
+  excluded_seconds: Int,
+  finding: Finding,
+}
 
 pub fn assess(visit: Visit, correction: Correction, rules: Rules) -> Assessment {
   claim result.excluded_seconds + result.periods.sum(rated => rated.exposure.seconds)
@@ -36,14 +41,15 @@ pub fn assess(visit: Visit, correction: Correction, rules: Rules) -> Assessment 
     every rated in result.periods { is_clear_of_background(rated, visit, correction, rules) }
   }
 
-  totals = tally(visit.timeline.pieces(rules.schedule), correction)
+  pieces = visit.timeline.pieces(rules.schedule)
+  totals = tally(pieces, correction)
   periods = totals.by_period.map((period, exposure) => {
     background = visit.background.during(period.part).map(level => level + correction)
     rate_period(period, exposure, background, rules)
   })
 
   finding = findings.overall(periods.map(rated => rated.finding()))
-  Assessment { periods, excluded_seconds: totals.excluded_seconds, finding }
+  Assessment { pieces, periods, excluded_seconds: totals.excluded_seconds, finding }
 }
 
 spec fn is_clear_of_background(

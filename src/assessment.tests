@@ -25,7 +25,7 @@ test "an interruption is left out, and isn't counted as silence" {
 
 test "a visit that was all interrupted is inconclusive" {
   result = assessed(visit_with([("12:00", 10, 90)], [("11:00", 120)]))
-  expect result == Assessment { periods: [], excluded_seconds: 600, finding: :inconclusive }
+  expect result is Assessment { periods: [], excluded_seconds: 600, finding: :inconclusive, .. }
 }
 
 test "each period has its own limit and background" {

@@ -1,4 +1,4 @@
-// noise-levels --rules RULES VISITS
+// noise-levels --rules RULES [--summary] VISITS
 import cli
 import io
 import system
@@ -13,6 +13,7 @@ import ./legacy
 data Options {
   rules: cli.File,   // a JSON file with the day and night limits, and the background rule
   visits: cli.File,  // a JSON file that lists the visits
+  summary: Bool,     // print only a line for each visit, and the totals
 }
 
 Options is cli.Cli { rules as "--rules RULES", visits as "VISITS" }
@@ -52,6 +53,8 @@ fn run(options: Options) {
   }
 
   print(report.summary(compared))
+  if options.summary { return }
+  for one in compared { print("\n{report.details(one, city_rules.schedule)}") }
 }
 
 fn main() -> u8 {

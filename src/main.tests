@@ -3,6 +3,7 @@ import server/scenarios { CommandResult, run_command, start_command, write_file 
 
 const example_rules: Str = embed "../examples/rules.json"
 const example_visits: Str = embed "../examples/visits.json"
+const example_report: Str = embed "../examples/report.txt"
 
 fn with_examples(scene: fn()) {
   files = [("rules", example_rules), ("visits", example_visits)]
@@ -28,7 +29,8 @@ const summary = """
 
 test "the example visits are compared" with scenarios {
   with_examples(() => {
-    expect run_command("--rules rules visits") == CommandResult { stdout: summary }
+    expect run_command("--rules rules --summary visits") == CommandResult { stdout: summary }
+    expect run_command("--rules rules visits") == CommandResult { stdout: example_report }
   })
 }
 

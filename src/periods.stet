@@ -19,7 +19,7 @@ pub type Part = day | night
 // A night has the date of the day before it, on both sides of midnight.
 pub data Period { day_number: Int, part: Part }
 
-Period is Shown {
+pub Period is Shown {
   fn text(self) -> Text {
     "{@part.name} of {time.Date.from_day_number(time.DayNumber(@day_number))}"
   }
@@ -77,4 +77,9 @@ pub fn Schedule.next_boundary(self, at: Instant) -> Int {
   period_end = at + @hours.seconds_left(@clock(at))
   clock_change = @zone.next_change(Moment.from_seconds(at)) else return period_end
   min(period_end, clock_change.round_up(1s).seconds())
+}
+
+// The zone's abbreviation tells apart the two times that a clock shows when it's put back.
+pub fn Schedule.local_time(self, at: Instant) -> Text {
+  @zone.format("%Y-%m-%d %H:%M:%S %Z", Moment.from_seconds(at))
 }

@@ -1,7 +1,11 @@
 // Writes comparisons as text for a person to read.
 
-import unicode
+import printf
+import unicode { Align }
+import ./assessment { Assessment, RatedPeriod }
 import ./comparison { Comparison }
+import ./decibels { Decibels }
+import ./periods { Schedule }
 import ./visits { Visit }
 
 pub data ComparedVisit { visit: Visit, comparison: Comparison }
@@ -26,3 +30,103 @@ pub fn summary(compared: [ComparedVisit]) -> Text {
   totals = "Of {findings}, {changed} changed, and {relied} relied on averaging decibels directly."
   "{unicode.format_table(rows, [])}\n{totals}\n"
 }
+
+// Returns the working behind one visit's findings.
+pub fn details(compared: ComparedVisit, schedule: Schedule) -> Text {
+  ComparedVisit { visit, comparison: result } = compared
+  heading = if visit.complaint.is_blank() { visit.id } else { "{visit.id}: {visit.complaint}" }
+  sections = [
+    accounts(visit, result),
+    steps_table(result),
+    periods_table(result.assessment),
+    exclusions_table(visit, result.assessment, schedule),
+  ]
+
+  body = sections.filter(section => not section.is_empty()).map(section => indent(section))
+  "{printf.replace_control_chars(heading)}\n{body.join("\n")}"
+}
+
+fn accounts(visit: Visit, result: Comparison) -> Text {
+  measured = seconds(visit.timeline.measured_seconds())
+  rated = seconds(result.assessment.periods.sum(period => period.exposure.seconds))
+  excluded = seconds(result.assessment.excluded_seconds)
+  gaps = seconds(visit.timeline.gap_seconds())
+  """
+    Measured {measured}: {rated} rated and {excluded} excluded. Unmeasured gaps: {gaps}.
+    Levels are in dB, after a meter correction of {result.correction}.
+
+    """
+}
+
+fn steps_table(result: Comparison) -> Text {
+  rows = result.outcomes.map(outcome => row([
+    outcome.step.title,
+    level_or_dash(outcome.deciding?.level),
+    level_or_dash(outcome.deciding?.limit),
+    outcome.finding.name,
+  ]))
+
+  titled(["Step", "Level", "Limit", "Finding"], [:left, :right, :right], rows)
+}
+
+// Lists the periods from the one with the most energy.
+fn periods_table(assessed: Assessment) -> Text {
+  all_energy = assessed.periods.sum(rated => rated.exposure.energy)
+  rows = assessed.periods.sorted_by(rated => -rated.exposure.energy).map(rated => row([
+    "{rated.period}",
+    seconds(rated.exposure.seconds),
+    percent(rated.exposure.energy / all_energy),
+    "{rated.exposure.level()}",
+    level_or_dash(rated.background),
+    if rated.rating is :level(level) { "{level}" } else { "-" },
+    "{rated.limit}",
+    finding_with_reason(rated),
+  ]))
+
+  titled(
+    ["Period", "Rated", "Energy", "Measured", "Background", "Rating", "Limit", "Finding"],
+    [:left, :right, :right, :right, :right, :right, :right],
+    rows,
+  )
+}
+
+fn finding_with_reason(rated: RatedPeriod) -> Text {
+  reason = match rated.rating {
+    :level(_) => ""
+    :too_close => " (too close to the background)"
+    :no_background => " (no background was measured)"
+  }
+
+  "{rated.finding().name}{reason}"
+}
+
+// Lists every interruption, so that one with a wrong time shows up as having excluded nothing.
+fn exclusions_table(visit: Visit, assessed: Assessment, schedule: Schedule) -> Text {
+  var excluded = List.filled(visit.timeline.interruptions.size, 0)
+  for piece in assessed.pieces {
+    if piece.use is :excluded(at) { excluded[at] += piece.span.seconds() }
+  }
+
+  var rows = List<List<Text>>()
+  for at, interruption in visit.timeline.interruptions {
+    start = schedule.local_time(interruption.span.start)
+    rows.push([start, seconds(excluded[at]), interruption.reason])
+  }
+
+  titled(["Interruption from", "Excluded", "Reason"], [:left, :right], rows)
+}
+
+// Returns a table, or nothing if it has no rows.
+fn titled(titles: [Str], alignments: [Align], rows: [List<Text>]) -> Text {
+  if rows.is_empty() { "" } else { unicode.format_table([row(titles)] + rows, alignments) }
+}
+
+fn row(cells: [Str]) -> List<Text> { cells.map(cell => Text(cell)) }
+
+fn indent(text: Str) -> Text { text.lines().map(line => "  {line}\n").join("") }
+
+fn seconds(count: Int) -> Text { "{count.with_commas()} s" }
+
+fn percent(share: F64) -> Text { "{(share * 100.0).to_fixed(1)}%" }
+
+fn level_or_dash(level: Decibels?) -> Text { level.map(known => "{known}") else "-" }

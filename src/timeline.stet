@@ -47,6 +47,13 @@ pub fn Timeline.new(
   Timeline { readings, interruptions }
 }
 
+pub fn Timeline.measured_seconds(self) -> Int { @readings.sum(reading => reading.span.seconds()) }
+
+// Returns how long the meter wasn't running, between the first reading and the last.
+pub fn Timeline.gap_seconds(self) -> Int {
+  @readings[@readings.size - 1].span.end - @readings[0].span.start - @measured_seconds()
+}
+
 // An excluded piece has the position of its interruption in the timeline.
 pub type Use = rated(Period) | excluded(Size)
 

@@ -1,0 +1,44 @@
+import ./helpers { usual_rules, visit_with }
+import ./visits { Background }
+
+fn details_of(take visit: Visit) -> Text {
+  result = comparison.compare(visit, usual_rules())
+  details(ComparedVisit { visit, comparison: result }, usual_rules().schedule)
+}
+
+// Returns the lines that have this part, with single spaces between their columns.
+fn lines_with(text: Str, part: Str) -> List<Text> {
+  text.lines().map(line => line.words().list().join(" ")).filter(line => line.contains(part))
+}
+
+test "the period with the most energy comes first, and an inconclusive one says why" {
+  visit = visit_with([("21:50", 10, 50), ("22:00", 30, 50)], background: Background { day: 49 })
+  expect lines_with(details_of(visit), "inconclusive (") == [
+    "night of 2026-06-12 1,800 s 75.0% 50.0 - - 45.0 inconclusive (no background was measured)",
+    "day of 2026-06-12 600 s 25.0% 50.0 49.0 - 55.0 inconclusive (too close to the background)",
+  ]
+}
+
+test "a second that two interruptions share is shown once, and one in a gap isn't shown" {
+  text = details_of(
+    visit_with([("12:00", 10, 50), ("12:30", 1, 50)], [("12:01", 2), ("12:02", 2), ("12:15", 5)])
+  )
+  expect lines_with(text, "gaps")
+    == ["Measured 660 s: 480 s rated and 180 s excluded. Unmeasured gaps: 1,200 s."]
+  expect lines_with(text, "siren") == [
+    "2026-06-12 12:01:00 UTC 120 s siren",
+    "2026-06-12 12:02:00 UTC 60 s siren",
+    "2026-06-12 12:15:00 UTC 0 s siren",
+  ]
+}
+
+test "a visit that was all interrupted has no periods to show" {
+  text = details_of(visit_with([("12:00", 10, 50)], [("12:00", 10)]))
+  expect lines_with(text, "Period").is_empty()
+  expect lines_with(text, "allowing") == ["allowing for background - - inconclusive"]
+}
+
+test "an inspector's words can't add a line or move the cursor" {
+  visit = Visit { ..visit_with([("12:00", 10, 50)]), complaint: "a\nb\u{1b}[2J" }
+  expect details_of(visit).starts_with("V1: a\u{fffd}b\u{fffd}[2J\n")
+}
