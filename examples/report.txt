@@ -22,6 +22,11 @@ V1: Bottles tipped behind a pub
   Period                 Rated  Energy  Measured  Background  Rating  Limit  Finding
   night of 2026-06-12  1,170 s  100.0%      53.4        35.1    53.3   45.0  exceeds
 
+  Spell from               Lasted  Level  Energy  Of the
+  2026-06-12 23:04:00 BST   240 s   59.5   84.6%  night of 2026-06-12
+  2026-06-12 23:16:00 BST   120 s   54.5   13.3%  night of 2026-06-12
+  2026-06-12 23:08:00 BST   240 s   38.3    0.6%  night of 2026-06-12
+
   Interruption from        Excluded  Reason
   2026-06-12 23:19:00 BST      30 s  passing car
 
@@ -39,6 +44,11 @@ V2: A workshop's extractor fan
   Period               Rated  Energy  Measured  Background  Rating  Limit  Finding
   day of 2026-06-15  1,200 s  100.0%      61.1        47.5    60.9   55.0  exceeds
 
+  Spell from               Lasted  Level  Energy  Of the
+  2026-06-15 10:10:00 BST   600 s   61.0   48.5%  day of 2026-06-15
+  2026-06-15 10:05:00 BST   300 s   61.4   26.9%  day of 2026-06-15
+  2026-06-15 10:00:00 BST   300 s   61.0   24.5%  day of 2026-06-15
+
 V3: A nursery's playground
   Measured 1,200 s: 900 s rated and 300 s excluded. Unmeasured gaps: 0 s.
   Levels are in dB, after a meter correction of 0.1.
@@ -52,6 +62,11 @@ V3: A nursery's playground
 
   Period             Rated  Energy  Measured  Background  Rating  Limit  Finding
   day of 2026-06-16  900 s  100.0%      52.7        45.1    51.9   55.0  within
+
+  Spell from               Lasted  Level  Energy  Of the
+  2026-06-16 11:05:00 BST   300 s   53.2   37.5%  day of 2026-06-16
+  2026-06-16 11:15:00 BST   300 s   52.7   33.4%  day of 2026-06-16
+  2026-06-16 11:00:00 BST   300 s   52.1   29.1%  day of 2026-06-16
 
   Interruption from        Excluded  Reason
   2026-06-16 11:10:00 BST     300 s  street sweeper
@@ -71,6 +86,12 @@ V4: Music on a roof terrace
   day of 2026-06-19    1,800 s   57.2%      53.5        44.1    53.0   55.0  within
   night of 2026-06-19  1,800 s   42.8%      52.3        39.6    52.1   45.0  exceeds
 
+  Spell from               Lasted  Level  Energy  Of the
+  2026-06-19 21:45:00 BST   900 s   53.9   54.6%  day of 2026-06-19
+  2026-06-19 21:30:00 BST   900 s   53.1   45.4%  day of 2026-06-19
+  2026-06-19 22:00:00 BST   900 s   52.5   52.9%  night of 2026-06-19
+  2026-06-19 22:15:00 BST   900 s   52.0   47.1%  night of 2026-06-19
+
 V5: A heat pump by a main road
   Measured 900 s: 900 s rated and 0 s excluded. Unmeasured gaps: 0 s.
   Levels are in dB, after a meter correction of 0.0.
@@ -85,6 +106,10 @@ V5: A heat pump by a main road
   Period               Rated  Energy  Measured  Background  Rating  Limit  Finding
   night of 2026-11-03  900 s  100.0%      47.1        45.2       -   45.0  inconclusive (too close to the background)
 
+  Spell from               Lasted  Level  Energy  Of the
+  2026-11-03 22:30:00 GMT   600 s   47.0   64.3%  night of 2026-11-03
+  2026-11-03 22:40:00 GMT   300 s   47.4   35.7%  night of 2026-11-03
+
 V6: Deliveries to a bakery
   Measured 1,800 s: 1,800 s rated and 0 s excluded. Unmeasured gaps: 0 s.
   Levels are in dB, after a meter correction of -5.9.
@@ -98,3 +123,8 @@ V6: Deliveries to a bakery
 
   Period                 Rated  Energy  Measured  Background  Rating  Limit  Finding
   night of 2026-11-08  1,800 s  100.0%      39.0        31.1    38.2   45.0  within
+
+  Spell from               Lasted  Level  Energy  Of the
+  2026-11-09 05:10:00 GMT   600 s   40.6   47.6%  night of 2026-11-08
+  2026-11-09 05:00:00 GMT   600 s   38.1   26.8%  night of 2026-11-08
+  2026-11-09 05:20:00 GMT   600 s   37.9   25.6%  night of 2026-11-08

@@ -1,4 +1,4 @@
-// noise-levels --rules RULES [--summary] VISITS
+// noise-levels --rules RULES [--summary] [--top N] VISITS
 import cli
 import io
 import system
@@ -14,9 +14,12 @@ data Options {
   rules: cli.File,   // a JSON file with the day and night limits, and the background rule
   visits: cli.File,  // a JSON file that lists the visits
   summary: Bool,     // print only a line for each visit, and the totals
+  top: Size = 3,     // list this many spells for each period
 }
 
-Options is cli.Cli { rules as "--rules RULES", visits as "VISITS" }
+Options is cli.Cli {
+  rules as "--rules RULES", visits as "VISITS", top as "--top N"
+}
 
 data Failure { exit_code: u8, message: Text }
 
@@ -54,7 +57,9 @@ fn run(options: Options) {
 
   print(report.summary(compared))
   if options.summary { return }
-  for one in compared { print("\n{report.details(one, city_rules.schedule)}") }
+  for one in compared {
+    print("\n{report.details(one, city_rules.schedule, options.top)}")
+  }
 }
 
 fn main() -> u8 {

@@ -41,6 +41,15 @@ test "the user's rules decide the findings" with scenarios {
   })
 }
 
+test "--top says how many spells are listed" with scenarios {
+  with_examples(() => {
+    one_each = run_command("--rules rules --top 1 visits").stdout
+    expect one_each.contains("23:04:00 BST") and not one_each.contains("23:16:00 BST")
+    expect not run_command("--rules rules --top 0 visits").stdout.contains("Spell")
+    expect run_command("--rules rules --top -1 visits").exit_code == 2
+  })
+}
+
 test "a file with no visits has no findings" with scenarios {
   with_examples(() => {
     write_file("visits", "[]")

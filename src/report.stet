@@ -6,6 +6,7 @@ import ./assessment { Assessment, RatedPeriod }
 import ./comparison { Comparison }
 import ./decibels { Decibels }
 import ./periods { Schedule }
+import ./spells
 import ./visits { Visit }
 
 pub data ComparedVisit { visit: Visit, comparison: Comparison }
@@ -31,14 +32,15 @@ pub fn summary(compared: [ComparedVisit]) -> Text {
   "{unicode.format_table(rows, [])}\n{totals}\n"
 }
 
-// Returns the working behind one visit's findings.
-pub fn details(compared: ComparedVisit, schedule: Schedule) -> Text {
+// Returns the working behind one visit's findings, with up to `top` spells for each period.
+pub fn details(compared: ComparedVisit, schedule: Schedule, top: Size) -> Text {
   ComparedVisit { visit, comparison: result } = compared
   heading = if visit.complaint.is_blank() { visit.id } else { "{visit.id}: {visit.complaint}" }
   sections = [
     accounts(visit, result),
     steps_table(result),
     periods_table(result.assessment),
+    spells_table(result, schedule, top),
     exclusions_table(visit, result.assessment, schedule),
   ]
 
@@ -69,10 +71,13 @@ fn steps_table(result: Comparison) -> Text {
   titled(["Step", "Level", "Limit", "Finding"], [:left, :right, :right], rows)
 }
 
-// Lists the periods from the one with the most energy.
+fn most_energy_first(assessed: Assessment) -> List<RatedPeriod> {
+  assessed.periods.sorted_by(rated => -rated.exposure.energy)
+}
+
 fn periods_table(assessed: Assessment) -> Text {
   all_energy = assessed.periods.sum(rated => rated.exposure.energy)
-  rows = assessed.periods.sorted_by(rated => -rated.exposure.energy).map(rated => row([
+  rows = most_energy_first(assessed).map(rated => row([
     "{rated.period}",
     seconds(rated.exposure.seconds),
     percent(rated.exposure.energy / all_energy),
@@ -98,6 +103,29 @@ fn finding_with_reason(rated: RatedPeriod) -> Text {
   }
 
   "{rated.finding().name}{reason}"
+}
+
+fn spells_table(result: Comparison, schedule: Schedule, top: Size) -> Text {
+  by_period = spells.ranked(result.assessment, result.correction)
+  var rows = List<List<Text>>()
+  for rated in most_energy_first(result.assessment) {
+    ranked = by_period.get(rated.period) else panic("a rated period has a spell")
+    for spell in ranked.first_items(top) {
+      rows.push([
+        schedule.local_time(spell.start),
+        seconds(spell.exposure.seconds),
+        "{spell.exposure.level()}",
+        percent(spell.exposure.energy / rated.exposure.energy),
+        "{rated.period}",
+      ])
+    }
+  }
+
+  titled(
+    ["Spell from", "Lasted", "Level", "Energy", "Of the"],
+    [:left, :right, :right, :right],
+    rows,
+  )
 }
 
 // Lists every interruption, so that one with a wrong time shows up as having excluded nothing.

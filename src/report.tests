@@ -3,7 +3,7 @@ import ./visits { Background }
 
 fn details_of(take visit: Visit) -> Text {
   result = comparison.compare(visit, usual_rules())
-  details(ComparedVisit { visit, comparison: result }, usual_rules().schedule)
+  details(ComparedVisit { visit, comparison: result }, usual_rules().schedule, 3)
 }
 
 // Returns the lines that have this part, with single spaces between their columns.

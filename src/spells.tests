@@ -1,0 +1,48 @@
+import ./decibels { Decibels, Level }
+import ./helpers { usual_rules, visit_with }
+import ./visits { Visit }
+
+// Returns each spell's start, minutes and level, a period at a time.
+fn spells_of(visit: Visit, correction: Correction = 0) -> List<Text> {
+  found = ranked(assessment.assess(visit, correction, usual_rules()), correction)
+  found.values().flat_map(spells => spells.map(spell => {
+    start = usual_rules().schedule.local_time(spell.start)
+    "{start[11..16]} {spell.exposure.seconds / 60} {spell.exposure.level()}"
+  }))
+}
+
+test "loud readings in a row are one spell, which outranks a longer quiet one" {
+  visit = visit_with([("12:00", 50, 40), ("12:50", 1, 70), ("12:51", 1, 72), ("12:52", 8, 40)])
+  expect spells_of(visit) == ["12:50 2 71.1", "12:00 50 40.0", "12:52 8 40.0"]
+  expect spells_of(visit, -8) == ["12:50 2 63.1", "12:00 50 32.0", "12:52 8 32.0"]
+}
+
+test "a long spell can outrank a louder one" {
+  expect spells_of(visit_with([("12:00", 1, 60), ("12:01", 50, 55)]))
+    == ["12:01 50 55.0", "12:00 1 60.0"]
+}
+
+test "a gap, an interruption or the end of a period ends a spell" {
+  visit = visit_with([("21:00", 10, 50), ("21:20", 50, 50)], [("21:30", 20)])
+  expect spells_of(visit) == ["21:00 10 50.0", "21:20 10 50.0", "21:50 10 50.0", "22:00 10 50.0"]
+}
+
+test "a period's spells add up to the period" (levels: [Level; 4]) {
+  visit = visit_with(
+    [
+      ("21:40", 15, levels[0]),
+      ("21:55", 10, levels[1]),
+      ("22:05", 5, levels[2]),
+      ("22:20", 5, levels[3]),
+    ],
+    [("21:45", 2)],
+  )
+
+  assessed = assessment.assess(visit, 0, usual_rules())
+  found = ranked(assessed, 0)
+  for rated in assessed.periods {
+    spells = found.get(rated.period) else panic("each period has a spell")
+    expect spells.sum(spell => spell.exposure.seconds) == rated.exposure.seconds
+    expect (spells.sum(spell => spell.exposure.energy) / rated.exposure.energy - 1.0).abs() < 1e-12
+  }
+}
