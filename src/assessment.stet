@@ -31,10 +31,17 @@ pub fn assess(visit: Visit, correction: Correction, rules: Rules) -> Assessment 
   claim result.excluded_seconds + result.periods.sum(rated => rated.exposure.seconds)
     == timeline.seconds_read(visit.timeline.readings)
 
+  claim every rated in result.periods {
+    (rated.finding() == :inconclusive)
+      == not is_clear_of_background(rated, visit, correction, rules)
+  }
+
   // A visit is only found to exceed on the evidence of a period that's clear of its background,
   // and is only cleared if every period is.
   claim if result.finding == :exceeds {
-    any rated in result.periods { is_clear_of_background(rated, visit, correction, rules) }
+    any rated in result.periods {
+      rated.finding() == :exceeds and is_clear_of_background(rated, visit, correction, rules)
+    }
   }
 
   claim if result.finding == :within {
