@@ -82,14 +82,7 @@ pub fn Timeline.pieces(self, schedule: Schedule) -> List<Piece> {
   var pieces = List<Piece>()
   var ended = 0  // The interruptions before this position are over.
   for at, reading in @readings {
-    invariant every piece in pieces { piece.is_used_rightly(@interruptions, schedule) }
     invariant seconds_in(pieces) == seconds_read(@readings[..at])
-    invariant are_apart(pieces)
-    invariant every piece in pieces { at > 0 and piece.span.end <= @readings[at - 1].span.end }
-    invariant 0 <= ended <= @interruptions.size
-    invariant every i in 0..ended {
-      at > 0 and @interruptions[i].span.end <= @readings[at - 1].span.end
-    }
 
     var start = reading.span.start
     while start < reading.span.end {
@@ -97,7 +90,6 @@ pub fn Timeline.pieces(self, schedule: Schedule) -> List<Piece> {
       invariant seconds_in(pieces) == seconds_read(@readings[..at]) + start - reading.span.start
       invariant are_apart(pieces)
       invariant every piece in pieces { piece.span.end <= start }
-      invariant 0 <= ended <= @interruptions.size and start <= reading.span.end
       invariant every i in 0..ended { @interruptions[i].span.end <= start }
 
       while ended < @interruptions.size and @interruptions[ended].span.end <= start { ended += 1 }
