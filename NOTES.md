@@ -19,3 +19,26 @@
 6. The old and the new rating start from the same readings, corrected by the city's own module.
 7. An earlier finding is said to have relied on averaging decibels only if changing the average, and
    nothing else, changes it.
+
+## Other rules
+- A period's measured level is rounded to 0.1 dB before the margin is tested and the background is
+  subtracted, and so is the rating before it meets the limit. So the report's own numbers give its
+  findings.
+- A rating that equals the limit is within it, and a margin that equals `min_margin` is enough.
+- `min_margin` has to be above 0. The background is always subtracted, however far below it is.
+- The background gets the same meter correction as the readings.
+- A span includes its start and not its end.
+- Each day and each night is a period of its own. A night has the date of the day before it.
+- Periods follow the clock in the rules' time zone, whatever offset a time was written with.
+- A period in which every measured second was excluded has no finding. A visit with no rated second
+  is inconclusive.
+- The earlier finding is worked out by the C module, with the user's limit for the time when the
+  visit's first reading began. Each reading counts once there, however long it lasted.
+- Weighting by time and averaging energy are one step. So a finding relied on averaging if either
+  changes it, and even if a later step changes it back.
+- With several periods, a step shows the level that's highest against its limit.
+- A spell is an unbroken run of rated seconds in one period that are all louder than the period's
+  measured level, or all no louder. Shares of energy are of what was measured, background included.
+- A second that several interruptions cover is listed under the one that started first.
+- A mistake in any visit, or a field that isn't known, stops the run before anything is printed.
+- Times have to be in the years 1 to 9998.
