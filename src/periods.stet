@@ -73,6 +73,9 @@ pub fn Schedule.period_at(self, at: Instant) -> Period { @hours.period_at(@clock
 // change.
 pub fn Schedule.next_boundary(self, at: Instant) -> Int {
   claim result > at
+  claim every later: Instant {
+    if at <= later < result { @period_at(later) == @period_at(at) }
+  }
 
   period_end = at + @hours.seconds_left(@clock(at))
   clock_change = @zone.next_change(Moment.from_seconds(at)) else return period_end

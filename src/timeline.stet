@@ -137,17 +137,22 @@ spec fn Span.is_inside(self, other: Span) -> Bool { other.start <= @start and @e
 
 spec fn Span.is_clear_of(self, other: Span) -> Bool { @end <= other.start or other.end <= @start }
 
+spec fn Span.is_during(self, period: Period, schedule: Schedule) -> Bool {
+  every second: Instant {
+    if @start <= second < @end { schedule.period_at(second) == period }
+  }
+}
+
 spec fn Piece.is_part_of(self, reading: Reading) -> Bool {
   @span.is_inside(reading.span) and @level == reading.level
 }
 
-// An excluded piece is wholly interrupted. A rated one isn't interrupted at all, and doesn't run
-// past its period.
+// An excluded piece is wholly interrupted. A rated one isn't interrupted at all, and each of its
+// seconds is in its period.
 spec fn Piece.is_used_rightly(self, interruptions: [Interruption], schedule: Schedule) -> Bool {
   match @use {
     :excluded(at) => at < interruptions.size and @span.is_inside(interruptions[at].span)
-    :rated(period) => period == schedule.period_at(@span.start)
-      and @span.end <= schedule.next_boundary(@span.start)
+    :rated(period) => @span.is_during(period, schedule)
       and every interruption in interruptions { @span.is_clear_of(interruption.span) }
   }
 }
