@@ -33,6 +33,8 @@ pub fn Timeline.new(
   take readings: List<Reading>,
   take interruptions: List<Interruption>,
 ) -> Timeline {
+  // A visit is only refused if it has no readings, or two that share a second.
+  claim succeeds == (not (old readings).is_empty() and share_no_second(old readings))
   claim if succeeds { is_permutation(result.readings, old readings) }
   claim if succeeds { is_permutation(result.interruptions, old interruptions) }
 
@@ -125,6 +127,12 @@ pub spec fn seconds_read(readings: [Reading]) -> Int {
 
 pub spec fn seconds_in(pieces: [Piece]) -> Int {
   pieces.sum(piece => piece.span.end - piece.span.start)
+}
+
+spec fn share_no_second(readings: [Reading]) -> Bool {
+  every j in 0..readings.size {
+    every i in 0..j { readings[i].span.is_clear_of(readings[j].span) }
+  }
 }
 
 spec fn are_apart(pieces: [Piece]) -> Bool {
