@@ -31,6 +31,23 @@ pub fn assess(visit: Visit, correction: Correction, rules: Rules) -> Assessment 
   claim result.excluded_seconds + result.periods.sum(rated => rated.exposure.seconds)
     == timeline.seconds_read(visit.timeline.readings)
 
+  // Each period is listed once, and has the seconds that were assigned to it and no others.
+  claim result.pieces == visit.timeline.pieces(rules.schedule)
+  claim result.periods.all_distinct(rated => rated.period)
+  claim every piece in result.pieces {
+    if piece.use is :rated(period) {
+      any rated in result.periods { rated.period == period }
+    }
+  }
+
+  claim every rated in result.periods {
+    rated.exposure.seconds == seconds_assigned(result.pieces, rated.period)
+  }
+
+  claim every rated in result.periods {
+    rated.limit == if rated.period.part == :day { rules.day_limit } else { rules.night_limit }
+  }
+
   claim every rated in result.periods {
     (rated.finding() == :inconclusive)
       == not is_clear_of_background(rated, visit, correction, rules)
