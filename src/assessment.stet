@@ -44,6 +44,11 @@ pub fn assess(visit: Visit, correction: Correction, rules: Rules) -> Assessment 
     rated.exposure.seconds == seconds_assigned(result.pieces, rated.period)
   }
 
+  // A loud spell counts for all of its energy, in the period when it happened.
+  claim every rated in result.periods {
+    identical(energy_assigned(result.pieces, rated.period, correction), some(rated.exposure.energy))
+  }
+
   claim every rated in result.periods {
     rated.limit == if rated.period.part == :day { rules.day_limit } else { rules.night_limit }
   }
@@ -107,10 +112,20 @@ fn tally(pieces: [Piece], correction: Correction) -> Tally {
     seconds_tallied(result.by_period, period) == seconds_assigned(pieces, period)
   }
 
+  claim every period: Period {
+    identical(energy_tallied(result.by_period, period), energy_assigned(pieces, period, correction))
+  }
+
   var by_period = Map<Period, Exposure>(), excluded_seconds = 0
   for at, piece in pieces {
     invariant excluded_seconds + by_period.values().sum(exposure => exposure.seconds)
       == timeline.seconds_in(pieces[..at])
+    invariant every period: Period {
+      identical(
+        energy_tallied(by_period, period),
+        energy_assigned(pieces[..at], period, correction),
+      )
+    }
 
     match piece.use {
       :excluded(_) => excluded_seconds += piece.span.seconds()
@@ -138,4 +153,18 @@ spec fn seconds_assigned(pieces: [Piece], period: Period) -> Int {
   } else {
     0
   })
+}
+
+spec fn energy_tallied(by_period: Map<Period, Exposure>, period: Period) -> F64? {
+  (try by_period.get(period)).energy
+}
+
+// Adds up the energy of a period's pieces from the earliest, since a sum of floats depends on its
+// order. It's none if the period has no piece.
+spec fn energy_assigned(pieces: [Piece], period: Period, correction: Correction) -> F64? {
+  last = try pieces.last()
+  earlier = energy_assigned(pieces[..pieces.size - 1], period, correction)
+  if last.use != :rated(period) { return earlier }
+  energy = decibels.energy_of(last.level + correction, last.span.end - last.span.start)
+  if earlier is some(before) { before + energy } else { energy }
 }

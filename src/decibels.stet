@@ -22,8 +22,14 @@ pub fn Exposure.new(level: Decibels, seconds: Int) -> Exposure {
   require seconds >= 1
 
   claim result.seconds == seconds
+  claim identical(result.energy, energy_of(level, seconds))
 
   Exposure { seconds, energy: power(level) * F64(seconds) }
+}
+
+// Sound energy grows tenfold with every 10 dB, and in step with time.
+pub spec fn energy_of(level: Decibels, seconds: Int) -> F64 {
+  F64(10).pow(F64(level) / 10.0) * F64(seconds)
 }
 
 pub fn Exposure.plus(self, other: Exposure) -> Exposure {
