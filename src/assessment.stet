@@ -49,14 +49,20 @@ pub fn assess(visit: Visit, correction: Correction, rules: Rules) -> Assessment 
     identical(energy_assigned(result.pieces, rated.period, correction), some(rated.exposure.energy))
   }
 
-  claim every rated in result.periods {
-    rated.limit == if rated.period.part == :day { rules.day_limit } else { rules.night_limit }
-  }
+  claim every rated in result.periods { rated.limit == limit_in(rated.period, rules) }
 
   claim every rated in result.periods {
     (rated.finding() == :inconclusive)
       == not is_clear_of_background(rated, visit, correction, rules)
   }
+
+  claim every rated in result.periods {
+    (rated.finding() == :exceeds) == is_over_limit(rated, visit, correction, rules)
+  }
+
+  claim (result.finding == :exceeds) == any rated in result.periods { rated.finding() == :exceeds }
+  claim (result.finding == :within)
+    == (result.periods.size > 0 and every rated in result.periods { rated.finding() == :within })
 
   // A visit is only found to exceed on the evidence of a period that's clear of its background,
   // and is only cleared if every period is.
@@ -81,14 +87,35 @@ pub fn assess(visit: Visit, correction: Correction, rules: Rules) -> Assessment 
   Assessment { pieces, periods, excluded_seconds: totals.excluded_seconds, finding }
 }
 
-spec fn is_clear_of_background(
+pub spec fn is_clear_of_background(
   rated: RatedPeriod,
   visit: Visit,
   correction: Correction,
   rules: Rules,
 ) -> Bool {
-  background = if rated.period.part == :day { visit.background.day } else { visit.background.night }
-  background is some(level) and rated.exposure.level() >= level + correction + rules.min_margin
+  background_in(rated.period, visit) is some(level)
+    and rated.exposure.level() >= level + correction + rules.min_margin
+}
+
+// The period is clear of its background, and is above its limit when that has been taken away.
+pub spec fn is_over_limit(
+  rated: RatedPeriod,
+  visit: Visit,
+  correction: Correction,
+  rules: Rules,
+) -> Bool {
+  is_clear_of_background(rated, visit, correction, rules)
+    and background_in(rated.period, visit) is some(level)
+    and decibels.without_background(rated.exposure.level(), level + correction)
+      > limit_in(rated.period, rules)
+}
+
+spec fn background_in(period: Period, visit: Visit) -> Level? {
+  if period.part == :day { visit.background.day } else { visit.background.night }
+}
+
+pub spec fn limit_in(period: Period, rules: Rules) -> Level {
+  if period.part == :day { rules.day_limit } else { rules.night_limit }
 }
 
 fn rate_period(
