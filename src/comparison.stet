@@ -28,6 +28,26 @@ pub data Comparison {
 }
 
 pub fn compare(visit: Visit, rules: Rules) -> Comparison {
+  claim if succeeds {
+    identical(result.assessment, assessment.assess(visit, result.correction, rules))
+  }
+
+  claim if succeeds { result.now() == result.assessment.finding }
+
+  // Nobody is cleared while a period is too close to its background.
+  claim if succeeds and result.now() == :within {
+    every rated in result.assessment.periods {
+      assessment.is_clear_of_background(rated, visit, result.correction, rules)
+    }
+  }
+
+  // A period that's over its limit is never hidden by one that's quiet or inconclusive.
+  claim if succeeds {
+    (result.now() == :exceeds) == any rated in result.assessment.periods {
+      assessment.is_over_limit(rated, visit, result.correction, rules)
+    }
+  }
+
   // The old method has one limit for a whole visit, which is the one in force when it began.
   readings = visit.timeline.readings
   limit = rules.limit(rules.schedule.period_at(readings[0].span.start).part)

@@ -47,6 +47,19 @@ test "a level that's close to the background has no deciding level" {
   expect result.now() == :inconclusive and result.changed_by() == :background
 }
 
+test "a period that's within doesn't clear a visit whose other period is inconclusive" {
+  background = Background { day: 10, night: each(39, none) }
+  result = compare(visit_with([("21:30", 60, 40)], background: background), usual_rules())
+  expect result.now() == :inconclusive and result.outcomes[4].deciding is none
+}
+
+test "a period that exceeds isn't hidden by another that's inconclusive" {
+  background = Background { day: each(49, none), night: 10 }
+  result = compare(visit_with([("21:30", 60, 50)], background: background), usual_rules())
+  expect result.now() == :exceeds
+  expect result.outcomes[4].deciding == LevelAndLimit { level: 50, limit: 45 }
+}
+
 test "a visit that was all interrupted is inconclusive from that step on" {
   result = compare(visit_with([("12:00", 10, 60)], [("12:00", 10)]), usual_rules())
   expect result.levels() == [60, 60, none, none, none] and result.changed_by() == :interruptions
