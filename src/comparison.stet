@@ -28,6 +28,25 @@ pub data Comparison {
 }
 
 pub fn compare(visit: Visit, rules: Rules) -> Comparison {
+  // The city's module gets this visit's meter and all of its readings, and its answers are used.
+  claim before Legacy.correction(meter) { meter == visit.meter }
+  claim before Legacy.rate(meter, levels, given_limit) {
+    meter == visit.meter
+      and levels == visit.timeline.readings.map(reading => reading.level)
+      and given_limit == limit_at_start(visit, rules)
+  }
+
+  claim if succeeds {
+    last Legacy.correction returned answer and answer == result.correction
+  }
+
+  claim if succeeds {
+    last Legacy.rate returned rating
+      and result.earlier() == if rating.exceeds { :exceeds } else { :within }
+  }
+
+  claim fails == (Legacy.rate failed _ or Legacy.correction failed _)
+
   claim if succeeds {
     identical(result.assessment, assessment.assess(visit, result.correction, rules))
   }
@@ -75,6 +94,10 @@ pub fn compare(visit: Visit, rules: Rules) -> Comparison {
   ]
 
   Comparison { correction, assessment: assessed, outcomes }
+}
+
+spec fn limit_at_start(visit: Visit, rules: Rules) -> Level {
+  assessment.limit_in(rules.schedule.period_at(visit.timeline.readings[0].span.start), rules)
 }
 
 fn as_one(exposures: [Exposure], limit: Level) -> LevelAndLimit? {

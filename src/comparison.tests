@@ -40,6 +40,18 @@ test "a visit that runs into the night had the day's limit" {
   expect not result.relied_on_averaging() and result.changed_by() == :periods
 }
 
+test "the earlier limit is the one in force at the first second of the earliest reading" {
+  (start, limit) = each(("21:59", 55), ("22:00", 45), ("06:59", 45), ("07:00", 55))
+  result = compare(visit_with([("23:30", 10, 50), (start, 10, 50)]), usual_rules())
+  for outcome in result.outcomes[..3] { expect outcome.deciding?.limit == Level(limit) }
+  expect result.earlier() == if limit == 55 { :within } else { :exceeds }
+}
+
+test "an interruption at the start doesn't move the earlier limit" {
+  result = compare(visit_with([("21:50", 20, 50)], [("21:50", 10)]), usual_rules())
+  expect result.earlier() == :within and result.changed_by() == :periods
+}
+
 test "a level that's close to the background has no deciding level" {
   visit = visit_with([("22:30", 60, 47)], background: Background { night: 45 })
   result = compare(visit, usual_rules())
