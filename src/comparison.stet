@@ -5,6 +5,7 @@ import ./decibels { Decibels, Exposure, Level }
 import ./findings { Finding }
 import ./legacy { Correction, Legacy }
 import ./rules { Rules }
+import ./timeline
 import ./visits { Visit }
 
 // Each step keeps the changes of those above it.
@@ -43,6 +44,16 @@ pub fn compare(visit: Visit, rules: Rules) -> Comparison {
   claim if succeeds {
     last Legacy.rate returned rating
       and result.earlier() == if rating.exceeds { :exceeds } else { :within }
+  }
+
+  // The first step changes the average and nothing else. It has the same readings, the same
+  // correction and the same limit.
+  claim if succeeds {
+    any all: Exposure {
+      is_all_that_was_read(all, visit, result.correction)
+        and result.relied_on_averaging()
+          == ((all.level() > limit_at_start(visit, rules)) != (result.earlier() == :exceeds))
+    }
   }
 
   claim fails == (Legacy.rate failed _ or Legacy.correction failed _)
@@ -98,6 +109,15 @@ pub fn compare(visit: Visit, rules: Rules) -> Comparison {
 
 spec fn limit_at_start(visit: Visit, rules: Rules) -> Level {
   assessment.limit_in(rules.schedule.period_at(visit.timeline.readings[0].span.start), rules)
+}
+
+spec fn is_all_that_was_read(all: Exposure, visit: Visit, correction: Correction) -> Bool {
+  readings = visit.timeline.readings
+  energies = readings.map(
+    reading => decibels.energy_of(reading.level + correction, reading.span.end - reading.span.start)
+  )
+  all.seconds == timeline.seconds_read(readings)
+    and identical(some(all.energy), decibels.sum_in_order(energies))
 }
 
 fn as_one(exposures: [Exposure], limit: Level) -> LevelAndLimit? {

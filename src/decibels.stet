@@ -40,9 +40,30 @@ pub fn Exposure.plus(self, other: Exposure) -> Exposure {
 
 // Returns none if there's nothing to add up.
 pub fn total(exposures: [Exposure]) -> Exposure? {
+  claim (result is none) == exposures.is_empty()
+  claim if result is some(all) {
+    all.seconds == exposures.sum(exposure => exposure.seconds)
+      and identical(some(all.energy), sum_in_order(exposures.map(exposure => exposure.energy)))
+  }
+
   var sum = try exposures.first()
-  for exposure in exposures[1..] { sum = sum.plus(exposure) }
+  for at in 1..exposures.size {
+    invariant sum.seconds == exposures[..at].sum(exposure => exposure.seconds)
+    invariant identical(
+      some(sum.energy),
+      sum_in_order(exposures.map(exposure => exposure.energy)[..at]),
+    )
+
+    sum = sum.plus(exposures[at])
+  }
+
   sum
+}
+
+// A sum of floats depends on its order, which here is from the first. It's none if there are none.
+pub spec fn sum_in_order(energies: [F64]) -> F64? {
+  last = try energies.last()
+  if sum_in_order(energies[..energies.size - 1]) is some(before) { before + last } else { last }
 }
 
 // Returns the steady level that has the same energy in the same time, which is known as Leq.
