@@ -38,6 +38,23 @@ fn print(text: Str) {
 }
 
 fn run(options: Options) {
+  // The summary has every visit that was read, in order, each compared under the user's rules.
+  claim before report.summary(listed) {
+    last visits.parse returned all and identical(listed.map(one => one.visit), all)
+  }
+
+  claim before report.summary(listed) {
+    every one in listed {
+      any comparison.compare(visit, _) returned outcome {
+        identical(one.visit, visit) and identical(one.comparison, outcome)
+      }
+    }
+  }
+
+  claim before comparison.compare(_, used) {
+    last rules.parse returned given and identical(used, given)
+  }
+
   rules_source = read(options.rules)
   visits_source = read(options.visits)
   city_rules = rules.parse(rules_source) catch e { fail invalid(options.rules, "{e}") }

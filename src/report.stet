@@ -13,6 +13,11 @@ pub data ComparedVisit { visit: Visit, comparison: Comparison }
 
 // Returns a line for each visit, and the totals.
 pub fn summary(compared: [ComparedVisit]) -> Text {
+  // Below the titles, the table has a row for each visit, with that visit's own findings.
+  claim before unicode.format_table(cells, _) {
+    cells.size == compared.size + 1 and every at, one in compared { shows(cells[at + 1], one) }
+  }
+
   var rows: List<List<Text>> = [["Visit", "Earlier", "Now", "Relied on averaging", "Changed by"]]
   for one in compared {
     result = one.comparison
@@ -30,6 +35,14 @@ pub fn summary(compared: [ComparedVisit]) -> Text {
   findings = compared.size.with_noun("earlier finding", "earlier findings")
   totals = "Of {findings}, {changed} changed, and {relied} relied on averaging decibels directly."
   "{unicode.format_table(rows, [])}\n{totals}\n"
+}
+
+spec fn shows(cells: [Text], one: ComparedVisit) -> Bool {
+  cells is [id, earlier, now, relied, _]
+    and id == one.visit.id
+    and earlier == one.comparison.earlier().name
+    and now == one.comparison.now().name
+    and (relied == "yes") == one.comparison.relied_on_averaging()
 }
 
 // Returns the working behind one visit's findings, with up to `top` spells for each period.
