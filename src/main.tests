@@ -1,5 +1,6 @@
 // These tests run the real main, and the real C module, on a simulated machine.
 import server/scenarios { CommandResult, run_command, start_command, write_file }
+import ./model { Case }
 
 const example_rules: Str = embed "../examples/rules.json"
 const example_visits: Str = embed "../examples/visits.json"
@@ -83,5 +84,31 @@ test "a report that can't be written exits with 3" with scenarios {
     process = start_command("--rules rules visits")
     process.close_output()
     expect process.wait_for_exit(1m) == 3
+  })
+}
+
+// Returns the report's lines, with single spaces between their columns.
+fn report_for(case: Case) -> List<Text> {
+  write_file("rules", case.rules_file())
+  write_file("visits", case.visits_file())
+  result = run_command("--rules rules --top 1000 visits")
+  expect result.exit_code == 0 and result.stderr == ""
+  result.stdout.lines().map(line => line.words().list().join(" "))
+}
+
+// Returns the rows below a table's titles, or no rows if the report has no such table.
+fn rows_under(lines: [Text], titles: Str) -> List<Text> {
+  table_lines = lines
+      .split_where(line => line.is_empty())
+      .first_where(section => section.first()?.starts_with(titles) == true)
+    else return []
+  copy table_lines[1..]
+}
+
+test "the report agrees with a plain model, as the clocks change" (case: Case) with scenarios {
+  with_examples(() => {
+    lines = report_for(case)
+    expect lines[..4] == case.summary_lines()
+    expect rows_under(lines, "Step Level") == case.step_lines()
   })
 }

@@ -1,0 +1,230 @@
+// A slow and plain version of the whole command, written from README.md and NOTES.md. It shares no
+// code with the program. Time goes in slots of half an hour, from 12 hours before a city's clocks
+// change, and levels are whole tenths of a decibel.
+
+import time
+
+const slot_seconds = 1800
+const slots_per_day = 48
+const change_slot = 24
+
+// The offsets from UTC are in slots.
+pub table City | zone: Str             | change: Str            | before: Int | after: Int {
+  london       | "Europe/London"       | "2026-10-25T01:00:00Z" | 2           | 0
+  st_johns     | "America/St_Johns"    | "2026-03-08T05:30:00Z" | -7          | -5
+  lord_howe    | "Australia/Lord_Howe" | "2026-04-04T15:00:00Z" | 22          | 21
+}
+
+pub table Place | reflection: Int {
+  free_field    | 0
+  near_facade   | 30
+  on_facade     | 60
+}
+
+// The ranges are narrow so that levels, limits and backgrounds often meet.
+pub type Tenths = Int where 440 <= it <= 560
+pub type Quiet = Int where 380 <= it <= 500
+pub type Margin = Int where 1 <= it <= 60
+pub type CheckError = Int where -20 <= it <= 20
+pub type Slot = Int where 0 <= it < slots_per_day
+pub type DayLength = Int where 1 <= it < slots_per_day
+pub type Gap = Int where 0 <= it <= 8
+pub type Length = Int where 1 <= it <= 16
+
+pub data Run { gap: Gap, length: Length, level: Tenths }
+pub data Siren { start: Slot, length: Length }
+pub type Runs = List<Run> where 1 <= it.size <= 8
+pub type Sirens = List<Siren> where it.size <= 4
+
+// A pair has the day's value and then the night's.
+pub data Case {
+  city: City,
+  day_starts: Slot,
+  day_length: DayLength,
+  limits: [Tenths; 2],
+  min_margin: Margin,
+  calibrator: Tenths,
+  check_errors: [CheckError; 2],
+  has_windscreen: Bool,
+  place: Place,
+  backgrounds: [Quiet?; 2],
+  runs: Runs,
+  sirens: Sirens,
+}
+
+fn db(tenths: Int) -> Text { (F64(tenths) / 10.0).to_fixed(1) }
+
+fn clock_face(slot: Int) -> Text {
+  of_day = slot.floor_mod(slots_per_day)
+  "{(of_day / 2).zero_pad(2)}:{(of_day % 2 * 30).zero_pad(2)}"
+}
+
+fn Case.slots_since_1970(self, slot: Int) -> Int {
+  change = time.parse(@city.change) else panic("that's a time")
+  change.seconds() / slot_seconds + slot - change_slot
+}
+
+fn Case.stamp(self, slot: Int) -> Text {
+  time.format(Moment.from_seconds(@slots_since_1970(slot) * slot_seconds))
+}
+
+pub fn Case.rules_file(self) -> Text {
+  """
+    \{ "time_zone": "{@city.zone}", "min_margin": {db(@min_margin)},
+      "day": \{ "starts": "{clock_face(@day_starts)}", "limit": {db(@limits[0])} },
+      "night": \{ "starts": "{clock_face(@day_starts + @day_length)}", "limit": {db(@limits[1])} } }
+    """
+}
+
+// Lists the readings from the latest, since their order mustn't matter.
+pub fn Case.visits_file(self) -> Text {
+  var readings = List<Text>(), slot = 0
+  for run in @runs {
+    start = @stamp(slot + run.gap)
+    seconds = run.length * slot_seconds
+    readings.insert(
+      0,
+      "\{ \"start\": \"{start}\", \"seconds\": {seconds}, \"level\": {db(run.level)} }",
+    )
+    slot += run.gap + run.length
+  }
+
+  interruptions = @sirens.map(siren => {
+    (start, end) = (@stamp(siren.start), @stamp(siren.start + siren.length))
+    "\{ \"start\": \"{start}\", \"end\": \"{end}\", \"reason\": \"siren\" }"
+  })
+
+  backgrounds = [0, 1].filter_map(part => "\"{part_names[part]}\": {db(try @backgrounds[part])}")
+  checks = @check_errors.map(error => db(@calibrator + error))
+  """
+    [\{ "id": "V1",
+      "meter": \{ "calibrator": {db(@calibrator)}, "check_before": {checks[0]}, "check_after": {checks[1]},
+        "has_windscreen": {@has_windscreen}, "position": "{@place.name}" },
+      "background": \{ {backgrounds.join(", ")} },
+      "interruptions": [{interruptions.join(", ")}],
+      "readings": [{readings.join(", ")}] }]
+    """
+}
+
+const part_names: [Str; 2] = ["day", "night"]
+
+// A measured slot, with its level corrected. `part` is 0 by day and 1 by night.
+data Heard { slot: Int, level: Int, is_interrupted: Bool, part: Int, period: Text }
+
+fn Case.correction(self) -> Int {
+  windscreen = if @has_windscreen { 2 } else { 0 }
+  windscreen - @place.reflection - nearest(F64(@check_errors[0] + @check_errors[1]) / 2.0)
+}
+
+fn Case.local_slot(self, slot: Int) -> Int {
+  @slots_since_1970(slot) + if slot < change_slot { @city.before } else { @city.after }
+}
+
+fn date_of(local_slot: Int) -> Text {
+  "{time.Date.from_day_number(time.DayNumber(local_slot / slots_per_day))}"
+}
+
+fn Case.heard_at(self, slot: Int, level: Int) -> Heard {
+  var dawn = @local_slot(slot)
+  while dawn % slots_per_day != @day_starts { dawn -= 1 }
+  part = if @local_slot(slot) - dawn < @day_length { 0 } else { 1 }
+  Heard {
+    slot,
+    level: level + @correction(),
+    is_interrupted: @sirens.any(siren => siren.start <= slot < siren.start + siren.length),
+    part,
+    period: "{part_names[part]} of {date_of(dawn)}",
+  }
+}
+
+fn Case.measured(self) -> List<Heard> {
+  var heard = List<Heard>(), slot = 0
+  for run in @runs {
+    slot += run.gap
+    for _ in 0..run.length {
+      heard.push(@heard_at(slot, run.level))
+      slot += 1
+    }
+  }
+
+  heard
+}
+
+fn Case.rated(self) -> List<Heard> { @measured().filter(heard => not heard.is_interrupted) }
+
+fn Case.periods(self) -> List<List<Heard>> {
+  @rated().group_by(heard => copy heard.period).values()
+}
+
+fn nearest(number: F64) -> Int { number.round().to_int() else panic("that's finite") }
+fn power(tenths: Int) -> F64 { (F64(tenths) / 100.0 * F64(10).ln()).exp() }
+fn tenths_of(mean_power: F64) -> Int { nearest(100.0 * mean_power.ln() / F64(10).ln()) }
+fn energy(slots: [Heard]) -> F64 { slots.sum(heard => power(heard.level)) }
+fn average(slots: [Heard]) -> Int { tenths_of(energy(slots) / F64(slots.size)) }
+
+fn Case.rating(self, period: [Heard]) -> Int? {
+  background = (try @backgrounds[period[0].part]) + @correction()
+  if average(period) - background < @min_margin { return none }
+  tenths_of(power(average(period)) - power(background))
+}
+
+data Judged { level: Int, limit: Int }
+
+fn finding(judged: Judged?) -> Str {
+  Judged { level, limit } = judged else return "inconclusive"
+  if level > limit { "exceeds" } else { "within" }
+}
+
+fn worst(all: [Judged]) -> Judged? {
+  all.first_where(one => all.all(other => other.level - other.limit <= one.level - one.limit))
+}
+
+const step_titles: [Str; 5] = [
+  "average of decibels",
+  "time-weighted energy",
+  "excluding interruptions",
+  "separating day and night",
+  "allowing for background",
+]
+
+fn Case.steps(self) -> List<Judged?> {
+  limit = @limits[@measured()[0].part]
+  mean = F64(@runs.sum(run => run.level + @correction())) / F64(@runs.size)
+  by_period =
+    @periods().map(period => Judged { level: average(period), limit: @limits[period[0].part] })
+  ratings = @periods()
+    .filter_map(period => Judged { level: try @rating(period), limit: @limits[period[0].part] })
+  is_settled = ratings.size == by_period.size or ratings.any(one => one.level > one.limit)
+  [
+    Judged { level: nearest(mean), limit },
+    Judged { level: average(@measured()), limit },
+    if @rated().is_empty() { none } else { Judged { level: average(@rated()), limit } },
+    worst(by_period),
+    if is_settled { worst(ratings) } else { none },
+  ]
+}
+
+// Here and below, a line has single spaces between its columns.
+pub fn Case.summary_lines(self) -> List<Text> {
+  found = @steps().map(step => finding(step))
+  is_changed = found[0] != found[4]
+  relied = found[0] != found[1]
+  var from = 4
+  while is_changed and found[from - 1] == found[4] { from -= 1 }
+  [
+    "Visit Earlier Now Relied on averaging Changed by",
+    "V1 {found[0]} {found[4]} {if relied { "yes" } else { "no" }} {if is_changed { step_titles[from] } else { "-" }}",
+    "",
+    "Of 1 earlier finding, {Int(is_changed)} changed, and {Int(relied)} relied on averaging decibels directly.",
+  ]
+}
+
+pub fn Case.step_lines(self) -> List<Text> {
+  var lines = List<Text>()
+  for at, step in @steps() {
+    levels = step.map(one => "{db(one.level)} {db(one.limit)}") else "- -"
+    lines.push("{step_titles[at]} {levels} {finding(step)}")
+  }
+
+  lines
+}
