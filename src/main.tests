@@ -1,6 +1,6 @@
 // These tests run the real main, and the real C module, on a simulated machine.
 import server/scenarios { CommandResult, run_command, start_command, write_file }
-import ./model { Case }
+import ./model { Case, Ranked }
 
 const example_rules: Str = embed "../examples/rules.json"
 const example_visits: Str = embed "../examples/visits.json"
@@ -105,10 +105,38 @@ fn rows_under(lines: [Text], titles: Str) -> List<Text> {
   copy table_lines[1..]
 }
 
+// Expects the lines to be just these rows, from the largest share, and returns them in that order.
+// The model adds its floats in another order, so a tie may go either way.
+fn expect_ranked(lines: [Text], rows: [Ranked]) -> List<Ranked> {
+  texts = lines.map(line => line.words().filter(word => not word.ends_with("%")).join(" "))
+  expect texts.sorted() == rows.map(row => copy row.line).sorted()
+
+  ranked = texts.filter_map(text => copy rows.first_where(row => row.line == text))
+  for at, row in ranked {
+    shown = lines[at].words().filter_map(word => word.strip_suffix("%")?.to_float())
+    expect shown is [percent] and (percent - row.percent).abs() <= 0.05 + 1e-9
+    expect at == 0 or ranked[at - 1].percent >= row.percent - 1e-9
+  }
+
+  ranked
+}
+
 test "the report agrees with a plain model, as the clocks change" (case: Case) with scenarios {
   with_examples(() => {
     lines = report_for(case)
     expect lines[..4] == case.summary_lines()
     expect rows_under(lines, "Step Level") == case.step_lines()
+    expect rows_under(lines, "V1") == case.account_lines()
+    expect rows_under(lines, "Interruption from") == case.interruption_lines()
+
+    // Each period's spells are together, and the periods are in the same order in both tables.
+    var spell_lines = rows_under(lines, "Spell from")
+    for period in expect_ranked(rows_under(lines, "Period Rated"), case.period_rows()) {
+      spells = case.spell_rows(period.period)
+      _ = expect_ranked(spell_lines.first_items(spells.size), spells)
+      spell_lines.remove_range(0, spells.size)
+    }
+
+    expect spell_lines.is_empty()
   })
 }

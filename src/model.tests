@@ -8,11 +8,11 @@ const slot_seconds = 1800
 const slots_per_day = 48
 const change_slot = 24
 
-// The offsets from UTC are in slots.
-pub table City | zone: Str             | change: Str            | before: Int | after: Int {
-  london       | "Europe/London"       | "2026-10-25T01:00:00Z" | 2           | 0
-  st_johns     | "America/St_Johns"    | "2026-03-08T05:30:00Z" | -7          | -5
-  lord_howe    | "Australia/Lord_Howe" | "2026-04-04T15:00:00Z" | 22          | 21
+// A clock is its offset from UTC in slots, and its name.
+pub table City | zone: Str             | change: Str            | before: (Int, Str) | after: (Int, Str) {
+  london       | "Europe/London"       | "2026-10-25T01:00:00Z" | (2, "BST")         | (0, "GMT")
+  st_johns     | "America/St_Johns"    | "2026-03-08T05:30:00Z" | (-7, "NST")        | (-5, "NDT")
+  lord_howe    | "Australia/Lord_Howe" | "2026-04-04T15:00:00Z" | (22, "+11")        | (21, "+1030")
 }
 
 pub table Place | reflection: Int {
@@ -116,9 +116,11 @@ fn Case.correction(self) -> Int {
   windscreen - @place.reflection - nearest(F64(@check_errors[0] + @check_errors[1]) / 2.0)
 }
 
-fn Case.local_slot(self, slot: Int) -> Int {
-  @slots_since_1970(slot) + if slot < change_slot { @city.before } else { @city.after }
+fn Case.clock(self, slot: Int) -> (Int, Str) {
+  if slot < change_slot { @city.before } else { @city.after }
 }
+
+fn Case.local_slot(self, slot: Int) -> Int { @slots_since_1970(slot) + @clock(slot).0 }
 
 fn date_of(local_slot: Int) -> Text {
   "{time.Date.from_day_number(time.DayNumber(local_slot / slots_per_day))}"
@@ -227,4 +229,82 @@ pub fn Case.step_lines(self) -> List<Text> {
   }
 
   lines
+}
+
+fn seconds(slots: Int) -> Text { "{(slots * slot_seconds).with_commas()} s" }
+
+fn Case.local_time(self, slot: Int) -> Text {
+  "{date_of(@local_slot(slot))} {clock_face(@local_slot(slot))}:00 {@clock(slot).1}"
+}
+
+pub fn Case.account_lines(self) -> List<Text> {
+  measured = @measured().size
+  rated = @rated().size
+  gaps = seconds(@runs[1..].sum(run => run.gap))
+  uses = "{seconds(rated)} rated and {seconds(measured - rated)} excluded"
+  [
+    "Measured {seconds(measured)}: {uses}. Unmeasured gaps: {gaps}.",
+    "Levels are in dB, after a meter correction of {db(@correction())}.",
+  ]
+}
+
+pub fn Case.interruption_lines(self) -> List<Text> {
+  var left = @measured(), lines = List<Text>()
+  for siren in @sirens.sorted_by(siren => siren.start) {
+    size_before = left.size
+    left.retain(heard => not (siren.start <= heard.slot < siren.start + siren.length))
+    lines.push("{@local_time(siren.start)} {seconds(size_before - left.size)} siren")
+  }
+
+  lines
+}
+
+// A row of a ranked table. `line` leaves out the share of energy, which is in `percent`.
+pub data Ranked { line: Text, percent: F64, period: Text }
+
+// These are in time order.
+pub fn Case.period_rows(self) -> List<Ranked> {
+  @periods().map(period => {
+    limit = @limits[period[0].part]
+    background = @backgrounds[period[0].part].map(level => db(level + @correction()))
+    verdict = if @rating(period) is some(level) {
+      "{db(level)} {db(limit)} {finding(Judged { level, limit })}"
+    } else if background is none {
+      "- {db(limit)} inconclusive (no background was measured)"
+    } else {
+      "- {db(limit)} inconclusive (too close to the background)"
+    }
+
+    name = period[0].period
+    Ranked {
+      line: "{name} {seconds(period.size)} {db(average(period))} {background else "-"} {verdict}",
+      percent: 100.0 * energy(period) / energy(@rated()),
+      period: name,
+    }
+  })
+}
+
+// These are in time order.
+pub fn Case.spell_rows(self, name: Str) -> List<Ranked> {
+  period = @rated().filter(heard => heard.period == name)
+  level = average(period)
+  var rows = List<Ranked>(), from = 0
+  for at, heard in period {
+    if period.get(at + 1) is some(next)
+        and next.slot == heard.slot + 1
+        and (next.level > level) == (heard.level > level) {
+      continue
+    }
+
+    spell = period[from..=at]
+    rows.push(Ranked {
+      line: "{@local_time(spell[0].slot)} {seconds(spell.size)} {db(average(spell))} {name}",
+      percent: 100.0 * energy(spell) / energy(period),
+      period: name,
+    })
+
+    from = at + 1
+  }
+
+  rows
 }
