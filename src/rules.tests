@@ -16,6 +16,26 @@ test "a start may have minutes and seconds" {
   expect parse(example.replace("07:00", "06:30:15")).schedule.hours.day_starts == 23_415
 }
 
+fn clock_face(second: SecondOfDay) -> Text {
+  [second / 3600, second / 60 % 60, second % 60].map(part => part.zero_pad(2)).join(":")
+}
+
+test "any hours, limits and margin are read as they were written" (
+  hours: Hours,
+  day_limit: Level,
+  night_limit: Level,
+  min_margin: Margin,
+) {
+  rules = parse("""
+    \{ "time_zone": "UTC", "min_margin": {min_margin},
+      "day": \{ "starts": "{clock_face(hours.day_starts)}", "limit": {day_limit} },
+      "night": \{ "starts": "{clock_face(hours.night_starts)}", "limit": {night_limit} } }
+    """)
+
+  expect rules.schedule.hours == hours and rules.min_margin == min_margin
+  expect rules.limit(:day) == day_limit and rules.limit(:night) == night_limit
+}
+
 test "a mistake is refused, with its place" {
   expect complaint("London", "Atlantis")
     == `"time_zone": must be a time zone, such as Europe/London`

@@ -81,6 +81,17 @@ data VisitEntry {
 VisitEntry is Json
 
 fn VisitEntry.visit(self) -> Visit {
+  // Nothing that the inspector recorded is dropped, and nothing is made up.
+  claim if succeeds {
+    result.meter == @meter
+      and result.background == @background
+      and is_permutation(result.timeline.readings, @readings.map(entry => entry.reading()))
+      and is_permutation(
+        result.timeline.interruptions,
+        @interruptions.map(entry => entry.interruption()),
+      )
+  }
+
   readings = @readings.map(entry => entry.reading())
   interruptions = @interruptions.map(entry => entry.interruption())
   in_order = Timeline(readings, interruptions) catch e {
@@ -97,6 +108,8 @@ fn VisitEntry.visit(self) -> Visit {
 }
 
 pub fn parse(source: [u8]) -> List<Visit> {
+  claim if succeeds { result.all_distinct(visit => visit.id) }
+
   var visits = List<Visit>(), ids = Set<Text>()
   for entry in json.decode_strict<List<VisitEntry>>(source) {
     if ids.has(entry.id) { fail InvalidVisit { id: entry.id, problem: :repeated_id } }

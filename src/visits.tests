@@ -40,6 +40,23 @@ test "a visit is read, with its readings in order whatever their offsets" {
   ]
 }
 
+test "a background that wasn't measured isn't made up" {
+  (given, background) = each(
+    (`"background": { "day": 31.5 },`, Background { day: 31.5 }),
+    (`"background": {},`, Background {}),
+    ("", Background {}),
+  )
+
+  visits = parse("[{entry.replace(`"background": { "night": 31.5 },`, given)}]")
+  expect visits[0].background == background
+}
+
+test "a reading of 0 dB and an interruption with no reason are kept" {
+  visits = parse("[{entry.replace("52.5", "0").replace("siren", "")}]")
+  expect visits[0].timeline.readings.map(reading => reading.level) == [48, 0]
+  expect visits[0].timeline.interruptions.map(interruption => interruption.reason) == [""]
+}
+
 test "a value that can't be right is refused, with its place" {
   expect refusal_with("52.5", "null") == `"[0].readings[0].level": is null`
   expect refusal_with("52.5", "-999") == `"[0].readings[0].level": must be 0 to 200`
