@@ -44,3 +44,15 @@ test "the smallest and the largest differences can be subtracted" {
   expect without_background(-7.9, -8) == -24.3
   expect without_background(202.2, -8) == 202.2
 }
+
+// What's taken off depends only on the difference, so these are all the cases.
+test "every difference is subtracted to the nearest tenth, and never leaves more than was measured" {
+  background: Decibels = each(-8, 33.3, 100)
+  for tenths in background.units + 1..=2022 {
+    measured = Decibels.units(tenths)
+    share_left = 1.0 - (F64(background - measured) / 10.0 * F64(10).ln()).exp()
+    exact = F64(measured) + 10.0 * share_left.ln() / F64(10).ln()
+    left = without_background(measured, background)
+    expect (F64(left) - exact).abs() <= 0.050001 and left <= measured
+  }
+}
