@@ -23,6 +23,18 @@ test "periods go by the local clock, in summer and in winter" {
   expect period_name(london, "2026-12-12T21:30:00Z") == "day of 2026-12-12"
 }
 
+test "the local time has its seconds, and tells apart the two times that a clock shows twice" {
+  london = schedule_in("Europe/London")
+  expect london.local_time(instant("2026-10-25T00:30:15Z")) == "2026-10-25 01:30:15 BST"
+  expect london.local_time(instant("2026-10-25T01:30:15Z")) == "2026-10-25 01:30:15 GMT"
+}
+
+test "summer time still applies far in the future" {
+  london = schedule_in("Europe/London")
+  expect period_name(london, "9000-06-12T21:30:00Z") == "night of 9000-06-12"
+  expect period_name(london, "9000-12-12T21:30:00Z") == "day of 9000-12-12"
+}
+
 test "the first and the last instant have a period" {
   expect period_name(schedule_in("Etc/GMT+12"), "0001-01-01T00:00:00Z") == "day of 0000-12-31"
   expect period_name(schedule_in("Etc/GMT-14"), "9999-01-01T00:00:00Z") == "day of 9999-01-01"

@@ -1,4 +1,5 @@
 import ./helpers { usual_rules, visit_with }
+import ./timeline { Interruption, Timeline }
 import ./visits { Background }
 
 fn details_of(take visit: Visit) -> Text {
@@ -36,6 +37,17 @@ test "a visit that was all interrupted has no periods to show" {
   text = details_of(visit_with([("12:00", 10, 50)], [("12:00", 10)]))
   expect lines_with(text, "Period").is_empty()
   expect lines_with(text, "allowing") == ["allowing for background - - inconclusive"]
+}
+
+test "an id or a reason can't forge a row" {
+  visit = visit_with([("12:00", 10, 50)], [("12:00", 1)])
+  siren = Interruption { ..visit.timeline.interruptions[0], reason: "a\nb" }
+  forged = Visit { ..visit, id: "V1\nV2", timeline: Timeline(visit.timeline.readings, [siren]) }
+  expect details_of(forged).ends_with("a\u{fffd}b\n")
+
+  result = comparison.compare(forged, usual_rules())
+  text = summary([ComparedVisit { visit: forged, comparison: result }])
+  expect lines_with(text, "V2") == ["V1\u{fffd}V2 within within no -"]
 }
 
 test "an inspector's words can't add a line or move the cursor" {

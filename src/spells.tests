@@ -1,5 +1,6 @@
 import ./decibels { Decibels, Level }
 import ./helpers { usual_rules, visit_with }
+import ./timeline { Reading, Span, Timeline }
 import ./visits { Visit }
 
 // Returns each spell's start, minutes and level, a period at a time.
@@ -25,6 +26,17 @@ test "a long spell can outrank a louder one" {
 test "a gap, an interruption or the end of a period ends a spell" {
   visit = visit_with([("21:00", 10, 50), ("21:20", 50, 50)], [("21:30", 20)])
   expect spells_of(visit) == ["21:00 10 50.0", "21:20 10 50.0", "21:50 10 50.0", "22:00 10 50.0"]
+}
+
+test "a gap of one second ends a spell" {
+  noon = helpers.instant("2026-06-12T12:00:00Z")
+  readings = [noon, noon + 61].map(start => Reading {
+    span: Span { start: Instant(start), end: Instant(start + 60) },
+    level: 50,
+  })
+
+  visit = Visit { ..visit_with([("12:00", 1, 50)]), timeline: Timeline(readings, []) }
+  expect spells_of(visit) == ["12:00 1 50.0", "12:01 1 50.0"]
 }
 
 test "a period's spells add up to the period" (levels: [Level; 4]) {
