@@ -30,8 +30,8 @@ pub fn summary(compared: [ComparedVisit]) -> Text {
     ])
   }
 
-  changed = compared.count(one => one.comparison.changed_by() is not none)
-  relied = compared.count(one => one.comparison.relied_on_averaging())
+  changed = compared.count(one => one.comparison.changed_by() is not none).with_commas()
+  relied = compared.count(one => one.comparison.relied_on_averaging()).with_commas()
   findings = compared.size.with_noun("earlier finding", "earlier findings")
   totals = "Of {findings}, {changed} changed, and {relied} relied on averaging decibels directly."
   "{unicode.format_table(rows, [])}\n{totals}\n"
