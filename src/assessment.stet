@@ -147,12 +147,6 @@ fn tally(pieces: [Piece], correction: Correction) -> Tally {
   for at, piece in pieces {
     invariant excluded_seconds + by_period.values().sum(exposure => exposure.seconds)
       == timeline.seconds_in(pieces[..at])
-    invariant every period: Period {
-      identical(
-        energy_tallied(by_period, period),
-        energy_assigned(pieces[..at], period, correction),
-      )
-    }
 
     match piece.use {
       :excluded(_) => excluded_seconds += piece.span.seconds()

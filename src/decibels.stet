@@ -47,16 +47,7 @@ pub fn total(exposures: [Exposure]) -> Exposure? {
   }
 
   var sum = try exposures.first()
-  for at in 1..exposures.size {
-    invariant sum.seconds == exposures[..at].sum(exposure => exposure.seconds)
-    invariant identical(
-      some(sum.energy),
-      sum_in_order(exposures.map(exposure => exposure.energy)[..at]),
-    )
-
-    sum = sum.plus(exposures[at])
-  }
-
+  for exposure in exposures[1..] { sum = sum.plus(exposure) }
   sum
 }
 

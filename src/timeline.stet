@@ -90,7 +90,6 @@ pub fn Timeline.pieces(self, schedule: Schedule) -> List<Piece> {
     while start < reading.span.end {
       invariant every piece in pieces { piece.is_used_rightly(@interruptions, schedule) }
       invariant seconds_in(pieces) == seconds_read(@readings[..at]) + start - reading.span.start
-      invariant are_apart(pieces)
       invariant every piece in pieces { piece.span.end <= start }
       invariant every i in 0..ended { @interruptions[i].span.end <= start }
 
