@@ -36,9 +36,11 @@
   visit's first reading began. Each reading counts once there, however long it lasted.
 - Weighting by time and averaging energy are one step. So a finding relied on averaging if either
   changes it, and even if a later step changes it back.
-- With several periods, a step shows the level that's highest against its limit.
+- With several periods, a step shows the level that's highest against its limit. If several tie, it
+  shows the earliest.
 - A spell is an unbroken run of rated seconds in one period that are all louder than the period's
   measured level, or all no louder. Shares of energy are of what was measured, background included.
+- Periods or spells with the same energy may be listed in either order.
 - A second that several interruptions cover is listed under the one that started first.
 - A mistake in any visit, or a field that isn't known, stops the run before anything is printed.
 - Times have to be in the years 1 to 9998.

@@ -12,7 +12,7 @@ pub data Spell { start: Instant, exposure: Exposure, is_loud: Bool }
 fn Spell.end(self) -> Int { @start + @exposure.seconds }
 
 // Returns each period's spells, from the one with the most energy. Those that tie are in time
-// order.
+// order, unless they were logged in different readings and their sums round differently.
 pub fn ranked(assessed: Assessment, correction: Correction) -> Map<Period, List<Spell>> {
   measured = Map.of(assessed.periods, rated => (rated.period, rated.exposure.level()))
   var by_period = Map<Period, List<Spell>>()
