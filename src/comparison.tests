@@ -77,6 +77,14 @@ test "a visit that was all interrupted is inconclusive from that step on" {
   expect result.levels() == [60, 60, none, none, none] and result.changed_by() == :interruptions
 }
 
+// The premises are at 50 dB throughout, and a minute's siren at 82 dB lifts one reading to 75.
+test "a siren in a part of a reading doesn't make the premises exceed" {
+  visit = visit_with([("12:00", 5, 50), ("12:05", 5, 75)], [("12:07", 1)])
+  result = compare(visit, usual_rules())
+  expect result.earlier() == :exceeds
+  expect result.now() == :inconclusive and result.changed_by() == :interruptions
+}
+
 type Check = Level where 92 <= it <= 96
 
 test "the old and the new agree on a steady noise, whatever the meter's corrections" (
