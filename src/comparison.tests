@@ -108,3 +108,45 @@ test "with readings of one length, energy never clears a visit that the average 
   result = compare(visit, usual_rules())
   if result.relied_on_averaging() { expect result.earlier() == :within }
 }
+
+type Minute = Int where 0 <= it < 60
+type Minutes = Int where 1 <= it <= 12
+type Own = Level where 30 <= it <= 45
+type Other = Level where 30 <= it <= 110
+
+// The sound is made up a minute at a time from 21:30, and the meter logs its average. The premises
+// are never above either limit, and anything louder is marked as an interruption.
+test "interruptions never make quiet premises exceed, however the meter's readings fall" (
+  premises: [Own; 60],
+  sirens: List<(Minute, Minutes, Other)>,
+  logged_every: Minutes,
+) {
+  var readings = List<(Text, Int, Level)>()
+  for from in 0..60 by logged_every {
+    minutes = min(logged_every, 60 - from)
+    var heard = List<Exposure>()
+    for minute in from..from + minutes {
+      heard.push(Exposure(premises[minute], 1))
+      for (start, length, level) in sirens {
+        if start <= minute < start + length { heard.push(Exposure(level, 1)) }
+      }
+    }
+
+    level = 10.0 * (heard.sum(sound => sound.energy) / F64(minutes)).log10()
+    shown = Decibels.from_float(level, :half_up) else panic("that's finite")
+    readings.push((clock_face(from), minutes, Level(shown)))
+  }
+
+  marked = sirens.map(((start, length, _)) => (clock_face(start), Int(length)))
+  visit = visit_with(
+    readings.map(reading => (reading.0[..], reading.1, reading.2)),
+    marked.map(siren => (siren.0[..], siren.1)),
+  )
+
+  result = compare(visit, usual_rules())
+  for step in [Step.interruptions, :periods, :background] { expect result.after(step) != :exceeds }
+}
+
+fn clock_face(minute: Int) -> Text {
+  "{21 + (30 + minute) / 60}:{((30 + minute) % 60).zero_pad(2)}"
+}
