@@ -7,13 +7,18 @@
   is inconclusive. It's within only if every rated period is.
 - **How much of a period has to be measured?** The spec gives no minimum, so one second is enough for
   a finding. The report shows how long each period was rated.
+- **What if an interruption covers only a part of a reading?** Its sound is in the reading's level,
+  and can't be taken out. The reading's other seconds are rated, but a period is inconclusive unless
+  it also exceeds without such readings. So one long reading with a brief interruption never exceeds.
+  Excluding the whole reading would settle more visits, but could drop the premises' own loud spell.
 - **Which "periods" contributed most?** It could mean days and nights, or stretches of time inside
   them. The report ranks both.
 
 ## Rules that must always hold
 1. Every measured second is either excluded or assigned to exactly one rating period.
 2. A gap is never treated as silence. Only the seconds that were measured are rated.
-3. An interruption is never held against the premises, and nothing else is left out.
+3. An interruption is never held against the premises, which only exceed if the readings that weren't
+   interrupted at all show it. Nothing but interruptions is left out.
 4. When the measured level is too close to the background, the finding is inconclusive.
 5. A short loud spell counts for all of its energy, against the limit for the time when it happened.
 6. The old and the new rating start from the same readings, corrected by the city's own module.
@@ -23,7 +28,7 @@
 ## Other rules
 - A period's measured level is rounded to 0.1 dB before the margin is tested and the background is
   subtracted, and so is the rating before it meets the limit. So the report's own numbers give its
-  findings.
+  findings, except that it doesn't show the level without the mixed readings.
 - A rating that equals the limit is within it, and a margin that equals `min_margin` is enough.
 - `min_margin` has to be above 0. The background is always subtracted, however far below it is.
 - The background gets the same meter correction as the readings.
@@ -32,6 +37,8 @@
 - Periods follow the clock in the rules' time zone, whatever offset a time was written with.
 - A period in which every measured second was excluded has no finding. A visit with no rated second
   is inconclusive.
+- The steps from "excluding interruptions" on are each inconclusive if only mixed readings make
+  them exceed.
 - The earlier finding is worked out by the C module, with the user's limit for the time when the
   visit's first reading began. Each reading counts once there, however long it lasted.
 - Weighting by time and averaging energy are one step. So a finding relied on averaging if either

@@ -11,6 +11,7 @@ Of 6 earlier findings, 4 changed, and 1 relied on averaging decibels directly.
 V1: Bottles tipped behind a pub
   Measured 1,200 s: 1,170 s rated and 30 s excluded. Unmeasured gaps: 120 s.
   Levels are in dB, after a meter correction of -2.9.
+  For 90 s of those rated, the level is from a reading that includes an interruption.
 
   Step                      Level  Limit  Finding
   average of decibels        44.0   45.0  within

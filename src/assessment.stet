@@ -8,10 +8,11 @@ import ./rules { Rules }
 import ./timeline { Piece }
 import ./visits { Visit }
 
-// `exposure` and `background` have been corrected.
+// The exposures and `background` have been corrected.
 pub data RatedPeriod {
   period: Period,
   exposure: Exposure,
+  unmixed: Exposure?,  // the part of it from readings that weren't interrupted at all
   background: Decibels?,
   rating: Rating,
   limit: Level,
@@ -49,15 +50,25 @@ pub fn assess(visit: Visit, correction: Correction, rules: Rules) -> Assessment 
     identical(energy_assigned(result.pieces, rated.period, correction), some(rated.exposure.energy))
   }
 
+  spec unmixed_pieces = result.pieces.filter(piece => not piece.is_mixed)
+  claim every rated in result.periods {
+    (rated.unmixed?.seconds else 0) == seconds_assigned(unmixed_pieces, rated.period)
+      and identical(
+        rated.unmixed?.energy,
+        energy_assigned(unmixed_pieces, rated.period, correction),
+      )
+  }
+
   claim every rated in result.periods { rated.limit == limit_in(rated.period, rules) }
 
   claim every rated in result.periods {
-    (rated.finding() == :inconclusive)
-      == not is_clear_of_background(rated, visit, correction, rules)
+    (rated.finding() == :within)
+      == (is_clear_of_background(rated.exposure, rated.period, visit, correction, rules)
+        and not is_over_limit(rated.exposure, rated.period, visit, correction, rules))
   }
 
   claim every rated in result.periods {
-    (rated.finding() == :exceeds) == is_over_limit(rated, visit, correction, rules)
+    (rated.finding() == :exceeds) == is_shown_to_exceed(rated, visit, correction, rules)
   }
 
   claim (result.finding == :exceeds) == any rated in result.periods { rated.finding() == :exceeds }
@@ -68,19 +79,23 @@ pub fn assess(visit: Visit, correction: Correction, rules: Rules) -> Assessment 
   // and is only cleared if every period is.
   claim if result.finding == :exceeds {
     any rated in result.periods {
-      rated.finding() == :exceeds and is_clear_of_background(rated, visit, correction, rules)
+      rated.finding() == :exceeds
+        and is_clear_of_background(rated.exposure, rated.period, visit, correction, rules)
     }
   }
 
   claim if result.finding == :within {
-    every rated in result.periods { is_clear_of_background(rated, visit, correction, rules) }
+    every rated in result.periods {
+      is_clear_of_background(rated.exposure, rated.period, visit, correction, rules)
+    }
   }
 
   pieces = visit.timeline.pieces(rules.schedule)
   totals = tally(pieces, correction)
+  unmixed = tally(pieces.filter(piece => not piece.is_mixed), correction).by_period
   periods = totals.by_period.map((period, exposure) => {
     background = visit.background.during(period.part).map(level => level + correction)
-    rate_period(period, exposure, background, rules)
+    rate_period(period, exposure, unmixed.get(period), background, rules)
   })
 
   finding = findings.overall(periods.map(rated => rated.finding()))
@@ -88,26 +103,39 @@ pub fn assess(visit: Visit, correction: Correction, rules: Rules) -> Assessment 
 }
 
 pub spec fn is_clear_of_background(
-  rated: RatedPeriod,
+  heard: Exposure,
+  period: Period,
   visit: Visit,
   correction: Correction,
   rules: Rules,
 ) -> Bool {
-  background_in(rated.period, visit) is some(level)
-    and rated.exposure.level() >= level + correction + rules.min_margin
+  background_in(period, visit) is some(level)
+    and heard.level() >= level + correction + rules.min_margin
 }
 
-// The period is clear of its background, and is above its limit when that has been taken away.
-pub spec fn is_over_limit(
+// The sound is clear of the period's background, and is above its limit when that's taken away.
+spec fn is_over_limit(
+  heard: Exposure,
+  period: Period,
+  visit: Visit,
+  correction: Correction,
+  rules: Rules,
+) -> Bool {
+  is_clear_of_background(heard, period, visit, correction, rules)
+    and background_in(period, visit) is some(level)
+    and decibels.without_background(heard.level(), level + correction) > limit_in(period, rules)
+}
+
+// The period is over its limit both with its mixed readings and without them.
+pub spec fn is_shown_to_exceed(
   rated: RatedPeriod,
   visit: Visit,
   correction: Correction,
   rules: Rules,
 ) -> Bool {
-  is_clear_of_background(rated, visit, correction, rules)
-    and background_in(rated.period, visit) is some(level)
-    and decibels.without_background(rated.exposure.level(), level + correction)
-      > limit_in(rated.period, rules)
+  is_over_limit(rated.exposure, rated.period, visit, correction, rules)
+    and rated.unmixed is some(unmixed)
+    and is_over_limit(unmixed, rated.period, visit, correction, rules)
 }
 
 spec fn background_in(period: Period, visit: Visit) -> Level? {
@@ -121,13 +149,18 @@ pub spec fn limit_in(period: Period, rules: Rules) -> Level {
 fn rate_period(
   period: Period,
   exposure: Exposure,
+  unmixed: Exposure?,
   background: Decibels?,
   rules: Rules,
 ) -> RatedPeriod {
   claim result.limit == if period.part == :day { rules.day_limit } else { rules.night_limit }
 
-  rating = findings.rate(exposure.level(), background, rules.min_margin)
-  RatedPeriod { period, exposure, background, rating, limit: rules.limit(period.part) }
+  limit = rules.limit(period.part)
+  var rating = findings.rate(exposure.level(), background, rules.min_margin)
+  unmixed_finding =
+    unmixed.map(heard => findings.rate(heard.level(), background, rules.min_margin).finding(limit))
+  if findings.is_in_doubt(rating.finding(limit), unmixed_finding) { rating = :mixed }
+  RatedPeriod { period, exposure, unmixed, background, rating, limit }
 }
 
 data Tally { by_period: Map<Period, Exposure>, excluded_seconds: Int }

@@ -67,14 +67,16 @@ pub fn compare(visit: Visit, rules: Rules) -> Comparison {
   // Nobody is cleared while a period is too close to its background.
   claim if succeeds and result.now() == :within {
     every rated in result.assessment.periods {
-      assessment.is_clear_of_background(rated, visit, result.correction, rules)
+      assessment.is_clear_of_background(
+        rated.exposure, rated.period, visit, result.correction, rules,
+      )
     }
   }
 
-  // A period that's over its limit is never hidden by one that's quiet or inconclusive.
+  // A period that's shown to exceed is never hidden by one that's quiet or inconclusive.
   claim if succeeds {
     (result.now() == :exceeds) == any rated in result.assessment.periods {
-      assessment.is_over_limit(rated, visit, result.correction, rules)
+      assessment.is_shown_to_exceed(rated, visit, result.correction, rules)
     }
   }
 
@@ -85,22 +87,16 @@ pub fn compare(visit: Visit, rules: Rules) -> Comparison {
 
   correction = Legacy.correction(visit.meter)
   assessed = assessment.assess(visit, correction, rules)
-  everything = readings.map(reading => Exposure(reading.level + correction, reading.span.seconds()))
-  uninterrupted = assessed.periods.map(rated => rated.exposure)
-  measured = assessed.periods.map(rated => LevelAndLimit {
-    level: rated.exposure.level(),
-    limit: rated.limit,
-  })
-
+  everything = all_that_was_read(visit, correction)
   outcomes = [
     Outcome {
       step: :earlier,
       finding: if earlier.exceeds { :exceeds } else { :within },
       deciding: LevelAndLimit { level: earlier.average, limit },
     },
-    judge(:energy, as_one(everything, limit)),
-    judge(:interruptions, as_one(uninterrupted, limit)),
-    judge(:periods, highest(measured)),
+    judge(:energy, LevelAndLimit { level: everything.level(), limit }),
+    judge(:interruptions, uninterrupted(assessed, limit)),
+    judge(:periods, highest_measured(assessed)),
     final_outcome(assessed),
   ]
 
@@ -120,12 +116,37 @@ spec fn is_all_that_was_read(all: Exposure, visit: Visit, correction: Correction
     and identical(some(all.energy), decibels.sum_in_order(energies))
 }
 
-fn as_one(exposures: [Exposure], limit: Level) -> LevelAndLimit? {
-  LevelAndLimit { level: (try decibels.total(exposures)).level(), limit }
+fn all_that_was_read(visit: Visit, correction: Correction) -> Exposure {
+  claim is_all_that_was_read(result, visit, correction)
+
+  exposures = visit.timeline.readings.map(
+    reading => Exposure(reading.level + correction, reading.span.seconds())
+  )
+  decibels.total(exposures) else panic("a visit has a reading")
 }
 
-fn highest(levels: [LevelAndLimit]) -> LevelAndLimit? {
-  levels.max_by(one => one.level - one.limit)
+fn uninterrupted(assessed: Assessment, limit: Level) -> LevelAndLimit? {
+  heard = try decibels.total(assessed.periods.map(rated => rated.exposure))
+  unless_in_doubt(heard, decibels.total(assessed.periods.filter_map(rated => rated.unmixed)), limit)
+}
+
+fn highest_measured(assessed: Assessment) -> LevelAndLimit? {
+  highest(
+    assessed.periods.map(rated => unless_in_doubt(rated.exposure, rated.unmixed, rated.limit))
+  )
+}
+
+fn unless_in_doubt(heard: Exposure, unmixed: Exposure?, limit: Level) -> LevelAndLimit? {
+  level = heard.level()
+  unmixed_finding = unmixed.map(exposure => findings.compare(exposure.level(), limit))
+  if findings.is_in_doubt(findings.compare(level, limit), unmixed_finding) { return none }
+  LevelAndLimit { level, limit }
+}
+
+// Returns the level that's highest against its limit. If any is unknown, only an excess decides.
+fn highest(levels: [LevelAndLimit?]) -> LevelAndLimit? {
+  worst = try levels.filter_map(one => one).max_by(one => one.level - one.limit)
+  if levels.has(none) and worst.level <= worst.limit { none } else { worst }
 }
 
 fn judge(step: Step, deciding: LevelAndLimit?) -> Outcome {
@@ -134,13 +155,12 @@ fn judge(step: Step, deciding: LevelAndLimit?) -> Outcome {
 }
 
 fn final_outcome(assessed: Assessment) -> Outcome {
-  ratings = assessed.periods.filter_map(rated => {
+  ratings = assessed.periods.map(rated => {
     :level(level) = rated.rating else return none
     LevelAndLimit { level, limit: rated.limit }
   })
 
-  deciding = if assessed.finding == :inconclusive { none } else { highest(ratings) }
-  Outcome { step: :background, finding: assessed.finding, deciding }
+  Outcome { step: :background, finding: assessed.finding, deciding: highest(ratings) }
 }
 
 pub fn Comparison.after(self, step: Step) -> Finding { @outcomes[Int(step)].finding }

@@ -8,7 +8,7 @@ pub type Finding = within | exceeds | inconclusive
 pub type Margin = Level where it > 0
 
 // The level of the premises alone, or why it can't be known.
-pub type Rating = level(Decibels) | too_close | no_background
+pub type Rating = level(Decibels) | too_close | no_background | mixed
 
 pub fn rate(measured: Decibels, background: Decibels?, min_margin: Margin) -> Rating {
   claim (result is :no_background) == (background is none)
@@ -29,8 +29,14 @@ pub fn Rating.finding(self, limit: Level) -> Finding {
 
   match self {
     :level(level) => compare(level, limit)
-    :too_close | :no_background => :inconclusive
+    :too_close | :no_background | :mixed => :inconclusive
   }
+}
+
+// A reading that was partly interrupted is mixed, and the interruption's sound can't be taken out
+// of it. So an excess is in doubt unless the other readings show one too.
+pub fn is_in_doubt(with_mixed: Finding, without_mixed: Finding?) -> Bool {
+  with_mixed == :exceeds and without_mixed != :exceeds
 }
 
 // Returns a visit's finding from those of its periods.

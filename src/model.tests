@@ -108,8 +108,9 @@ pub fn Case.visits_file(self) -> Text {
 
 const part_names: [Str; 2] = ["day", "night"]
 
-// A measured slot, with its level corrected. `part` is 0 by day and 1 by night.
-data Heard { slot: Int, level: Int, is_interrupted: Bool, part: Int, period: Text }
+// A measured slot, with its level corrected. It's mixed if any slot of its run is interrupted.
+// `part` is 0 by day and 1 by night.
+data Heard { slot: Int, level: Int, is_interrupted: Bool, is_mixed: Bool, part: Int, period: Text }
 
 fn Case.correction(self) -> Int {
   windscreen = if @has_windscreen { 2 } else { 0 }
@@ -126,14 +127,19 @@ fn date_of(local_slot: Int) -> Text {
   "{time.Date.from_day_number(time.DayNumber(local_slot / slots_per_day))}"
 }
 
-fn Case.heard_at(self, slot: Int, level: Int) -> Heard {
+fn Case.is_interrupted(self, slot: Int) -> Bool {
+  @sirens.any(siren => siren.start <= slot < siren.start + siren.length)
+}
+
+fn Case.heard_at(self, slot: Int, level: Int, is_mixed: Bool) -> Heard {
   var dawn = @local_slot(slot)
   while dawn % slots_per_day != @day_starts { dawn -= 1 }
   part = if @local_slot(slot) - dawn < @day_length { 0 } else { 1 }
   Heard {
     slot,
     level: level + @correction(),
-    is_interrupted: @sirens.any(siren => siren.start <= slot < siren.start + siren.length),
+    is_interrupted: @is_interrupted(slot),
+    is_mixed,
     part,
     period: "{part_names[part]} of {date_of(dawn)}",
   }
@@ -143,8 +149,9 @@ fn Case.measured(self) -> List<Heard> {
   var heard = List<Heard>(), slot = 0
   for run in @runs {
     slot += run.gap
+    is_mixed = List.filled_by(run.length, i => @is_interrupted(slot + i)).has(true)
     for _ in 0..run.length {
-      heard.push(@heard_at(slot, run.level))
+      heard.push(@heard_at(slot, run.level, is_mixed))
       slot += 1
     }
   }
@@ -164,20 +171,39 @@ fn tenths_of(mean_power: F64) -> Int { nearest(100.0 * mean_power.ln() / F64(10)
 fn energy(slots: [Heard]) -> F64 { slots.sum(heard => power(heard.level)) }
 fn average(slots: [Heard]) -> Int { tenths_of(energy(slots) / F64(slots.size)) }
 
-fn Case.rating(self, period: [Heard]) -> Int? {
-  background = (try @backgrounds[period[0].part]) + @correction()
+fn Case.less_background(self, period: [Heard]) -> Int? {
+  background = (try @backgrounds[(try period.first()).part]) + @correction()
   if average(period) - background < @min_margin { return none }
   tenths_of(power(average(period)) - power(background))
 }
 
 data Judged { level: Int, limit: Int }
 
+fn unmixed(slots: [Heard]) -> List<Heard> { slots.filter(heard => not heard.is_mixed) }
+
+fn plain_average(slots: [Heard]) -> Int? {
+  if slots.is_empty() { none } else { average(slots) }
+}
+
+// A level above the limit only counts if the slots that aren't mixed give one too.
+fn judge(slots: [Heard], limit: Int, level_of: fn([Heard]) -> Int?) -> Judged? {
+  level = try level_of(slots)
+  if level > limit and (try level_of(unmixed(slots))) <= limit { return none }
+  Judged { level, limit }
+}
+
+fn Case.rating(self, period: [Heard]) -> Judged? {
+  judge(period, @limits[period[0].part], slots => @less_background(slots))
+}
+
 fn finding(judged: Judged?) -> Str {
   Judged { level, limit } = judged else return "inconclusive"
   if level > limit { "exceeds" } else { "within" }
 }
 
-fn worst(all: [Judged]) -> Judged? {
+fn worst(periods: [Judged?]) -> Judged? {
+  all = periods.filter_map(one => one)
+  if all.size < periods.size and all.all(one => one.level <= one.limit) { return none }
   all.first_where(one => all.all(other => other.level - other.limit <= one.level - one.limit))
 }
 
@@ -192,17 +218,12 @@ const step_titles: [Str; 5] = [
 fn Case.steps(self) -> List<Judged?> {
   limit = @limits[@measured()[0].part]
   mean = F64(@runs.sum(run => run.level + @correction())) / F64(@runs.size)
-  by_period =
-    @periods().map(period => Judged { level: average(period), limit: @limits[period[0].part] })
-  ratings = @periods()
-    .filter_map(period => Judged { level: try @rating(period), limit: @limits[period[0].part] })
-  is_settled = ratings.size == by_period.size or ratings.any(one => one.level > one.limit)
   [
     Judged { level: nearest(mean), limit },
     Judged { level: average(@measured()), limit },
-    if @rated().is_empty() { none } else { Judged { level: average(@rated()), limit } },
-    worst(by_period),
-    if is_settled { worst(ratings) } else { none },
+    judge(@rated(), limit, plain_average),
+    worst(@periods().map(period => judge(period, @limits[period[0].part], plain_average))),
+    worst(@periods().map(period => @rating(period))),
   ]
 }
 
@@ -242,10 +263,19 @@ pub fn Case.account_lines(self) -> List<Text> {
   rated = @rated().size
   gaps = seconds(@runs[1..].sum(run => run.gap))
   uses = "{seconds(rated)} rated and {seconds(measured - rated)} excluded"
-  [
+  var lines: List<Text> = [
     "Measured {seconds(measured)}: {uses}. Unmeasured gaps: {gaps}.",
     "Levels are in dB, after a meter correction of {db(@correction())}.",
   ]
+
+  mixed = @rated().count(heard => heard.is_mixed)
+  if mixed > 0 {
+    lines.push(
+      "For {seconds(mixed)} of those rated, the level is from a reading that includes an interruption."
+    )
+  }
+
+  lines
 }
 
 pub fn Case.interruption_lines(self) -> List<Text> {
@@ -267,8 +297,10 @@ pub fn Case.period_rows(self) -> List<Ranked> {
   @periods().map(period => {
     limit = @limits[period[0].part]
     background = @backgrounds[period[0].part].map(level => db(level + @correction()))
-    verdict = if @rating(period) is some(level) {
-      "{db(level)} {db(limit)} {finding(Judged { level, limit })}"
+    verdict = if @rating(period) is some(rating) {
+      "{db(rating.level)} {db(limit)} {finding(rating)}"
+    } else if @less_background(period) is not none {
+      "- {db(limit)} inconclusive (an interruption may be the cause)"
     } else if background is none {
       "- {db(limit)} inconclusive (no background was measured)"
     } else {

@@ -50,7 +50,7 @@ pub fn details(compared: ComparedVisit, schedule: Schedule, top: Size) -> Text {
   ComparedVisit { visit, comparison: result } = compared
   heading = if visit.complaint.is_blank() { visit.id } else { "{visit.id}: {visit.complaint}" }
   sections = [
-    accounts(visit, result),
+    accounts(visit, result) + mixed_warning(result.assessment),
     steps_table(result),
     periods_table(result.assessment),
     spells_table(result, schedule, top),
@@ -71,6 +71,12 @@ fn accounts(visit: Visit, result: Comparison) -> Text {
     Levels are in dB, after a meter correction of {result.correction}.
 
     """
+}
+
+fn mixed_warning(assessed: Assessment) -> Text {
+  mixed = assessed.periods.sum(rated => rated.exposure.seconds - (rated.unmixed?.seconds else 0))
+  if mixed == 0 { return "" }
+  "For {seconds(mixed)} of those rated, the level is from a reading that includes an interruption.\n"
 }
 
 fn steps_table(result: Comparison) -> Text {
@@ -113,6 +119,7 @@ fn finding_with_reason(rated: RatedPeriod) -> Text {
     :level(_) => ""
     :too_close => " (too close to the background)"
     :no_background => " (no background was measured)"
+    :mixed => " (an interruption may be the cause)"
   }
 
   "{rated.finding().name}{reason}"

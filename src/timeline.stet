@@ -59,8 +59,9 @@ pub fn Timeline.gap_seconds(self) -> Int {
 // An excluded piece has the position of its interruption in the timeline.
 pub type Use = rated(Period) | excluded(Size)
 
-// A part of one reading whose seconds all count toward the same thing.
-pub data Piece { span: Span, level: Level, use: Use }
+// A part of one reading whose seconds all count toward the same thing. A reading is mixed if any
+// of it was interrupted. Its level then has the interruption's sound in it, in every piece.
+pub data Piece { span: Span, level: Level, is_mixed: Bool, use: Use }
 
 pub fn Piece.exposure(self, correction: Decibels) -> Exposure {
   Exposure(@level + correction, @span.seconds())
@@ -74,9 +75,9 @@ pub fn Timeline.pieces(self, schedule: Schedule) -> List<Piece> {
   // No measured second is lost.
   claim seconds_in(result) == seconds_read(@readings)
 
-  // Nothing is made up for a gap.
+  // Nothing is made up for a gap, and a piece is mixed just when its reading is.
   claim every piece in result {
-    any reading in @readings { piece.is_part_of(reading) }
+    any reading in @readings { piece.is_part_of(reading, @interruptions) }
   }
 
   claim every piece in result { piece.is_used_rightly(@interruptions, schedule) }
@@ -85,24 +86,44 @@ pub fn Timeline.pieces(self, schedule: Schedule) -> List<Piece> {
   var ended = 0  // The interruptions before this position are over.
   for at, reading in @readings {
     invariant seconds_in(pieces) == seconds_read(@readings[..at])
+    invariant every piece in pieces {
+      any source in @readings { piece.is_part_of(source, @interruptions) }
+    }
+
+    invariant at == @readings.size
+      or every i in 0..ended { @interruptions[i].span.end <= @readings[at].span.start }
 
     var start = reading.span.start
+    ended = first_unfinished(@interruptions, ended, start)
+    is_mixed = @interruptions.get(ended) is some(next) and next.span.start < reading.span.end
+    prove is_mixed == not reading.span.is_clear_of_all(@interruptions)
+
     while start < reading.span.end {
+      invariant every piece in pieces {
+        any source in @readings { piece.is_part_of(source, @interruptions) }
+      }
+
       invariant every piece in pieces { piece.is_used_rightly(@interruptions, schedule) }
       invariant seconds_in(pieces) == seconds_read(@readings[..at]) + start - reading.span.start
       invariant every piece in pieces { piece.span.end <= start }
       invariant every i in 0..ended { @interruptions[i].span.end <= start }
 
-      while ended < @interruptions.size and @interruptions[ended].span.end <= start { ended += 1 }
-
+      ended = first_unfinished(@interruptions, ended, start)
       (use, until) = use_from(start, @interruptions, ended, schedule)
       end = Instant(min(until, reading.span.end))
-      pieces.push(Piece { span: Span { start, end }, level: reading.level, use })
+      pieces.push(Piece { span: Span { start, end }, level: reading.level, is_mixed, use })
       start = end
     }
   }
 
   pieces
+}
+
+// Returns the position of the first interruption, at `from` or later, that isn't over by `now`.
+fn first_unfinished(interruptions: [Interruption], from: Size, now: Instant) -> Size {
+  var at = from
+  while at < interruptions.size and interruptions[at].span.end <= now { at += 1 }
+  at
 }
 
 // Returns what the second at `start` counts toward, and until when that holds. `next` is the
@@ -144,14 +165,20 @@ spec fn Span.is_inside(self, other: Span) -> Bool { other.start <= @start and @e
 
 spec fn Span.is_clear_of(self, other: Span) -> Bool { @end <= other.start or other.end <= @start }
 
+spec fn Span.is_clear_of_all(self, interruptions: [Interruption]) -> Bool {
+  every interruption in interruptions { @is_clear_of(interruption.span) }
+}
+
 spec fn Span.is_during(self, period: Period, schedule: Schedule) -> Bool {
   every second: Instant {
     if @start <= second < @end { schedule.period_at(second) == period }
   }
 }
 
-spec fn Piece.is_part_of(self, reading: Reading) -> Bool {
-  @span.is_inside(reading.span) and @level == reading.level
+spec fn Piece.is_part_of(self, reading: Reading, interruptions: [Interruption]) -> Bool {
+  @span.is_inside(reading.span)
+    and @level == reading.level
+    and @is_mixed == not reading.span.is_clear_of_all(interruptions)
 }
 
 // An excluded piece is wholly interrupted. A rated one isn't interrupted at all, and each of its
@@ -159,7 +186,6 @@ spec fn Piece.is_part_of(self, reading: Reading) -> Bool {
 spec fn Piece.is_used_rightly(self, interruptions: [Interruption], schedule: Schedule) -> Bool {
   match @use {
     :excluded(at) => at < interruptions.size and @span.is_inside(interruptions[at].span)
-    :rated(period) => @span.is_during(period, schedule)
-      and every interruption in interruptions { @span.is_clear_of(interruption.span) }
+    :rated(period) => @span.is_during(period, schedule) and @span.is_clear_of_all(interruptions)
   }
 }
