@@ -39,6 +39,24 @@ test "a gap of one second ends a spell" {
   expect spells_of(visit) == ["12:00 1 50.0", "12:01 1 50.0"]
 }
 
+// Returns a visit from noon, with a reading for each second.
+fn logged_each_second(levels: [Level]) -> Visit {
+  noon = helpers.instant("2026-06-12T12:00:00Z")
+  readings = List.filled_by(levels.size, at => Reading {
+    span: Span { start: Instant(noon + at), end: Instant(noon + at + 1) },
+    level: levels[at],
+  })
+
+  Visit { ..visit_with([("12:00", 1, 50)]), timeline: Timeline(readings, []) }
+}
+
+test "twenty minutes of barking outrank the quiet before and after" {
+  levels =
+    List.filled_by(3600, at => Level(if 600 <= at <= 1800 and at % 2 == 0 { 70 } else { 45 }))
+  expect spells_of(logged_each_second(levels)).first_items(3)
+    == ["12:10 20 67.0", "12:30 29 45.0", "12:00 10 45.0"]
+}
+
 test "a period's spells add up to the period" (levels: [Level; 4]) {
   visit = visit_with(
     [
