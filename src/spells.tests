@@ -57,6 +57,33 @@ test "twenty minutes of barking outrank the quiet before and after" {
     == ["12:10 20 67.0", "12:30 29 45.0", "12:00 10 45.0"]
 }
 
+type Quiet = Level where 30 <= it <= 50
+type Rise = Level where 20 <= it <= 40
+type Burst = Int where 1 <= it <= 5
+type Lull = Int where 1 <= it < 60
+type Offset = Int where 0 <= it <= 1200
+
+test "a noise that keeps coming back is reported as one spell, from its first burst to its last" (
+  quiet: Quiet,
+  rise: Rise,
+  burst: Burst,
+  lull: Lull,
+  from: Offset,
+  about: Offset,
+) {
+  cycle = burst + lull
+  lasts = about / cycle * cycle + burst
+  visit = logged_each_second(List.filled_by(3600, at => {
+    is_noisy = from <= at < from + lasts and (at - from) % cycle < burst
+    Level(if is_noisy { quiet + rise } else { quiet })
+  }))
+
+  spells = ranked(assessment.assess(visit, 0, usual_rules()), 0).values()[0]
+  start = visit.timeline.readings[from].span.start
+  expect spells.first_items(3)
+    .any(spell => spell.start == start and spell.exposure.seconds == lasts)
+}
+
 test "a period's spells add up to the period" (levels: [Level; 4]) {
   visit = visit_with(
     [
