@@ -12,7 +12,8 @@
   it also exceeds without such readings. So one long reading with a brief interruption never exceeds.
   Excluding the whole reading would settle more visits, but could drop the premises' own loud spell.
 - **Which "periods" contributed most?** It could mean days and nights, or stretches of time inside
-  them. The report ranks both.
+  them. The report ranks both. Bangs that are a minute or more apart are separate spells, so a long
+  quiet stretch can outrank each of them. The minute is our choice.
 
 ## Rules that must always hold
 1. Every measured second is either excluded or assigned to exactly one rating period.
@@ -46,7 +47,9 @@
 - With several periods, a step shows the level that's highest against its limit. If several tie, it
   shows the earliest.
 - A spell is an unbroken run of rated seconds in one period that are all louder than the period's
-  measured level, or all no louder. Shares of energy are of what was measured, background included.
+  measured level, or all no louder. Two loud spells and the lull between them are one, if the lull is
+  under a minute, and each of the two is still louder than that level when it's averaged with the lull.
+- Shares of energy are of what was measured, background included.
 - Periods or spells with the same energy may be listed in either order.
 - A second that several interruptions cover is listed under the one that started first.
 - A mistake in any visit, or a field that isn't known, stops the run before anything is printed.

@@ -316,7 +316,7 @@ pub fn Case.period_rows(self) -> List<Ranked> {
   })
 }
 
-// These are in time order.
+// These are in time order. A slot is too long to be a lull inside a loud spell.
 pub fn Case.spell_rows(self, name: Str) -> List<Ranked> {
   period = @rated().filter(heard => heard.period == name)
   level = average(period)

@@ -1,13 +1,17 @@
 // Finds the stretches of time that gave a period most of its energy.
 
 import ./assessment { Assessment }
-import ./decibels { Exposure }
+import ./decibels { Decibels, Exposure }
 import ./legacy { Correction }
 import ./periods { Instant, Period }
 
 // An unbroken run of rated seconds in one period, which are all louder than the period's measured
-// level, or else all no louder. So a loud event is one spell, however often the meter logged it.
+// level, or else all no louder. But a loud spell may have short lulls in it, so that barking or a
+// beat is one spell even if the meter logged every second.
 pub data Spell { start: Instant, exposure: Exposure, is_loud: Bool }
+
+// Loud spells that are this far apart are separate events, however loud they are.
+const long_lull_seconds = 60
 
 fn Spell.end(self) -> Int { @start + @exposure.seconds }
 
@@ -25,7 +29,9 @@ pub fn ranked(assessed: Assessment, correction: Correction) -> Map<Period, List<
       is_loud: piece.level + correction > average,
     }
 
-    join_or_push(edit by_period.get_or_insert(period, []), spell)
+    edit so_far = by_period.get_or_insert(period, [])
+    join_or_push(edit so_far, spell)
+    join_across_lulls(edit so_far, average)
   }
 
   for _, edit spells in by_period { spells.sort_by(spell => -spell.exposure.energy) }
@@ -41,4 +47,23 @@ fn join_or_push(edit spells: List<Spell>, next: Spell) {
   } else {
     spells.push(next)
   }
+}
+
+// A spell that grows may outweigh an earlier lull too, so this works back from the latest.
+fn join_across_lulls(edit spells: List<Spell>, average: Decibels) {
+  while spells.last_items(3) is [before, lull, after]
+      and is_one_event(before, lull, after, average) {
+    joined = Spell { ..before, exposure: before.exposure.plus(lull.exposure).plus(after.exposure) }
+    spells.truncate(spells.size - 3)
+    spells.push(joined)
+  }
+}
+
+// Each side has to outweigh the lull, or a bang would be lost in the jitter of a steady noise.
+fn is_one_event(before: Spell, lull: Spell, after: Spell, average: Decibels) -> Bool {
+  not lull.is_loud
+    and lull.exposure.seconds < long_lull_seconds
+    and before.end() == lull.start
+    and lull.end() == after.start
+    and [before, after].all(side => side.exposure.plus(lull.exposure).level() > average)
 }

@@ -1,6 +1,6 @@
 import ./decibels { Decibels, Level }
 import ./helpers { usual_rules, visit_with }
-import ./timeline { Reading, Span, Timeline }
+import ./timeline { Interruption, Reading, Span, Timeline }
 import ./visits { Visit }
 
 // Returns each spell's start, minutes and level, a period at a time.
@@ -82,6 +82,52 @@ test "a noise that keeps coming back is reported as one spell, from its first bu
   start = visit.timeline.readings[from].span.start
   expect spells.first_items(3)
     .any(spell => spell.start == start and spell.exposure.seconds == lasts)
+}
+
+// Returns the seconds of the spell with the most energy.
+fn top_seconds(visit: Visit) -> Int {
+  ranked(assessment.assess(visit, 0, usual_rules()), 0).values()[0][0].exposure.seconds
+}
+
+// Returns an hour at 45 dB, but for these seconds and their levels.
+fn with_bangs(bangs: [(Int, Level)]) -> Visit {
+  var levels = List.filled(3600, Level(45))
+  for (at, level) in bangs { levels[at] = level }
+  logged_each_second(levels)
+}
+
+test "bangs with a minute between them are separate spells" {
+  expect top_seconds(with_bangs([(100, 100), (160, 100)])) == 61
+  expect top_seconds(with_bangs([(100, 100), (161, 100)])) == 1
+}
+
+test "a bang isn't joined to a sound that's too weak to outweigh the lull" {
+  expect top_seconds(with_bangs([(100, 100), (each(70, 130), 70)])) == 1
+}
+
+test "sounds that outweigh a lull only together are joined across it" {
+  expect top_seconds(with_bangs([(100, 100), (130, 77), (132, 77)])) == 33
+}
+
+test "a lull that's partly interrupted still ends a spell" {
+  visit = with_bangs([(100, 100), (110, 100)])
+  siren = Interruption { span: visit.timeline.readings[each(101, 105, 109)].span, reason: "" }
+  expect top_seconds(Visit { ..visit, timeline: Timeline(visit.timeline.readings, [siren]) }) == 1
+}
+
+test "spells cover each second once, however they're joined" (first: Level, rest: List<Level>) {
+  visit = logged_each_second(rest + [first])
+  assessed = assessment.assess(visit, 0, usual_rules())
+  spells = ranked(assessed, 0).values()[0].sorted_by(spell => spell.start)
+  var next: Int = visit.timeline.readings[0].span.start
+  for spell in spells {
+    expect spell.start == next
+    next = spell.end()
+  }
+
+  whole = assessed.periods[0].exposure
+  expect spells.sum(spell => spell.exposure.seconds) == whole.seconds
+  expect (spells.sum(spell => spell.exposure.energy) / whole.energy - 1.0).abs() < 1e-12
 }
 
 test "a period's spells add up to the period" (levels: [Level; 4]) {
