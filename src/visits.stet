@@ -80,17 +80,20 @@ data VisitEntry {
 
 VisitEntry is Json
 
+// Nothing that the inspector recorded is dropped, and nothing is made up.
+spec fn VisitEntry.is_kept_in(self, visit: Visit) -> Bool {
+  visit.id == @id
+    and visit.meter == @meter
+    and visit.background == @background
+    and is_permutation(visit.timeline.readings, @readings.map(entry => entry.reading()))
+    and is_permutation(
+      visit.timeline.interruptions,
+      @interruptions.map(entry => entry.interruption()),
+    )
+}
+
 fn VisitEntry.visit(self) -> Visit {
-  // Nothing that the inspector recorded is dropped, and nothing is made up.
-  claim if succeeds {
-    result.meter == @meter
-      and result.background == @background
-      and is_permutation(result.timeline.readings, @readings.map(entry => entry.reading()))
-      and is_permutation(
-        result.timeline.interruptions,
-        @interruptions.map(entry => entry.interruption()),
-      )
-  }
+  claim if succeeds { @is_kept_in(result) }
 
   readings = @readings.map(entry => entry.reading())
   interruptions = @interruptions.map(entry => entry.interruption())
@@ -109,6 +112,13 @@ fn VisitEntry.visit(self) -> Visit {
 
 pub fn parse(source: [u8]) -> List<Visit> {
   claim if succeeds { result.all_distinct(visit => visit.id) }
+
+  // Every entry becomes a visit, in the order of the file.
+  claim if succeeds {
+    last json.decode_strict<List<VisitEntry>> returned entries
+      and result.size == entries.size
+      and every at, entry in entries { entry.is_kept_in(result[at]) }
+  }
 
   var visits = List<Visit>(), ids = Set<Text>()
   for entry in json.decode_strict<List<VisitEntry>>(source) {
