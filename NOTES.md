@@ -2,15 +2,27 @@
 
 ## Open questions about the spec
 - **Is a level that's close to the background, but under the limit, inconclusive?** The source can't
-  be over the limit then. The spec makes no exception, so it's inconclusive.
+  be over the limit then. The spec makes no exception, so it's inconclusive, even at 32 dB
+  against a limit of 55.
 - **What does a visit get when its periods disagree?** It exceeds if any period does, even if another
   is inconclusive. It's within only if every rated period is.
 - **How much of a period has to be measured?** The spec gives no minimum, so one second is enough for
-  a finding. The report shows how long each period was rated.
+  a finding. An hour at 50 dB that runs one second into the night exceeds, and an hour with only one
+  uninterrupted second can be within. The report shows how long each period was rated.
+- **What if a reading runs from day into night?** It's taken to be steady, so both get its level.
+  Music that stops at 22:00, in a reading from 21:50 to 22:05, can then make the night exceed. Such an
+  excess could be inconclusive, as it is for an interruption below.
 - **What if an interruption covers only a part of a reading?** Its sound is in the reading's level,
   and can't be taken out. The reading's other seconds are rated, but a period is inconclusive unless
   it also exceeds without such readings. So one long reading with a brief interruption never exceeds.
   Excluding the whole reading would settle more visits, but could drop the premises' own loud spell.
+- **When did a finding rely on averaging?** We change the average first, and nothing else. So it's
+  "no" if the average hid a loud spell that's only over the night's limit, in a visit that began by
+  day. It's "yes" if the average hid only a siren, or if weighting by time would have been enough.
+  Changing the average last would list other visits.
+- **Should the measured level be rounded before the background is subtracted?** It is, so that the
+  report can be checked by hand. With a background of 54.8, 57.949 dB is rated 55.0 and not 55.1. The
+  error grows if `min_margin` is below 3.
 - **Which "periods" contributed most?** It could mean days and nights, or stretches of time inside
   them. The report ranks both. Bangs that are a minute or more apart are separate spells, so a long
   quiet stretch can outrank each of them. The minute is our choice.
@@ -21,7 +33,8 @@
 3. An interruption is never held against the premises, which only exceed if the readings that weren't
    interrupted at all show it. Nothing but interruptions is left out.
 4. When the measured level is too close to the background, the finding is inconclusive.
-5. A short loud spell counts for all of its energy, against the limit for the time when it happened.
+5. A short loud spell counts for all of its energy, against the limit for the time when it happened,
+   as far as the readings show that.
 6. The old and the new rating start from the same readings, corrected by the city's own module.
 7. An earlier finding is said to have relied on averaging decibels only if changing the average, and
    nothing else, changes it.
