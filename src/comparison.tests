@@ -85,6 +85,14 @@ test "a siren in a part of a reading doesn't make the premises exceed" {
   expect result.now() == :inconclusive and result.changed_by() == :interruptions
 }
 
+// The bar plays at 54 dB until 22:00, and then it's 38.
+test "music that stops at the curfew doesn't exceed the night's limit" {
+  visit = visit_with([("21:35", 15, 54), ("21:50", 15, 52.3), ("22:05", 15, 38)])
+  result = compare(visit, usual_rules())
+  expect result.now() == :inconclusive and result.changed_by() == :periods
+  expect result.levels() == [48.1, 51.5, 51.5, none, none]
+}
+
 type Check = Level where 92 <= it <= 96
 
 test "the old and the new agree on a steady noise, whatever the meter's corrections" (
