@@ -1,6 +1,7 @@
 // These tests call the real C module.
-import ./helpers { usual_rules, visit_with }
+import ./helpers { schedule_in, usual_hours, usual_rules, visit_with }
 import ./legacy { Meter, Position }
+import ./periods { Hours }
 import ./visits { Background }
 
 fn Comparison.levels(self) -> List<Decibels?> { @outcomes.map(outcome => outcome.deciding?.level) }
@@ -122,16 +123,12 @@ type Minutes = Int where 1 <= it <= 12
 type Own = Level where 30 <= it <= 45
 type Other = Level where 30 <= it <= 110
 
-// The sound is made up a minute at a time from 21:30, and the meter logs its average. The premises
-// are never above either limit, and anything louder is marked as an interruption.
-test "interruptions never make quiet premises exceed, however the meter's readings fall" (
-  premises: [Own; 60],
-  sirens: List<(Minute, Minutes, Other)>,
-  logged_every: Minutes,
-) {
+// Returns what a meter would log from 21:30, given the premises' level in each minute and the
+// sirens, which are marked as interruptions.
+fn logged(premises: [Level], sirens: [(Minute, Minutes, Other)], logged_every: Minutes) -> Visit {
   var readings = List<(Text, Int, Level)>()
-  for from in 0..60 by logged_every {
-    minutes = min(logged_every, 60 - from)
+  for from in 0..premises.size by logged_every {
+    minutes = min(logged_every, premises.size - from)
     var heard = List<Exposure>()
     for minute in from..from + minutes {
       heard.push(Exposure(premises[minute], 1))
@@ -146,15 +143,50 @@ test "interruptions never make quiet premises exceed, however the meter's readin
   }
 
   marked = sirens.map(((start, length, _)) => (clock_face(start), Int(length)))
-  visit = visit_with(
+  visit_with(
     readings.map(reading => (reading.0[..], reading.1, reading.2)),
     marked.map(siren => (siren.0[..], siren.1)),
   )
-
-  result = compare(visit, usual_rules())
-  for step in [Step.interruptions, :periods, :background] { expect result.after(step) != :exceeds }
 }
 
 fn clock_face(minute: Int) -> Text {
   "{21 + (30 + minute) / 60}:{((30 + minute) % 60).zero_pad(2)}"
+}
+
+// The premises are never above either limit, and anything louder is marked as an interruption.
+test "interruptions never make quiet premises exceed, however the meter's readings fall" (
+  premises: [Own; 60],
+  sirens: List<(Minute, Minutes, Other)>,
+  logged_every: Minutes,
+) {
+  result = compare(logged(premises.map(own => Level(own)), sirens, logged_every), usual_rules())
+  for step in [Step.interruptions, :periods, :background] { expect result.after(step) != :exceeds }
+}
+
+type Limit = Level where 35 <= it <= 70
+type Leeway = Level where it <= 5
+
+// Either limit may be the lower, and the hour has either the start of the night or of the day.
+test "premises that keep to the limit of each minute never exceed, however the readings fall" (
+  day_limit: Limit,
+  night_limit: Limit,
+  is_dawn: Bool,
+  leeway: [Leeway; 60],
+  sirens: List<(Minute, Minutes, Other)>,
+  logged_every: Minutes,
+) {
+  hours = if is_dawn {
+    Hours { day_starts: 22 * 3600, night_starts: 7 * 3600 }
+  } else {
+    usual_hours
+  }
+
+  rules = Rules { ..usual_rules(), schedule: schedule_in("UTC", hours), day_limit, night_limit }
+  premises = List.filled_by(60, minute => {
+    is_day = (minute < 30) != is_dawn
+    Level((if is_day { day_limit } else { night_limit }) - leeway[minute])
+  })
+
+  result = compare(logged(premises, sirens, logged_every), rules)
+  for step in [Step.periods, :background] { expect result.after(step) != :exceeds }
 }
