@@ -9,9 +9,11 @@
 - **How much of a period has to be measured?** The spec gives no minimum, so one second is enough for
   a finding. An hour at 50 dB that runs one second into the night exceeds, and an hour with only one
   uninterrupted second can be within. The report shows how long each period was rated.
-- **What if a reading runs from day into night?** It's taken to be steady, so both get its level.
-  Music that stops at 22:00, in a reading from 21:50 to 22:05, can then make the night exceed. Such an
-  excess could be inconclusive, as it is for an interruption below.
+- **What if a period exceeds without its mixed readings, but not with just the partly interrupted ones
+  left out?** Take a night with 50 minutes at 38 dB from a reading that began by day, 5 minutes at 70
+  with a siren in them, and 5 at 49. It's over 45 with all three, and with only the last. But it's the
+  siren that puts it over, since the two that weren't interrupted are at 41.1. Rule 3 forbids that, so
+  it's inconclusive, although its rating without mixed readings is over the limit.
 - **What if an interruption covers only a part of a reading?** Its sound is in the reading's level,
   and can't be taken out. The reading's other seconds are rated, but a period is inconclusive unless
   it also exceeds without such readings. So one long reading with a brief interruption never exceeds.
@@ -31,13 +33,15 @@
 1. Every measured second is either excluded or assigned to exactly one rating period.
 2. A gap is never treated as silence. Only the seconds that were measured are rated.
 3. An interruption is never held against the premises, which only exceed if the readings that weren't
-   interrupted at all show it. Nothing but interruptions is left out.
+   interrupted at all show it. Nothing but interruptions is excluded.
 4. When the measured level is too close to the background, the finding is inconclusive.
 5. A short loud spell counts for all of its energy, against the limit for the time when it happened,
    as far as the readings show that.
 6. The old and the new rating start from the same readings, corrected by the city's own module.
 7. An earlier finding is said to have relied on averaging decibels only if changing the average, and
-   nothing else, changes it.
+   nothing else, changes it. Whether a reading is mixed makes no difference to that, or to the earlier
+   finding.
+8. A period exceeds only if its readings that aren't mixed show it.
 
 ## Other rules
 - A period's measured level is rounded to 0.1 dB before the margin is tested and the background is
@@ -52,7 +56,12 @@
 - A period in which every measured second was excluded has no finding. A visit with no rated second
   is inconclusive.
 - The steps from "excluding interruptions" on are each inconclusive if only mixed readings make
-  them exceed.
+  them exceed. In "excluding interruptions", and in the line "For 840 s of those rated…", only the
+  partly interrupted ones count.
+- A reading that only starts or ends at the boundary of day and night isn't mixed.
+- If mixed readings make a period inconclusive, the reason is "an interruption may be the cause" when
+  any of its rated seconds is from a partly interrupted reading. Otherwise it's "the day's sound may be
+  the cause" for a night, and "the night's sound may be the cause" for a day.
 - The earlier finding is worked out by the C module, with the user's limit for the time when the
   visit's first reading began. Each reading counts once there, however long it lasted.
 - Weighting by time and averaging energy are one step. So a finding relied on averaging if either

@@ -12,13 +12,19 @@ import ./visits { Visit }
 pub data RatedPeriod {
   period: Period,
   exposure: Exposure,
-  unmixed: Exposure?,  // the part of it from readings that weren't interrupted at all
+  uninterrupted: Exposure?,  // the part of it from readings that weren't interrupted at all
+  unmixed: Exposure?,  // the part of that from readings that aren't mixed in the other way either
   background: Decibels?,
   rating: Rating,
   limit: Level,
 }
 
 pub fn RatedPeriod.finding(self) -> Finding { @rating.finding(@limit) }
+
+// Returns how many of its seconds are from readings that were partly interrupted.
+pub fn RatedPeriod.partly_interrupted_seconds(self) -> Int {
+  @exposure.seconds - (@uninterrupted?.seconds else 0)
+}
 
 // `periods` has those in which a second was rated, from the earliest.
 pub data Assessment {
@@ -50,13 +56,14 @@ pub fn assess(visit: Visit, correction: Correction, rules: Rules) -> Assessment 
     identical(energy_assigned(result.pieces, rated.period, correction), some(rated.exposure.energy))
   }
 
-  spec unmixed_pieces = result.pieces.filter(piece => not piece.is_mixed)
+  spec uninterrupted_pieces = result.pieces.filter(piece => not piece.has_interruption)
   claim every rated in result.periods {
-    (rated.unmixed?.seconds else 0) == seconds_assigned(unmixed_pieces, rated.period)
-      and identical(
-        rated.unmixed?.energy,
-        energy_assigned(unmixed_pieces, rated.period, correction),
-      )
+    is_total(rated.uninterrupted, uninterrupted_pieces, rated.period, correction)
+  }
+
+  spec unmixed_pieces = result.pieces.filter(piece => not is_mixed(piece, rules))
+  claim every rated in result.periods {
+    is_total(rated.unmixed, unmixed_pieces, rated.period, correction)
   }
 
   claim every rated in result.periods { rated.limit == limit_in(rated.period, rules) }
@@ -92,14 +99,28 @@ pub fn assess(visit: Visit, correction: Correction, rules: Rules) -> Assessment 
 
   pieces = visit.timeline.pieces(rules.schedule)
   totals = tally(pieces, correction)
-  unmixed = tally(pieces.filter(piece => not piece.is_mixed), correction).by_period
+  uninterrupted = tally(pieces.filter(piece => not piece.has_interruption), correction).by_period
+  unmixed = tally(pieces.filter(piece => not is_mixed(piece, rules)), correction).by_period
   periods = totals.by_period.map((period, exposure) => {
     background = visit.background.during(period.part).map(level => level + correction)
-    rate_period(period, exposure, unmixed.get(period), background, rules)
+    rate_period(period, exposure, uninterrupted.get(period), unmixed.get(period), background, rules)
   })
 
   finding = findings.overall(periods.map(rated => rated.finding()))
   Assessment { pieces, periods, excluded_seconds: totals.excluded_seconds, finding }
+}
+
+// A reading that has both a day and a night in it is only mixed under the lower of their limits.
+fn is_mixed(piece: Piece, rules: Rules) -> Bool {
+  claim result
+    == (piece.has_interruption
+      or (piece.has_day_and_night
+        and piece.use is :rated(period)
+        and limit_in(period, rules) < max(rules.day_limit, rules.night_limit)))
+
+  if piece.has_interruption { return true }
+  :rated(Period { part, .. }) = piece.use else return false
+  piece.has_day_and_night and rules.limit(part) < rules.limit(part.other())
 }
 
 pub spec fn is_clear_of_background(
@@ -126,7 +147,8 @@ spec fn is_over_limit(
     and decibels.without_background(heard.level(), level + correction) > limit_in(period, rules)
 }
 
-// The period is over its limit both with its mixed readings and without them.
+// The period is over its limit with all of its readings, without those that were partly
+// interrupted, and without any that are mixed.
 pub spec fn is_shown_to_exceed(
   rated: RatedPeriod,
   visit: Visit,
@@ -134,6 +156,8 @@ pub spec fn is_shown_to_exceed(
   rules: Rules,
 ) -> Bool {
   is_over_limit(rated.exposure, rated.period, visit, correction, rules)
+    and rated.uninterrupted is some(uninterrupted)
+    and is_over_limit(uninterrupted, rated.period, visit, correction, rules)
     and rated.unmixed is some(unmixed)
     and is_over_limit(unmixed, rated.period, visit, correction, rules)
 }
@@ -149,6 +173,7 @@ pub spec fn limit_in(period: Period, rules: Rules) -> Level {
 fn rate_period(
   period: Period,
   exposure: Exposure,
+  uninterrupted: Exposure?,
   unmixed: Exposure?,
   background: Decibels?,
   rules: Rules,
@@ -157,10 +182,18 @@ fn rate_period(
 
   limit = rules.limit(period.part)
   var rating = findings.rate(exposure.level(), background, rules.min_margin)
-  unmixed_finding =
-    unmixed.map(heard => findings.rate(heard.level(), background, rules.min_margin).finding(limit))
-  if findings.is_in_doubt(rating.finding(limit), unmixed_finding) { rating = :mixed }
-  RatedPeriod { period, exposure, unmixed, background, rating, limit }
+  is_in_doubt = findings.is_in_doubt(
+    rating.finding(limit),
+    rating_of(uninterrupted, background, rules)?.finding(limit),
+    rating_of(unmixed, background, rules)?.finding(limit),
+  )
+
+  if is_in_doubt { rating = :mixed }
+  RatedPeriod { period, exposure, uninterrupted, unmixed, background, rating, limit }
+}
+
+fn rating_of(heard: Exposure?, background: Decibels?, rules: Rules) -> Rating? {
+  findings.rate((try heard).level(), background, rules.min_margin)
 }
 
 data Tally { by_period: Map<Period, Exposure>, excluded_seconds: Int }
@@ -195,6 +228,17 @@ fn tally(pieces: [Piece], correction: Correction) -> Tally {
   }
 
   Tally { by_period, excluded_seconds }
+}
+
+// `heard` has the seconds and the energy of just those pieces that are in the period.
+spec fn is_total(
+  heard: Exposure?,
+  pieces: [Piece],
+  period: Period,
+  correction: Correction,
+) -> Bool {
+  (heard?.seconds else 0) == seconds_assigned(pieces, period)
+    and identical(heard?.energy, energy_assigned(pieces, period, correction))
 }
 
 spec fn seconds_tallied(by_period: Map<Period, Exposure>, period: Period) -> Int {

@@ -37,13 +37,46 @@ test "an interruption that only touches a reading's ends doesn't make it mixed" 
   expect assessed(visit_with([("12:00", 5, 60)], [("11:59", 1), ("12:05", 1)])).finding == :exceeds
 }
 
+test "a reading with both a day and a night is mixed only under the lower limit" {
+  visit = visit_with([(each("21:00", "06:00"), 120, 70)])
+  (day_limit, night_limit): (Level, Level) = each((55, 45), (45, 55), (45, 45))
+  for rated in assess(visit, 0, Rules { ..usual_rules(), day_limit, night_limit }).periods {
+    is_lower = rated.limit < max(day_limit, night_limit)
+    expect rated.exposure.seconds == 3600
+    expect rated.rating == if is_lower { :mixed } else { :level(70) }
+  }
+}
+
+test "a reading that only starts or ends at the boundary isn't mixed" {
+  expect assessed(visit_with([(each("22:00", "06:45"), 15, 52)])).ratings() == [:level(52)]
+}
+
+test "a reading that starts and ends at night is mixed if it has a day in between" {
+  expect assessed(visit_with([("06:00", 17 * 60, 50)])).ratings() == [:mixed, :level(50), :mixed]
+}
+
+test "a mixed reading of one kind doesn't confirm one of the other" {
+  visit = visit_with([("21:50", 15, 53), ("22:05", 5, 66), ("22:10", 10, 32)], [("22:06", 1)])
+  expect assessed(visit).ratings() == [:level(53), :mixed]
+}
+
+// With no siren the night is at 40.9. With it, the last reading is the only one that isn't mixed.
+test "a siren can't put a night over its limit by way of a quiet reading that began by day" {
+  quiet = visit_with([("21:59", 51, 38), ("22:50", 5, 38), ("22:55", 5, 49)])
+  expect assessed(quiet).finding == :within
+
+  siren = visit_with([("21:59", 51, 38), ("22:50", 5, 70), ("22:55", 5, 49)], [("22:52", 1)])
+  expect assessed(siren).ratings() == [:level(38), :mixed]
+}
+
 test "a visit that was all interrupted is inconclusive" {
   result = assessed(visit_with([("12:00", 10, 90)], [("11:00", 120)]))
   expect result is Assessment { periods: [], excluded_seconds: 600, finding: :inconclusive, .. }
 }
 
 test "each period has its own limit and background" {
-  result = assessed(visit_with([("21:30", 60, 50)], background: Background { day: 44, night: 40 }))
+  background = Background { day: 44, night: 40 }
+  result = assessed(visit_with([("21:30", 30, 50), ("22:00", 30, 50)], background: background))
   expect result.ratings() == [:level(48.7), :level(49.5)]
   expect result.periods.map(rated => rated.finding()) == [:within, :exceeds]
 }
@@ -72,13 +105,15 @@ test "ratings match a model that goes a second at a time" (
 ) {
   origin = helpers.instant("2026-06-12T21:59:00Z")
   var heard: List<Level?> = [first]
-  var is_mixed: List<Bool> = [sirens.any(((start, _)) => start == 0)]
+  var has_siren: List<Bool> = [sirens.any(((start, _)) => start == 0)]
+  var began_by_day: List<Bool> = [true]
   var readings: List<Reading> = [Reading { span: span_from(origin, 1), level: first }]
   for (gap, length, level) in steps {
     heard.grow_by(gap, none)
-    is_mixed.grow_by(gap, false)
+    has_siren.grow_by(gap, false)
     from = heard.size
-    is_mixed.grow_by(
+    began_by_day.grow_by(gap + length, from < 60)
+    has_siren.grow_by(
       length,
       sirens.any(((start, lasts)) => start < from + length and from < start + lasts),
     )
@@ -87,13 +122,17 @@ test "ratings match a model that goes a second at a time" (
   }
 
   var powers = [List<F64>(), List<F64>()]  // by day and by night
+  var uninterrupted = [List<F64>(), List<F64>()]
   var unmixed = [List<F64>(), List<F64>()]
   for second, shown in heard {
     level = shown else continue
     if sirens.any(((start, length)) => start <= second < start + length) { continue }
     part = if second < 60 { 0 } else { 1 }
-    powers[part].push(model_power(F64(level + correction)))
-    if not is_mixed[second] { unmixed[part].push(model_power(F64(level + correction))) }
+    power = model_power(F64(level + correction))
+    powers[part].push(power)
+    if has_siren[second] { continue }
+    uninterrupted[part].push(power)
+    if part == 0 or not began_by_day[second] { unmixed[part].push(power) }
   }
 
   interruptions = sirens.map(((start, length)) => Interruption {
@@ -114,21 +153,29 @@ test "ratings match a model that goes a second at a time" (
     expect rated.exposure.seconds == expected[i].size
     expect is_nearest_tenth(measured, expected[i].sum() / F64(expected[i].size))
 
-    (own, limit) = if rated.period.part == :day { (unmixed[0], 55.0) } else { (unmixed[1], 45.0) }
-    expect (rated.unmixed?.seconds else 0) == own.size
-    own_level = rated.unmixed.map(exposure => exposure.level())
-    if own_level is some(level) { expect is_nearest_tenth(level, own.sum() / F64(own.size)) }
+    (part, limit) = if rated.period.part == :day { (0, 55.0) } else { (1, 45.0) }
+    own_level = checked_level(rated.unmixed, unmixed[part])
+    others = [checked_level(rated.uninterrupted, uninterrupted[part]), own_level]
 
     quiet = background + correction
     if measured < quiet + 3 {
       expect rated.rating == :too_close
-    } else if exceeds(measured, quiet, limit) and not exceeds(own_level, quiet, limit) {
+    } else if exceeds(measured, quiet, limit)
+        and not others.all(level => exceeds(level, quiet, limit)) {
       expect rated.rating == :mixed
     } else {
       left = model_power(F64(measured)) - model_power(F64(quiet))
       expect rated.rating is :level(level) and is_nearest_tenth(level, left)
     }
   }
+}
+
+// Expects `heard` to be these seconds' powers, and returns its level.
+fn checked_level(heard: Exposure?, powers: [F64]) -> Decibels? {
+  expect (heard?.seconds else 0) == powers.size
+  level = (try heard).level()
+  expect is_nearest_tenth(level, powers.sum() / F64(powers.size))
+  level
 }
 
 fn span_from(start: Int, seconds: Int) -> Span {

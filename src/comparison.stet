@@ -95,7 +95,7 @@ pub fn compare(visit: Visit, rules: Rules) -> Comparison {
       deciding: LevelAndLimit { level: earlier.average, limit },
     },
     judge(:energy, LevelAndLimit { level: everything.level(), limit }),
-    judge(:interruptions, uninterrupted(assessed, limit)),
+    judge(:interruptions, without_interruptions(assessed, limit)),
     judge(:periods, highest_measured(assessed)),
     final_outcome(assessed),
   ]
@@ -125,22 +125,35 @@ fn all_that_was_read(visit: Visit, correction: Correction) -> Exposure {
   decibels.total(exposures) else panic("a visit has a reading")
 }
 
-fn uninterrupted(assessed: Assessment, limit: Level) -> LevelAndLimit? {
+// Day and night aren't separate yet, so only an interruption makes a reading mixed.
+fn without_interruptions(assessed: Assessment, limit: Level) -> LevelAndLimit? {
   heard = try decibels.total(assessed.periods.map(rated => rated.exposure))
-  unless_in_doubt(heard, decibels.total(assessed.periods.filter_map(rated => rated.unmixed)), limit)
+  uninterrupted = decibels.total(assessed.periods.filter_map(rated => rated.uninterrupted))
+  unless_in_doubt(heard, uninterrupted, uninterrupted, limit)
 }
 
 fn highest_measured(assessed: Assessment) -> LevelAndLimit? {
   highest(
-    assessed.periods.map(rated => unless_in_doubt(rated.exposure, rated.unmixed, rated.limit))
+    assessed.periods.map(
+      rated => unless_in_doubt(rated.exposure, rated.uninterrupted, rated.unmixed, rated.limit)
+    )
   )
 }
 
-fn unless_in_doubt(heard: Exposure, unmixed: Exposure?, limit: Level) -> LevelAndLimit? {
+fn unless_in_doubt(
+  heard: Exposure,
+  uninterrupted: Exposure?,
+  unmixed: Exposure?,
+  limit: Level,
+) -> LevelAndLimit? {
   level = heard.level()
-  unmixed_finding = unmixed.map(exposure => findings.compare(exposure.level(), limit))
-  if findings.is_in_doubt(findings.compare(level, limit), unmixed_finding) { return none }
-  LevelAndLimit { level, limit }
+  is_in_doubt = findings.is_in_doubt(
+    findings.compare(level, limit),
+    uninterrupted.map(exposure => findings.compare(exposure.level(), limit)),
+    unmixed.map(exposure => findings.compare(exposure.level(), limit)),
+  )
+
+  if is_in_doubt { none } else { LevelAndLimit { level, limit } }
 }
 
 // Returns the level that's highest against its limit. If any is unknown, only an excess decides.

@@ -68,7 +68,8 @@ test "a period that's within doesn't clear a visit whose other period is inconcl
 
 test "a period that exceeds isn't hidden by another that's inconclusive" {
   background = Background { day: each(49, none), night: 10 }
-  result = compare(visit_with([("21:30", 60, 50)], background: background), usual_rules())
+  visit = visit_with([("21:30", 30, 50), ("22:00", 30, 50)], background: background)
+  result = compare(visit, usual_rules())
   expect result.now() == :exceeds
   expect result.outcomes[4].deciding == LevelAndLimit { level: 50, limit: 45 }
 }

@@ -33,10 +33,11 @@ pub fn Rating.finding(self, limit: Level) -> Finding {
   }
 }
 
-// A reading that was partly interrupted is mixed, and the interruption's sound can't be taken out
-// of it. So an excess is in doubt unless the other readings show one too.
-pub fn is_in_doubt(with_mixed: Finding, without_mixed: Finding?) -> Bool {
-  with_mixed == :exceeds and without_mixed != :exceeds
+// A mixed reading has an interruption's sound in it, or that of a period with a higher limit, which
+// can't be taken out. So an excess is in doubt unless the other readings show one too. It also has
+// to show with only the interrupted ones left out, or a siren could be what put a period over.
+pub fn is_in_doubt(all: Finding, uninterrupted: Finding?, unmixed: Finding?) -> Bool {
+  all == :exceeds and (uninterrupted != :exceeds or unmixed != :exceeds)
 }
 
 // Returns a visit's finding from those of its periods.

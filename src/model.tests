@@ -108,9 +108,16 @@ pub fn Case.visits_file(self) -> Text {
 
 const part_names: [Str; 2] = ["day", "night"]
 
-// A measured slot, with its level corrected. It's mixed if any slot of its run is interrupted.
-// `part` is 0 by day and 1 by night.
-data Heard { slot: Int, level: Int, is_interrupted: Bool, is_mixed: Bool, part: Int, period: Text }
+// A measured slot, with its level corrected. `part` is 0 by day and 1 by night.
+data Heard {
+  slot: Int,
+  level: Int,
+  is_interrupted: Bool,
+  has_siren: Bool = false,       // a slot of its run is interrupted
+  has_laxer_part: Bool = false,  // a slot of its run has a higher limit
+  part: Int,
+  period: Text,
+}
 
 fn Case.correction(self) -> Int {
   windscreen = if @has_windscreen { 2 } else { 0 }
@@ -131,7 +138,7 @@ fn Case.is_interrupted(self, slot: Int) -> Bool {
   @sirens.any(siren => siren.start <= slot < siren.start + siren.length)
 }
 
-fn Case.heard_at(self, slot: Int, level: Int, is_mixed: Bool) -> Heard {
+fn Case.heard_at(self, slot: Int, level: Int) -> Heard {
   var dawn = @local_slot(slot)
   while dawn % slots_per_day != @day_starts { dawn -= 1 }
   part = if @local_slot(slot) - dawn < @day_length { 0 } else { 1 }
@@ -139,7 +146,6 @@ fn Case.heard_at(self, slot: Int, level: Int, is_mixed: Bool) -> Heard {
     slot,
     level: level + @correction(),
     is_interrupted: @is_interrupted(slot),
-    is_mixed,
     part,
     period: "{part_names[part]} of {date_of(dawn)}",
   }
@@ -149,11 +155,16 @@ fn Case.measured(self) -> List<Heard> {
   var heard = List<Heard>(), slot = 0
   for run in @runs {
     slot += run.gap
-    is_mixed = List.filled_by(run.length, i => @is_interrupted(slot + i)).has(true)
-    for _ in 0..run.length {
-      heard.push(@heard_at(slot, run.level, is_mixed))
-      slot += 1
+    slots = List.filled_by(run.length, i => @heard_at(slot + i, run.level))
+    for one in slots {
+      heard.push(Heard {
+        ..one,
+        has_siren: slots.any(other => other.is_interrupted),
+        has_laxer_part: slots.any(other => @limits[other.part] > @limits[one.part]),
+      })
     }
+
+    slot += run.length
   }
 
   heard
@@ -179,15 +190,21 @@ fn Case.less_background(self, period: [Heard]) -> Int? {
 
 data Judged { level: Int, limit: Int }
 
-fn unmixed(slots: [Heard]) -> List<Heard> { slots.filter(heard => not heard.is_mixed) }
+fn sirenless(slots: [Heard]) -> List<Heard> { slots.filter(heard => not heard.has_siren) }
+
+fn unmixed(slots: [Heard]) -> List<Heard> {
+  sirenless(slots).filter(heard => not heard.has_laxer_part)
+}
 
 fn plain_average(slots: [Heard]) -> Int? {
   if slots.is_empty() { none } else { average(slots) }
 }
 
-// A level above the limit only counts if the slots that aren't mixed give one too.
+// A level above the limit only counts if the slots with no siren, and those that aren't mixed at
+// all, each give one too.
 fn judge(slots: [Heard], limit: Int, level_of: fn([Heard]) -> Int?) -> Judged? {
   level = try level_of(slots)
+  if level > limit and (try level_of(sirenless(slots))) <= limit { return none }
   if level > limit and (try level_of(unmixed(slots))) <= limit { return none }
   Judged { level, limit }
 }
@@ -221,7 +238,7 @@ fn Case.steps(self) -> List<Judged?> {
   [
     Judged { level: nearest(mean), limit },
     Judged { level: average(@measured()), limit },
-    judge(@rated(), limit, plain_average),
+    judge(@rated().map(heard => Heard { ..heard, has_laxer_part: false }), limit, plain_average),
     worst(@periods().map(period => judge(period, @limits[period[0].part], plain_average))),
     worst(@periods().map(period => @rating(period))),
   ]
@@ -268,7 +285,7 @@ pub fn Case.account_lines(self) -> List<Text> {
     "Levels are in dB, after a meter correction of {db(@correction())}.",
   ]
 
-  mixed = @rated().count(heard => heard.is_mixed)
+  mixed = @rated().count(heard => heard.has_siren)
   if mixed > 0 {
     lines.push(
       "For {seconds(mixed)} of those rated, the level is from a reading that includes an interruption."
@@ -300,7 +317,9 @@ pub fn Case.period_rows(self) -> List<Ranked> {
     verdict = if @rating(period) is some(rating) {
       "{db(rating.level)} {db(limit)} {finding(rating)}"
     } else if @less_background(period) is not none {
-      "- {db(limit)} inconclusive (an interruption may be the cause)"
+      other = "the {part_names[1 - period[0].part]}'s sound"
+      cause = if period.any(heard => heard.has_siren) { "an interruption" } else { other }
+      "- {db(limit)} inconclusive ({cause} may be the cause)"
     } else if background is none {
       "- {db(limit)} inconclusive (no background was measured)"
     } else {

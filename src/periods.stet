@@ -16,6 +16,10 @@ const seconds_per_day = 86_400
 pub type SecondOfDay = Int where 0 <= it < seconds_per_day
 pub type Part = day | night
 
+pub fn Part.other(self) -> Part {
+  if self == :day { :night } else { :day }
+}
+
 // A night has the date of the day before it, on both sides of midnight.
 pub data Period { day_number: Int, part: Part }
 
@@ -80,6 +84,25 @@ pub fn Schedule.next_boundary(self, at: Instant) -> Int {
   period_end = at + @hours.seconds_left(@clock(at))
   clock_change = @zone.next_change(Moment.from_seconds(at)) else return period_end
   min(period_end, clock_change.round_up(1s).seconds())
+}
+
+// Returns whether the seconds from `start` up to `end` are some by day and some by night.
+pub fn Schedule.has_day_and_night(self, start: Instant, end: Instant) -> Bool {
+  claim result == not @is_one_part(start, end)
+
+  var at = @next_boundary(start)
+  while at < end {
+    if @period_at(Instant(at)).part != @period_at(start).part { return true }
+    at = @next_boundary(Instant(at))
+  }
+
+  false
+}
+
+pub spec fn Schedule.is_one_part(self, start: Instant, end: Int) -> Bool {
+  every second: Instant {
+    if start <= second < end { @period_at(second).part == @period_at(start).part }
+  }
 }
 
 // The zone's abbreviation tells apart the two times that a clock shows when it's put back.

@@ -57,3 +57,16 @@ test "a period holds until the next boundary, even as the clocks change" {
     expect london.period_at(at) == period
   }
 }
+
+test "a change of the clocks doesn't start a day or a night, unless it crosses the hour of one" {
+  // The clocks go forward from 01:00 to 02:00 between these two.
+  (start, end) = (instant("2026-03-29T00:59:00Z"), instant("2026-03-29T01:01:00Z"))
+  expect not schedule_in("Europe/London").has_day_and_night(start, end)
+
+  ends_at_half_past = Hours { day_starts: 7 * 3600, night_starts: 5400 }
+  expect schedule_in("Europe/London", ends_at_half_past).has_day_and_night(start, end)
+
+  // The whole of this day is skipped, so one night runs into the next.
+  skipped = Hours { day_starts: 4500, night_starts: 5400 }
+  expect not schedule_in("Europe/London", skipped).has_day_and_night(start, end)
+}

@@ -50,7 +50,7 @@ pub fn details(compared: ComparedVisit, schedule: Schedule, top: Size) -> Text {
   ComparedVisit { visit, comparison: result } = compared
   heading = if visit.complaint.is_blank() { visit.id } else { "{visit.id}: {visit.complaint}" }
   sections = [
-    accounts(visit, result) + mixed_warning(result.assessment),
+    accounts(visit, result) + interruption_warning(result.assessment),
     steps_table(result),
     periods_table(result.assessment),
     spells_table(result, schedule, top),
@@ -73,8 +73,8 @@ fn accounts(visit: Visit, result: Comparison) -> Text {
     """
 }
 
-fn mixed_warning(assessed: Assessment) -> Text {
-  mixed = assessed.periods.sum(rated => rated.exposure.seconds - (rated.unmixed?.seconds else 0))
+fn interruption_warning(assessed: Assessment) -> Text {
+  mixed = assessed.periods.sum(rated => rated.partly_interrupted_seconds())
   if mixed == 0 { return "" }
   "For {seconds(mixed)} of those rated, the level is from a reading that includes an interruption.\n"
 }
@@ -119,7 +119,8 @@ fn finding_with_reason(rated: RatedPeriod) -> Text {
     :level(_) => ""
     :too_close => " (too close to the background)"
     :no_background => " (no background was measured)"
-    :mixed => " (an interruption may be the cause)"
+    :mixed if rated.partly_interrupted_seconds() > 0 => " (an interruption may be the cause)"
+    :mixed => " (the {rated.period.part.other().name}'s sound may be the cause)"
   }
 
   "{rated.finding().name}{reason}"

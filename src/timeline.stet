@@ -59,9 +59,15 @@ pub fn Timeline.gap_seconds(self) -> Int {
 // An excluded piece has the position of its interruption in the timeline.
 pub type Use = rated(Period) | excluded(Size)
 
-// A part of one reading whose seconds all count toward the same thing. A reading is mixed if any
-// of it was interrupted. Its level then has the interruption's sound in it, in every piece.
-pub data Piece { span: Span, level: Level, is_mixed: Bool, use: Use }
+// A part of one reading whose seconds all count toward the same thing. Its level is the whole
+// reading's, so it has the sound of the reading's other pieces in it too.
+pub data Piece {
+  span: Span,
+  level: Level,
+  has_interruption: Bool,   // some of the reading was interrupted
+  has_day_and_night: Bool,  // the reading has seconds in both
+  use: Use,
+}
 
 pub fn Piece.exposure(self, correction: Decibels) -> Exposure {
   Exposure(@level + correction, @span.seconds())
@@ -75,9 +81,9 @@ pub fn Timeline.pieces(self, schedule: Schedule) -> List<Piece> {
   // No measured second is lost.
   claim seconds_in(result) == seconds_read(@readings)
 
-  // Nothing is made up for a gap, and a piece is mixed just when its reading is.
+  // Nothing is made up for a gap, and a piece says truly what else its reading has in it.
   claim every piece in result {
-    any reading in @readings { piece.is_part_of(reading, @interruptions) }
+    any reading in @readings { piece.is_part_of(reading, @interruptions, schedule) }
   }
 
   claim every piece in result { piece.is_used_rightly(@interruptions, schedule) }
@@ -87,7 +93,7 @@ pub fn Timeline.pieces(self, schedule: Schedule) -> List<Piece> {
   for at, reading in @readings {
     invariant seconds_in(pieces) == seconds_read(@readings[..at])
     invariant every piece in pieces {
-      any source in @readings { piece.is_part_of(source, @interruptions) }
+      any source in @readings { piece.is_part_of(source, @interruptions, schedule) }
     }
 
     invariant at == @readings.size
@@ -95,12 +101,14 @@ pub fn Timeline.pieces(self, schedule: Schedule) -> List<Piece> {
 
     var start = reading.span.start
     ended = first_unfinished(@interruptions, ended, start)
-    is_mixed = @interruptions.get(ended) is some(next) and next.span.start < reading.span.end
-    prove is_mixed == not reading.span.is_clear_of_all(@interruptions)
+    has_interruption =
+      @interruptions.get(ended) is some(next) and next.span.start < reading.span.end
+    prove has_interruption == not reading.span.is_clear_of_all(@interruptions)
+    has_day_and_night = schedule.has_day_and_night(reading.span.start, reading.span.end)
 
     while start < reading.span.end {
       invariant every piece in pieces {
-        any source in @readings { piece.is_part_of(source, @interruptions) }
+        any source in @readings { piece.is_part_of(source, @interruptions, schedule) }
       }
 
       invariant every piece in pieces { piece.is_used_rightly(@interruptions, schedule) }
@@ -111,7 +119,8 @@ pub fn Timeline.pieces(self, schedule: Schedule) -> List<Piece> {
       ended = first_unfinished(@interruptions, ended, start)
       (use, until) = use_from(start, @interruptions, ended, schedule)
       end = Instant(min(until, reading.span.end))
-      pieces.push(Piece { span: Span { start, end }, level: reading.level, is_mixed, use })
+      span = Span { start, end }
+      pieces.push(Piece { span, level: reading.level, has_interruption, has_day_and_night, use })
       start = end
     }
   }
@@ -175,10 +184,16 @@ spec fn Span.is_during(self, period: Period, schedule: Schedule) -> Bool {
   }
 }
 
-spec fn Piece.is_part_of(self, reading: Reading, interruptions: [Interruption]) -> Bool {
+spec fn Piece.is_part_of(
+  self,
+  reading: Reading,
+  interruptions: [Interruption],
+  schedule: Schedule,
+) -> Bool {
   @span.is_inside(reading.span)
     and @level == reading.level
-    and @is_mixed == not reading.span.is_clear_of_all(interruptions)
+    and @has_interruption == not reading.span.is_clear_of_all(interruptions)
+    and @has_day_and_night == not schedule.is_one_part(reading.span.start, reading.span.end)
 }
 
 // An excluded piece is wholly interrupted. A rated one isn't interrupted at all, and each of its
