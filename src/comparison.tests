@@ -95,6 +95,14 @@ test "music that stops at the curfew doesn't exceed the night's limit" {
   expect result.levels() == [48.1, 51.5, 51.5, none, none]
 }
 
+test "the rating of a night that exceeds isn't the siren's" {
+  visit =
+    visit_with([("23:00", 15, 68), ("23:15", 15, 48)], [("23:05", 1)], Background { night: 30 })
+  result = compare(visit, usual_rules())
+  expect result.now() == :exceeds and result.assessment.periods[0].rating == :level(47.9)
+  expect result.levels() == [58, 65, 48, 48, 47.9]
+}
+
 type Check = Level where 92 <= it <= 96
 
 test "the old and the new agree on a steady noise, whatever the meter's corrections" (
