@@ -199,3 +199,26 @@ test "premises that keep to the limit of each minute never exceed, however the r
   result = compare(logged(premises, sirens, logged_every), rules)
   for step in [Step.periods, :background] { expect result.after(step) != :exceeds }
 }
+
+type Loud = Level where 46 <= it <= 70
+
+// The premises are steady by day and by night. The night has the lower limit, and they're over it.
+test "a level that exceeds is never above the premises' own, whatever else the meter heard" (
+  by_day: Loud,
+  by_night: Loud,
+  sirens: List<(Minute, Minutes, Other)>,
+  logged_every: Minutes,
+) {
+  premises = List.filled_by(60, minute => Level(if minute < 30 { by_day } else { by_night }))
+  result = compare(logged(premises, sirens, logged_every), usual_rules())
+  for rated in result.assessment.periods {
+    if rated.period.part == :night and rated.rating is :level(level) { expect level <= by_night }
+  }
+
+  // A day takes a reading that runs into the night as steady, so it may have the night's sound.
+  for outcome in result.outcomes[Int(Step.interruptions)..] {
+    if outcome.finding == :exceeds and outcome.deciding is some(shown) {
+      expect shown.level <= if shown.limit == 45 { by_night } else { max(by_day, by_night) }
+    }
+  }
+}
