@@ -41,7 +41,8 @@
 7. An earlier finding is said to have relied on averaging decibels only if changing the average, and
    nothing else, changes it. Whether a reading is mixed makes no difference to that, or to the earlier
    finding.
-8. A period exceeds only if its readings that aren't mixed show it.
+8. A period exceeds only if its readings that aren't mixed show it, and its rating is then never higher
+   than they show.
 
 ## Other rules
 - A period's measured level is rounded to 0.1 dB before the margin is tested and the background is
@@ -58,6 +59,7 @@
 - The steps from "excluding interruptions" on are each inconclusive if only mixed readings make
   them exceed. In "excluding interruptions", and in the line "For 840 s of those rated…", only the
   partly interrupted ones count.
+- A period's Measured and Energy columns, and its spells, always include its mixed readings.
 - A reading that only starts or ends at the boundary of day and night isn't mixed.
 - If mixed readings make a period inconclusive, the reason is "an interruption may be the cause" when
   any of its rated seconds is from a partly interrupted reading. Otherwise it's "the day's sound may be

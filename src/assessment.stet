@@ -78,6 +78,10 @@ pub fn assess(visit: Visit, correction: Correction, rules: Rules) -> Assessment 
     (rated.finding() == :exceeds) == is_shown_to_exceed(rated, visit, correction, rules)
   }
 
+  claim every rated in result.periods {
+    if rated.finding() == :exceeds { has_lower_rating(rated, visit, correction) }
+  }
+
   claim (result.finding == :exceeds) == any rated in result.periods { rated.finding() == :exceeds }
   claim (result.finding == :within)
     == (result.periods.size > 0 and every rated in result.periods { rated.finding() == :within })
@@ -162,6 +166,17 @@ pub spec fn is_shown_to_exceed(
     and is_over_limit(unmixed, rated.period, visit, correction, rules)
 }
 
+// The period's rating is the lower of those with and without its mixed readings.
+spec fn has_lower_rating(rated: RatedPeriod, visit: Visit, correction: Correction) -> Bool {
+  background_in(rated.period, visit) is some(quiet)
+    and rated.unmixed is some(unmixed)
+    and rated.rating is :level(level)
+    and level == min(
+      decibels.without_background(rated.exposure.level(), quiet + correction),
+      decibels.without_background(unmixed.level(), quiet + correction),
+    )
+}
+
 spec fn background_in(period: Period, visit: Visit) -> Level? {
   if period.part == :day { visit.background.day } else { visit.background.night }
 }
@@ -182,18 +197,22 @@ fn rate_period(
 
   limit = rules.limit(period.part)
   var rating = findings.rate(exposure.level(), background, rules.min_margin)
-  is_in_doubt = findings.is_in_doubt(
-    rating.finding(limit),
-    rating_of(uninterrupted, background, rules)?.finding(limit),
-    rating_of(unmixed, background, rules)?.finding(limit),
-  )
+  if rating is :level(all) {
+    held = findings.held_level(
+      all,
+      rating_of(uninterrupted, background, rules),
+      rating_of(unmixed, background, rules),
+      limit,
+    )
 
-  if is_in_doubt { rating = :mixed }
+    rating = if held is some(level) { :level(level) } else { :mixed }
+  }
+
   RatedPeriod { period, exposure, uninterrupted, unmixed, background, rating, limit }
 }
 
-fn rating_of(heard: Exposure?, background: Decibels?, rules: Rules) -> Rating? {
-  findings.rate((try heard).level(), background, rules.min_margin)
+fn rating_of(heard: Exposure?, background: Decibels?, rules: Rules) -> Decibels? {
+  findings.rate((try heard).level(), background, rules.min_margin).known_level()
 }
 
 data Tally { by_period: Map<Period, Exposure>, excluded_seconds: Int }

@@ -25,7 +25,17 @@ test "an interruption is left out, and isn't counted as silence" {
 
 test "premises that exceed in the other readings aren't let off by a mixed one" {
   result = assessed(visit_with([("12:00", 5, 55.1), ("12:05", 5, 75)], [("12:07", 1)]))
-  expect result.ratings() == [:level(71.5)] and result.finding == :exceeds
+  expect result.ratings() == [:level(55.1)] and result.finding == :exceeds
+}
+
+test "a mixed reading that's quieter than the others still lowers the rating" {
+  result = assessed(visit_with([("12:00", 5, 70), ("12:05", 6, 60)], [("12:07", 1)]))
+  expect result.ratings() == [:level(67.4)] and result.finding == :exceeds
+}
+
+test "a period that's within keeps the rating that has its mixed readings" {
+  result = assessed(visit_with([("12:00", 5, 44), ("12:05", 6, 54)], [("12:07", 1)]))
+  expect result.ratings() == [:level(51.4)] and result.finding == :within
 }
 
 test "a mixed reading is still rated, and premises that are within even so are cleared" {
@@ -164,7 +174,13 @@ test "ratings match a model that goes a second at a time" (
         and not others.all(level => exceeds(level, quiet, limit)) {
       expect rated.rating == :mixed
     } else {
-      left = model_power(F64(measured)) - model_power(F64(quiet))
+      lower = if exceeds(measured, quiet, limit) and own_level is some(own) {
+        min(measured, own)
+      } else {
+        measured
+      }
+
+      left = model_power(F64(lower)) - model_power(F64(quiet))
       expect rated.rating is :level(level) and is_nearest_tenth(level, left)
     }
   }

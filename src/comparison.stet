@@ -129,31 +129,25 @@ fn all_that_was_read(visit: Visit, correction: Correction) -> Exposure {
 fn without_interruptions(assessed: Assessment, limit: Level) -> LevelAndLimit? {
   heard = try decibels.total(assessed.periods.map(rated => rated.exposure))
   uninterrupted = decibels.total(assessed.periods.filter_map(rated => rated.uninterrupted))
-  unless_in_doubt(heard, uninterrupted, uninterrupted, limit)
+  held_against(heard, uninterrupted, uninterrupted, limit)
 }
 
 fn highest_measured(assessed: Assessment) -> LevelAndLimit? {
   highest(
     assessed.periods.map(
-      rated => unless_in_doubt(rated.exposure, rated.uninterrupted, rated.unmixed, rated.limit)
+      rated => held_against(rated.exposure, rated.uninterrupted, rated.unmixed, rated.limit)
     )
   )
 }
 
-fn unless_in_doubt(
+fn held_against(
   heard: Exposure,
   uninterrupted: Exposure?,
   unmixed: Exposure?,
   limit: Level,
 ) -> LevelAndLimit? {
-  level = heard.level()
-  is_in_doubt = findings.is_in_doubt(
-    findings.compare(level, limit),
-    uninterrupted.map(exposure => findings.compare(exposure.level(), limit)),
-    unmixed.map(exposure => findings.compare(exposure.level(), limit)),
-  )
-
-  if is_in_doubt { none } else { LevelAndLimit { level, limit } }
+  level = try findings.held_level(heard.level(), uninterrupted?.level(), unmixed?.level(), limit)
+  LevelAndLimit { level, limit }
 }
 
 // Returns the level that's highest against its limit. If any is unknown, only an excess decides.

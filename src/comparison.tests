@@ -103,6 +103,13 @@ test "the rating of a night that exceeds isn't the siren's" {
   expect result.levels() == [58, 65, 48, 48, 47.9]
 }
 
+test "a step shows the period that's highest against its limit once the siren is left out" {
+  visit = visit_with([("21:45", 15, 62), ("22:00", 15, 68), ("22:15", 15, 48)], [("22:05", 1)])
+  for outcome in compare(visit, usual_rules()).outcomes[Int(Step.periods)..] {
+    expect outcome.deciding == LevelAndLimit { level: 62, limit: 55 }
+  }
+}
+
 type Check = Level where 92 <= it <= 96
 
 test "the old and the new agree on a steady noise, whatever the meter's corrections" (

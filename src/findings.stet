@@ -19,6 +19,10 @@ pub fn rate(measured: Decibels, background: Decibels?, min_margin: Margin) -> Ra
   :level(decibels.without_background(measured, quiet))
 }
 
+pub fn Rating.known_level(self) -> Decibels? {
+  if self is :level(level) { level } else { none }
+}
+
 pub fn compare(level: Decibels, limit: Level) -> Finding {
   if level > limit { :exceeds } else { :within }
 }
@@ -33,11 +37,27 @@ pub fn Rating.finding(self, limit: Level) -> Finding {
   }
 }
 
+// Returns the level to hold against the premises, or none if it's over the limit and in doubt.
+//
 // A mixed reading has an interruption's sound in it, or that of a period with a higher limit, which
-// can't be taken out. So an excess is in doubt unless the other readings show one too. It also has
-// to show with only the interrupted ones left out, or a siren could be what put a period over.
-pub fn is_in_doubt(all: Finding, uninterrupted: Finding?, unmixed: Finding?) -> Bool {
-  all == :exceeds and (uninterrupted != :exceeds or unmixed != :exceeds)
+// can't be taken out. So an excess is only as large as the other readings show. It also has to show
+// with only the interrupted ones left out, or a siren could be what put a period over.
+pub fn held_level(
+  all: Decibels,
+  uninterrupted: Decibels?,
+  unmixed: Decibels?,
+  limit: Level,
+) -> Decibels? {
+  // Mixed readings never make an excess, or make one larger.
+  claim if result is some(held) and held > limit { unmixed is some(shown) and held <= shown }
+
+  // Leaving them out never clears the premises, or raises their level.
+  claim if result is some(held) { held <= all and (held > limit) == (all > limit) }
+
+  if all <= limit { return all }
+  shown = try unmixed
+  if shown <= limit or (try uninterrupted) <= limit { return none }
+  min(all, shown)
 }
 
 // Returns a visit's finding from those of its periods.

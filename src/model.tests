@@ -201,12 +201,13 @@ fn plain_average(slots: [Heard]) -> Int? {
 }
 
 // A level above the limit only counts if the slots with no siren, and those that aren't mixed at
-// all, each give one too.
+// all, each give one too. It's then no higher than that of the last.
 fn judge(slots: [Heard], limit: Int, level_of: fn([Heard]) -> Int?) -> Judged? {
   level = try level_of(slots)
-  if level > limit and (try level_of(sirenless(slots))) <= limit { return none }
-  if level > limit and (try level_of(unmixed(slots))) <= limit { return none }
-  Judged { level, limit }
+  if level <= limit { return Judged { level, limit } }
+  others = [try level_of(sirenless(slots)), try level_of(unmixed(slots))]
+  if others.any(other => other <= limit) { return none }
+  Judged { level: min(level, others[1]), limit }
 }
 
 fn Case.rating(self, period: [Heard]) -> Judged? {

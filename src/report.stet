@@ -102,7 +102,7 @@ fn periods_table(assessed: Assessment) -> Text {
     percent(rated.exposure.energy / all_energy),
     "{rated.exposure.level()}",
     level_or_dash(rated.background),
-    if rated.rating is :level(level) { "{level}" } else { "-" },
+    level_or_dash(rated.rating.known_level()),
     "{rated.limit}",
     finding_with_reason(rated),
   ]))
