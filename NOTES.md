@@ -47,7 +47,7 @@
 ## Other rules
 - A period's measured level is rounded to 0.1 dB before the margin is tested and the background is
   subtracted, and so is the rating before it meets the limit. So the report's own numbers give its
-  findings, except that it doesn't show the level without the mixed readings.
+  findings, except in the case of the first open question.
 - A rating that equals the limit is within it, and a margin that equals `min_margin` is enough.
 - `min_margin` has to be above 0. The background is always subtracted, however far below it is.
 - The background gets the same meter correction as the readings.
@@ -60,6 +60,8 @@
   them exceed. In "excluding interruptions", and in the line "For 840 s of those rated…", only the
   partly interrupted ones count.
 - A period's Measured and Energy columns, and its spells, always include its mixed readings.
+- "Without mixed readings" has a row for each period with a rated second that's mixed, whatever its
+  finding, in the order of the table of periods. It's left out if it has no rows.
 - A reading that only starts or ends at the boundary of day and night isn't mixed.
 - If mixed readings make a period inconclusive, the reason is "an interruption may be the cause" when
   any of its rated seconds is from a partly interrupted reading. Otherwise it's "the day's sound may be

@@ -23,6 +23,9 @@ V1: Bottles tipped behind a pub
   Period                 Rated  Energy  Measured  Background  Rating  Limit  Finding
   night of 2026-06-12  1,170 s  100.0%      53.4        35.1    53.3   45.0  exceeds
 
+  Without mixed readings    Rated  Measured  Rating
+  night of 2026-06-12     1,080 s      53.7    53.6
+
   Spell from               Lasted  Level  Energy  Of the
   2026-06-12 23:04:00 BST   240 s   59.5   84.6%  night of 2026-06-12
   2026-06-12 23:16:00 BST   120 s   54.5   13.3%  night of 2026-06-12

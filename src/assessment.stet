@@ -16,6 +16,7 @@ pub data RatedPeriod {
   unmixed: Exposure?,  // the part of that from readings that aren't mixed in the other way either
   background: Decibels?,
   rating: Rating,
+  unmixed_rating: Decibels?,  // what `unmixed` gives by itself, if it's clear of the background
   limit: Level,
 }
 
@@ -197,18 +198,23 @@ fn rate_period(
 
   limit = rules.limit(period.part)
   var rating = findings.rate(exposure.level(), background, rules.min_margin)
+  unmixed_rating = rating_of(unmixed, background, rules)
   if rating is :level(all) {
-    held = findings.held_level(
-      all,
-      rating_of(uninterrupted, background, rules),
-      rating_of(unmixed, background, rules),
-      limit,
-    )
-
+    uninterrupted_rating = rating_of(uninterrupted, background, rules)
+    held = findings.held_level(all, uninterrupted_rating, unmixed_rating, limit)
     rating = if held is some(level) { :level(level) } else { :mixed }
   }
 
-  RatedPeriod { period, exposure, uninterrupted, unmixed, background, rating, limit }
+  RatedPeriod {
+    period,
+    exposure,
+    uninterrupted,
+    unmixed,
+    background,
+    rating,
+    unmixed_rating,
+    limit,
+  }
 }
 
 fn rating_of(heard: Exposure?, background: Decibels?, rules: Rules) -> Decibels? {

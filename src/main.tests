@@ -129,9 +129,13 @@ test "the report agrees with a plain model, as the clocks change" (case: Case) w
     expect rows_under(lines, "V1") == case.account_lines()
     expect rows_under(lines, "Interruption from") == case.interruption_lines()
 
-    // Each period's spells are together, and the periods are in the same order in both tables.
+    periods = expect_ranked(rows_under(lines, "Period Rated"), case.period_rows())
+    expect rows_under(lines, "Without mixed")
+      == periods.filter_map(row => case.unmixed_line(row.period))
+
+    // Each period's spells are together, and the periods are in the same order in each table.
     var spell_lines = rows_under(lines, "Spell from")
-    for period in expect_ranked(rows_under(lines, "Period Rated"), case.period_rows()) {
+    for period in periods {
       spells = case.spell_rows(period.period)
       _ = expect_ranked(spell_lines.first_items(spells.size), spells)
       spell_lines.remove_range(0, spells.size)

@@ -336,6 +336,15 @@ pub fn Case.period_rows(self) -> List<Ranked> {
   })
 }
 
+// It's none if the period has no mixed slot.
+pub fn Case.unmixed_line(self, name: Str) -> Text? {
+  period = @rated().filter(heard => heard.period == name)
+  left = unmixed(period)
+  if left.size == period.size { return none }
+  levels = [plain_average(left), @less_background(left)].map(level => level.map(db) else "-")
+  "{name} {seconds(left.size)} {levels[0]} {levels[1]}"
+}
+
 // These are in time order. A slot is too long to be a lull inside a loud spell.
 pub fn Case.spell_rows(self, name: Str) -> List<Ranked> {
   period = @rated().filter(heard => heard.period == name)

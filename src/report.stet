@@ -53,6 +53,7 @@ pub fn details(compared: ComparedVisit, schedule: Schedule, top: Size) -> Text {
     accounts(visit, result) + interruption_warning(result.assessment),
     steps_table(result),
     periods_table(result.assessment),
+    unmixed_table(result.assessment),
     spells_table(result, schedule, top),
     exclusions_table(visit, result.assessment, schedule),
   ]
@@ -124,6 +125,26 @@ fn finding_with_reason(rated: RatedPeriod) -> Text {
   }
 
   "{rated.finding().name}{reason}"
+}
+
+// Has a row for each period in which a rated second is mixed.
+fn unmixed_table(assessed: Assessment) -> Text {
+  rows = most_energy_first(assessed).filter_map(rated => {
+    left = rated.unmixed?.seconds else 0
+    if left == rated.exposure.seconds { return none }
+    row([
+      "{rated.period}",
+      seconds(left),
+      level_or_dash(rated.unmixed?.level()),
+      level_or_dash(rated.unmixed_rating),
+    ])
+  })
+
+  titled(
+    ["Without mixed readings", "Rated", "Measured", "Rating"],
+    [:left, :right, :right, :right],
+    rows,
+  )
 }
 
 fn spells_table(result: Comparison, schedule: Schedule, top: Size) -> Text {

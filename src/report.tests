@@ -54,3 +54,24 @@ test "an inspector's words can't add a line or move the cursor" {
   visit = Visit { ..visit_with([("12:00", 10, 50)]), complaint: "a\nb\u{1b}[2J" }
   expect details_of(visit).starts_with("V1: a\u{fffd}b\u{fffd}[2J\n")
 }
+
+test "each period with a mixed second is shown without them, in the order of the periods" {
+  visit = visit_with(
+    [("12:00", 10, 50), ("12:10", 10, 40), ("23:00", 10, 60), ("23:10", 5, 58)],
+    [("12:01", 1), ("23:01", 1)],
+    Background { day: 30 },
+  )
+
+  (_, below) = details_of(visit).cut_text("Without mixed readings")
+  expect lines_with(below else "", "").first_items(4) == [
+    "Rated Measured Rating",
+    "night of 2026-06-12 300 s 58.0 -",
+    "day of 2026-06-12 600 s 40.0 39.5",
+    "",
+  ]
+}
+
+test "a reading that's wholly interrupted leaves nothing mixed to show" {
+  text = details_of(visit_with([("12:00", 10, 50), ("12:10", 10, 80)], [("12:10", 10)]))
+  expect lines_with(text, "mixed").is_empty()
+}
