@@ -23,6 +23,17 @@ test "a long spell can outrank a louder one" {
     == ["12:01 50 55.0", "12:00 1 60.0"]
 }
 
+test "equal spells are listed earliest first, though the later was three readings" {
+  night = helpers.instant("2026-06-12T23:00:00Z")
+  readings = [(0, 300), (600, 100), (700, 100), (800, 100)].map(((from, seconds)) => Reading {
+    span: Span { start: Instant(night + from), end: Instant(night + from + seconds) },
+    level: 50.2,
+  })
+
+  visit = Visit { ..visit_with([("12:00", 1, 50)]), timeline: Timeline(readings, []) }
+  expect spells_of(visit) == ["23:00 5 50.2", "23:10 5 50.2"]
+}
+
 test "a gap, an interruption or the end of a period ends a spell" {
   visit = visit_with([("21:00", 10, 50), ("21:20", 50, 50)], [("21:30", 20)])
   expect spells_of(visit) == ["21:00 10 50.0", "21:20 10 50.0", "21:50 10 50.0", "22:00 10 50.0"]
