@@ -1,5 +1,7 @@
+import ./decibels { Level }
 import ./helpers { usual_rules, visit_with }
-import ./timeline { Interruption, Timeline }
+import ./periods { Instant }
+import ./timeline { Interruption, Reading, Span, Timeline }
 import ./visits { Background }
 
 fn details_of(take visit: Visit) -> Text {
@@ -74,4 +76,52 @@ test "each period with a mixed second is shown without them, in the order of the
 test "a reading that's wholly interrupted leaves nothing mixed to show" {
   text = details_of(visit_with([("12:00", 10, 50), ("12:10", 10, 80)], [("12:10", 10)]))
   expect lines_with(text, "mixed").is_empty()
+}
+
+type Loud = Level where 60 <= it <= 80
+type Half = Int where 1 <= it <= 10
+type Sounds = List<(Loud, Half, Half)> where 1 <= it.size <= 8
+
+// Returns a reading for each sound, from `start`. If they're split, there's one for each half of a
+// sound, in another order.
+fn logged(start: Instant, sounds: Sounds, is_split: Bool) -> List<Reading> {
+  parts = if is_split {
+    sounds.reversed().map(sound => (sound.0, Int(sound.1)))
+      + sounds.map(sound => (sound.0, Int(sound.2)))
+  } else {
+    sounds.map(sound => (sound.0, Int(sound.1) + sound.2))
+  }
+
+  var readings = List<Reading>(), at = start
+  for (level, lasts) in parts {
+    end = Instant(at + lasts)
+    readings.push(Reading { span: Span { start: at, end }, level })
+    at = end
+  }
+
+  readings
+}
+
+// Each of two days has the same sounds at 08:00 and at 09:00, and is quiet for 12 hours from 10:00.
+test "periods and spells with the same sounds are listed earliest first, however they're split" (
+  sounds: Sounds,
+  is_split: [Bool; 4],
+) {
+  starts = ["12 08:00:00", "12 09:00:00", "13 08:00:00", "13 09:00:00"]
+  var readings = List<Reading>()
+  for at, start in starts {
+    from = helpers.instant("2026-06-{start.replace(" ", "T")}Z")
+    readings.append(logged(from, sounds, is_split[at]))
+    if start.ends_with("09:00:00") {
+      span = Span { start: Instant(from + 3600), end: Instant(from + 13 * 3600) }
+      readings.push(Reading { span, level: 30 })
+    }
+  }
+
+  text = details_of(Visit { ..visit_with([("12:00", 1, 50)]), timeline: Timeline(readings, []) })
+  expect lines_with(text, "% ").first_items(2).map(line => copy line[..17])
+    == ["day of 2026-06-12", "day of 2026-06-13"]
+
+  listed = lines_with(text, " UTC ").map(line => copy line[8..19])
+  expect listed.filter(start => not start.ends_with("10:00:00")) == starts.map(start => Text(start))
 }
