@@ -76,7 +76,8 @@
   measured level, or all no louder. Two loud spells and the lull between them are one, if the lull is
   under a minute, and each of the two is still louder than that level when it's averaged with the lull.
 - Shares of energy are of what was measured, background included.
-- Periods or spells with the same energy may be listed in either order.
+- Spells or periods that had the same levels for the same numbers of seconds are listed earliest
+  first, however they were split into readings.
 - A second that several interruptions cover is listed under the one that started first.
 - A mistake in any visit, or a field that isn't known, stops the run before anything is printed.
 - Times have to be in the years 1 to 9998.

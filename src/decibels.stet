@@ -7,7 +7,7 @@ pub type Decibels = Decimal(1)
 pub type Level = Decibels where 0 <= it <= 200
 
 // Returns the level's sound energy in one second, as a multiple of that of 0 dB.
-fn power(level: Decibels) -> F64 { F64(10).pow(F64(level) / 10.0) }
+pub fn power(level: Decibels) -> F64 { F64(10).pow(F64(level) / 10.0) }
 
 fn level_of(power: F64) -> Decibels {
   Decibels.from_float(10.0 * power.log10(), :half_up) else panic("a power is positive and finite")

@@ -7,6 +7,7 @@ import ./comparison { Comparison }
 import ./decibels { Decibels }
 import ./periods { Schedule }
 import ./spells
+import ./timeline
 import ./visits { Visit }
 
 pub data ComparedVisit { visit: Visit, comparison: Comparison }
@@ -49,12 +50,13 @@ spec fn shows(cells: [Text], one: ComparedVisit) -> Bool {
 pub fn details(compared: ComparedVisit, schedule: Schedule, top: Size) -> Text {
   ComparedVisit { visit, comparison: result } = compared
   heading = if visit.complaint.is_blank() { visit.id } else { "{visit.id}: {visit.complaint}" }
+  periods = most_energy_first(result)
   sections = [
     accounts(visit, result) + interruption_warning(result.assessment),
     steps_table(result),
-    periods_table(result.assessment),
-    unmixed_table(result.assessment),
-    spells_table(result, schedule, top),
+    periods_table(result.assessment, periods),
+    unmixed_table(periods),
+    spells_table(result, periods, schedule, top),
     exclusions_table(visit, result.assessment, schedule),
   ]
 
@@ -91,13 +93,18 @@ fn steps_table(result: Comparison) -> Text {
   titled(["Step", "Level", "Limit", "Finding"], [:left, :right, :right], rows)
 }
 
-fn most_energy_first(assessed: Assessment) -> List<RatedPeriod> {
-  assessed.periods.sorted_by(rated => -rated.exposure.energy)
+// Periods that tie are in time order.
+fn most_energy_first(result: Comparison) -> List<RatedPeriod> {
+  by_use = result.assessment.pieces.group_by(piece => piece.use)
+  result.assessment.periods.sorted_by(rated => {
+    pieces = by_use.get(:rated(rated.period)) else panic("a rated period has a piece")
+    -timeline.exact_energy(pieces, result.correction)
+  })
 }
 
-fn periods_table(assessed: Assessment) -> Text {
+fn periods_table(assessed: Assessment, periods: [RatedPeriod]) -> Text {
   all_energy = assessed.periods.sum(rated => rated.exposure.energy)
-  rows = most_energy_first(assessed).map(rated => row([
+  rows = periods.map(rated => row([
     "{rated.period}",
     seconds(rated.exposure.seconds),
     percent(rated.exposure.energy / all_energy),
@@ -128,8 +135,8 @@ fn finding_with_reason(rated: RatedPeriod) -> Text {
 }
 
 // Has a row for each period in which a rated second is mixed.
-fn unmixed_table(assessed: Assessment) -> Text {
-  rows = most_energy_first(assessed).filter_map(rated => {
+fn unmixed_table(periods: [RatedPeriod]) -> Text {
+  rows = periods.filter_map(rated => {
     left = rated.unmixed?.seconds else 0
     if left == rated.exposure.seconds { return none }
     row([
@@ -147,10 +154,10 @@ fn unmixed_table(assessed: Assessment) -> Text {
   )
 }
 
-fn spells_table(result: Comparison, schedule: Schedule, top: Size) -> Text {
+fn spells_table(result: Comparison, periods: [RatedPeriod], schedule: Schedule, top: Size) -> Text {
   by_period = spells.ranked(result.assessment, result.correction)
   var rows = List<List<Text>>()
-  for rated in most_energy_first(result.assessment) {
+  for rated in periods {
     ranked = by_period.get(rated.period) else panic("a rated period has a spell")
     for spell in ranked.first_items(top) {
       rows.push([

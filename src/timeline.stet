@@ -1,5 +1,6 @@
 // Decides what each measured second counts toward.
 
+import math
 import ./decibels { Decibels, Exposure, Level }
 import ./periods { Instant, Period, Schedule }
 
@@ -71,6 +72,18 @@ pub data Piece {
 
 pub fn Piece.exposure(self, correction: Decibels) -> Exposure {
   Exposure(@level + correction, @span.seconds())
+}
+
+// Returns the energy to rank by. An Exposure's is rounded at each addition, but this is rounded
+// once, so the same levels for the same seconds tie however they were ordered or split into
+// readings.
+pub fn exact_energy(pieces: [Piece], correction: Decibels) -> F64 {
+  var sum = math.ExactSum.new()
+  for piece in pieces {
+    sum.add_product(decibels.power(piece.level + correction), F64(piece.span.seconds()))
+  }
+
+  sum.value()
 }
 
 // Cuts the readings wherever an interruption or a period starts or ends.
