@@ -90,6 +90,7 @@ pub fn Schedule.next_boundary(self, at: Instant) -> Int {
 pub fn Schedule.has_day_and_night(self, start: Instant, end: Instant) -> Bool {
   claim result == not @is_one_part(start, end)
 
+  if end - start <= 1 { return false }  // This saves time when a meter logs every second.
   var at = @next_boundary(start)
   while at < end {
     if @period_at(Instant(at)).part != @period_at(start).part { return true }
