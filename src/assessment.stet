@@ -107,8 +107,15 @@ pub fn assess(visit: Visit, correction: Correction, rules: Rules) -> Assessment 
   uninterrupted = tally(pieces.filter(piece => not piece.has_interruption), correction).by_period
   unmixed = tally(pieces.filter(piece => not is_mixed(piece, rules)), correction).by_period
   periods = totals.by_period.map((period, exposure) => {
-    background = visit.background.during(period.part).map(level => level + correction)
-    rate_period(period, exposure, uninterrupted.get(period), unmixed.get(period), background, rules)
+    rate_period(
+      period,
+      exposure,
+      uninterrupted.get(period),
+      unmixed.get(period),
+      visit,
+      correction,
+      rules,
+    )
   })
 
   finding = findings.overall(periods.map(rated => rated.finding()))
@@ -191,12 +198,19 @@ fn rate_period(
   exposure: Exposure,
   uninterrupted: Exposure?,
   unmixed: Exposure?,
-  background: Decibels?,
+  visit: Visit,
+  correction: Correction,
   rules: Rules,
 ) -> RatedPeriod {
   claim result.limit == if period.part == :day { rules.day_limit } else { rules.night_limit }
+  claim (result.finding() == :within)
+    == (is_clear_of_background(exposure, period, visit, correction, rules)
+      and not is_over_limit(exposure, period, visit, correction, rules))
+  claim (result.finding() == :exceeds) == is_shown_to_exceed(result, visit, correction, rules)
+  claim if result.finding() == :exceeds { has_lower_rating(result, visit, correction) }
 
   limit = rules.limit(period.part)
+  background = visit.background.during(period.part).map(level => level + correction)
   var rating = findings.rate(exposure.level(), background, rules.min_margin)
   unmixed_rating = rating_of(unmixed, background, rules)
   if rating is :level(all) {
