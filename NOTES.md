@@ -1,33 +1,11 @@
 # Notes
 
 ## Open questions about the spec
-- **Is a level that's close to the background, but under the limit, inconclusive?** The source can't
-  be over the limit then. The spec makes no exception, so it's inconclusive, even at 32 dB
-  against a limit of 55.
-- **What does a visit get when its periods disagree?** It exceeds if any period does, even if another
-  is inconclusive. It's within only if every rated period is.
-- **How much of a period has to be measured?** The spec gives no minimum, so one second is enough for
-  a finding. An hour at 50 dB that runs one second into the night exceeds, and an hour with only one
-  uninterrupted second can be within. The report shows how long each period was rated.
 - **What if a period exceeds without its mixed readings, but not with just the partly interrupted ones
   left out?** Take a night with 50 minutes at 38 dB from a reading that began by day, 5 minutes at 70
   with a siren in them, and 5 at 49. It's over 45 with all three, and with only the last. But it's the
   siren that puts it over, since the two that weren't interrupted are at 41.1. Rule 3 forbids that, so
   it's inconclusive, although its rating without mixed readings is over the limit.
-- **What if an interruption covers only a part of a reading?** Its sound is in the reading's level,
-  and can't be taken out. The reading's other seconds are rated, but a period is inconclusive unless
-  it also exceeds without such readings. So one long reading with a brief interruption never exceeds.
-  Excluding the whole reading would settle more visits, but could drop the premises' own loud spell.
-- **When did a finding rely on averaging?** We change the average first, and nothing else. So it's
-  "no" if the average hid a loud spell that's only over the night's limit, in a visit that began by
-  day. It's "yes" if the average hid only a siren, or if weighting by time would have been enough.
-  Changing the average last would list other visits.
-- **Should the measured level be rounded before the background is subtracted?** It is, so that the
-  report can be checked by hand. With a background of 54.8, 57.949 dB is rated 55.0 and not 55.1. The
-  error grows if `min_margin` is below 3.
-- **Which "periods" contributed most?** It could mean days and nights, or stretches of time inside
-  them. The report ranks both. Bangs that are a minute or more apart are separate spells, so a long
-  quiet stretch can outrank each of them. The minute is our choice.
 
 ## Rules that must always hold
 1. Every measured second is either excluded or assigned to exactly one rating period.
@@ -47,7 +25,13 @@
 ## Other rules
 - A period's measured level is rounded to 0.1 dB before the margin is tested and the background is
   subtracted, and so is the rating before it meets the limit. So the report's own numbers give its
-  findings, except in the case of the first open question.
+  findings, except in the case of the open question above. With a background of 54.8, a level of
+  57.949 dB is rated 55.0 and not 55.1.
+- A level that's too close to the background is inconclusive even if it's under the limit, as 32 dB is
+  against 55.
+- A visit exceeds if any period does, even if another is inconclusive. It's within only if every rated
+  period is.
+- There's no least measured time, so one rated second is enough for a finding.
 - A rating that equals the limit is within it, and a margin that equals `min_margin` is enough.
 - `min_margin` has to be above 0. The background is always subtracted, however far below it is.
 - The background gets the same meter correction as the readings.
@@ -62,6 +46,8 @@
 - A period's Measured and Energy columns, and its spells, always include its mixed readings.
 - "Without mixed readings" has a row for each period with a rated second that's mixed, whatever its
   finding, in the order of the table of periods. It's left out if it has no rows.
+- The rest of a partly interrupted reading is rated and not excluded. One long reading with a brief
+  interruption can't exceed.
 - A reading that only starts or ends at the boundary of day and night isn't mixed.
 - If mixed readings make a period inconclusive, the reason is "an interruption may be the cause" when
   any of its rated seconds is from a partly interrupted reading. Otherwise it's "the day's sound may be
@@ -70,11 +56,15 @@
   visit's first reading began. Each reading counts once there, however long it lasted.
 - Weighting by time and averaging energy are one step. So a finding relied on averaging if either
   changes it, and even if a later step changes it back.
+- The average is changed first. So "Relied on averaging" is "yes" if it hid only a siren, and "no" if
+  it hid a spell that's only over the night's limit, in a visit that began by day.
 - With several periods, a step shows the level that's highest against its limit. If several tie, it
   shows the earliest.
+- The report ranks both the days and nights, and the spells inside each.
 - A spell is an unbroken run of rated seconds in one period that are all louder than the period's
   measured level, or all no louder. Two loud spells and the lull between them are one, if the lull is
   under a minute, and each of the two is still louder than that level when it's averaged with the lull.
+  Bangs that are a minute or more apart are separate spells, so a long quiet stretch can outrank each.
 - Shares of energy are of what was measured, background included.
 - Spells or periods that had the same levels for the same numbers of seconds are listed earliest
   first, however they were split into readings.
