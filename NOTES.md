@@ -1,37 +1,54 @@
 # Notes
 
 ## Open questions about the spec
-- **What if a period exceeds without its mixed readings, but not with just the partly interrupted ones
-  left out?** Take a night with 50 minutes at 38 dB from a reading that began by day, 5 minutes at 70
-  with a siren in them, and 5 at 49. It's over 45 with all three, and with only the last. But it's the
-  siren that puts it over, since the two that weren't interrupted are at 41.1. Rule 3 forbids that, so
-  it's inconclusive, although its rating without mixed readings is over the limit.
+None.
 
 ## Rules that must always hold
 1. Every measured second is either excluded or assigned to exactly one rating period.
 2. A gap is never treated as silence. Only the seconds that were measured are rated.
 3. An interruption is never held against the premises, which only exceed if the readings that weren't
    interrupted at all show it. Nothing but interruptions is excluded.
-4. When the measured level is too close to the background, the finding is inconclusive.
+4. When the measured level is too close to the background, the finding is inconclusive. For a period
+   that's rated by windows, that's the level of its worst window.
 5. A short loud spell counts for all of its energy, against the limit for the time when it happened,
-   as far as the readings show that.
+   as far as the readings show that. In a period that's rated by windows, each window has the part
+   that falls inside it. If a second above the limit is in no window that counts, the period isn't within.
 6. The old and the new rating start from the same readings, corrected by the city's own module.
 7. An earlier finding is said to have relied on averaging decibels only if changing the average, and
    nothing else, changes it. Whether a reading is mixed makes no difference to that, or to the earlier
    finding.
 8. A period exceeds only if its readings that aren't mixed show it, and its rating is then never higher
-   than they show.
+   than they show. For a period that's rated by windows, those are the readings in its worst window.
+9. A period that's rated by windows exceeds just when some window that counts exceeds, however much
+   quiet was measured outside that window.
+10. A window's level comes only from its period's rated seconds. Gaps and excluded seconds are never
+    silence, and never count toward `min_rated`.
+11. Rules with no window give a report with nothing of windows in it. Windows never change "Earlier",
+    "Relied on averaging" or the first five steps.
 
 ## Other rules
 - A period's measured level is rounded to 0.1 dB before the margin is tested and the background is
   subtracted, and so is the rating before it meets the limit. So the report's own numbers give its
-  findings, except in the case of the open question above. With a background of 54.8, a level of
-  57.949 dB is rated 55.0 and not 55.1.
+  findings, except under the next rule. With a background of 54.8, a level of 57.949 dB is rated 55.0
+  and not 55.1.
+- A period or a window that exceeds without its mixed readings, but not with just the partly
+  interrupted ones left out, is inconclusive. That holds in "separating day and night" too. Take a
+  night with 50 minutes at 38 dB from a reading that began by day, 5 minutes at 70 with a siren in
+  them, and 5 at 49. It's the siren that puts it over 45, since the other two are at 41.1.
 - A level that's too close to the background is inconclusive even if it's under the limit, as 32 dB is
   against 55.
 - A visit exceeds if any period does, even if another is inconclusive. It's within only if every rated
   period is.
-- There's no least measured time, so one rated second is enough for a finding.
+- A day or a night with no window has no least measured time, so one rated second is enough for a
+  finding.
+- A window counts if it holds `min_rated` of a period's rated seconds, and no other window holds all of
+  those and more. To exceed, it needs `min_rated` that aren't mixed.
+- A period takes the rating, finding and reason of its worst window. But too little was measured if no
+  window counts, or if it would be within and a second above the limit is in no window that counts.
+  That second's level is corrected, has no background taken off, and may be from a mixed reading.
+- A period that's rated by windows can be within although its quieter windows are too close to the
+  background.
+- `"window": null` is a mistake. To have no window, leave the field out.
 - A rating that equals the limit is within it, and a margin that equals `min_margin` is enough.
 - `min_margin` has to be above 0. The background is always subtracted, however far below it is.
 - The background gets the same meter correction as the readings.
@@ -45,13 +62,15 @@
   partly interrupted ones count.
 - A period's Measured and Energy columns, and its spells, always include its mixed readings.
 - "Without mixed readings" has a row for each period with a rated second that's mixed, whatever its
-  finding, in the order of the table of periods. It's left out if it has no rows.
+  finding, in the order of the table of periods. It's left out if it has no rows. It's always about the
+  whole period, so a worst window's rating can be higher than the one there.
 - The rest of a partly interrupted reading is rated and not excluded. One long reading with a brief
   interruption can't exceed.
 - A reading that only starts or ends at the boundary of day and night isn't mixed.
 - If mixed readings make a period inconclusive, the reason is "an interruption may be the cause" when
   any of its rated seconds is from a partly interrupted reading. Otherwise it's "the day's sound may be
-  the cause" for a night, and "the night's sound may be the cause" for a day.
+  the cause" for a night, and "the night's sound may be the cause" for a day. A window's reason goes
+  by its own seconds alone.
 - The earlier finding is worked out by the C module, with the user's limit for the time when the
   visit's first reading began. Each reading counts once there, however long it lasted.
 - Weighting by time and averaging energy are one step. So a finding relied on averaging if either
