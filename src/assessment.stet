@@ -1,7 +1,7 @@
 // The new rating of a visit: time-weighted energy for each period, less the background.
 
 import ./decibels { Decibels, Exposure, Level }
-import ./findings { Finding, Rating }
+import ./findings { Criteria, Finding, Rating }
 import ./legacy { Correction }
 import ./periods { Period }
 import ./rules { Rules }
@@ -209,30 +209,25 @@ fn rate_period(
   claim (result.finding() == :exceeds) == is_shown_to_exceed(result, visit, correction, rules)
   claim if result.finding() == :exceeds { has_lower_rating(result, visit, correction) }
 
-  limit = rules.limit(period.part)
-  background = visit.background.during(period.part).map(level => level + correction)
-  var rating = findings.rate(exposure.level(), background, rules.min_margin)
-  unmixed_rating = rating_of(unmixed, background, rules)
-  if rating is :level(all) {
-    uninterrupted_rating = rating_of(uninterrupted, background, rules)
-    held = findings.held_level(all, uninterrupted_rating, unmixed_rating, limit)
-    rating = if held is some(level) { :level(level) } else { :mixed }
-  }
-
+  criteria = criteria_in(period, visit, correction, rules)
   RatedPeriod {
     period,
     exposure,
     uninterrupted,
     unmixed,
-    background,
-    rating,
-    unmixed_rating,
-    limit,
+    background: criteria.background,
+    rating: criteria.rating(exposure.level(), uninterrupted?.level(), unmixed?.level()),
+    unmixed_rating: criteria.less_background(unmixed?.level()),
+    limit: criteria.limit,
   }
 }
 
-fn rating_of(heard: Exposure?, background: Decibels?, rules: Rules) -> Decibels? {
-  findings.rate((try heard).level(), background, rules.min_margin).known_level()
+fn criteria_in(period: Period, visit: Visit, correction: Correction, rules: Rules) -> Criteria {
+  Criteria {
+    limit: rules.limit(period.part),
+    background: visit.background.during(period.part).map(level => level + correction),
+    min_margin: rules.min_margin,
+  }
 }
 
 data Tally { by_period: Map<Period, Exposure>, excluded_seconds: Int }

@@ -60,6 +60,27 @@ pub fn held_level(
   min(all, shown)
 }
 
+// What the sound of one period is judged by. `background` has been corrected.
+pub data Criteria { limit: Level, background: Decibels?, min_margin: Margin }
+
+// Rates some seconds, given their measured level with and without each kind of mixed reading.
+pub fn Criteria.rating(
+  self,
+  all: Decibels,
+  uninterrupted: Decibels?,
+  unmixed: Decibels?,
+) -> Rating {
+  rating = rate(all, @background, @min_margin)
+  :level(level) = rating else return rating
+  held = held_level(level, @less_background(uninterrupted), @less_background(unmixed), @limit)
+  if held is some(shown) { :level(shown) } else { :mixed }
+}
+
+// Returns none unless there's a level that's clear of the background.
+pub fn Criteria.less_background(self, measured: Decibels?) -> Decibels? {
+  rate(try measured, @background, @min_margin).known_level()
+}
+
 // Returns a visit's finding from those of its periods.
 pub fn overall(periods: [Finding]) -> Finding {
   // A quiet period never makes up for a loud one.
