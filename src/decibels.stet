@@ -66,3 +66,36 @@ pub fn without_background(measured: Decibels, background: Decibels) -> Decibels 
 
   level_of(power(measured) - power(background))
 }
+
+// A user's level after any correction that the city's module can make.
+pub type Corrected = Decibels where -8 <= it <= 202.2
+
+// Like an Exposure, but its energy is a whole number of small units. So a loud second can be taken
+// out again without a trace, and the same seconds have the same energy in any order. It may be
+// empty, and then has no level.
+pub data ExactExposure { seconds: Int = 0, energy: i128 = 0 }
+
+// This many units are a second at 0 dB. An i128 then holds 11 days at the highest level.
+const units_at_zero = 1e12
+
+// Returns one second at this level. Its energy is exactly ten times that of one 10 dB quieter.
+pub fn ExactExposure.second(level: Corrected) -> ExactExposure {
+  tens = level.units.floor_div(100) + 1
+  below_zero = Decibels.units(level.units - tens * 100)
+  units = (power(below_zero) * units_at_zero).round().to_int() else panic("that power is under 1")
+  var energy = i128(units)
+  for _ in 0..tens { energy *= 10 }
+  ExactExposure { seconds: 1, energy }
+}
+
+pub fn ExactExposure.plus(self, other: ExactExposure) -> ExactExposure {
+  ExactExposure { seconds: @seconds + other.seconds, energy: @energy + other.energy }
+}
+
+pub fn ExactExposure.minus(self, other: ExactExposure) -> ExactExposure {
+  ExactExposure { seconds: @seconds - other.seconds, energy: @energy - other.energy }
+}
+
+pub fn ExactExposure.level(self) -> Decibels? {
+  if @seconds == 0 { none } else { level_of(F64(@energy) / units_at_zero / F64(@seconds)) }
+}

@@ -56,3 +56,30 @@ test "every difference is subtracted to the nearest tenth, and never leaves more
     expect (F64(left) - exact).abs() <= 0.050001 and left <= measured
   }
 }
+
+fn exact_total(levels: [Corrected]) -> ExactExposure {
+  var sum = ExactExposure {}
+  for level in levels { sum = sum.plus(ExactExposure.second(level)) }
+  sum
+}
+
+test "a second's exact energy is its power to 11 digits, at every level" {
+  for tenths in -80..=2022 {
+    level = Corrected(Decibels.units(tenths))
+    second = ExactExposure.second(level)
+    expect second.level() == level
+    expect (F64(second.energy) / units_at_zero / power(level) - 1.0).abs() < 1e-11
+  }
+}
+
+test "exact energy gives the level that floats do, and none for no time" (levels: List<Corrected>) {
+  expect exact_total(levels).level() == total(levels.map(level => Exposure(level, 1)))?.level()
+}
+
+test "the loudest second leaves no trace on the quietest when it's taken out" {
+  expect exact_total([202.2, -8]).minus(exact_total([202.2])).level() == -8
+}
+
+test "ten seconds have the energy of one that's 10 dB louder" {
+  expect exact_total([40.1; 10]).energy == exact_total([50.1]).energy
+}
