@@ -8,7 +8,7 @@ pub type Finding = within | exceeds | inconclusive
 pub type Margin = Level where it > 0
 
 // The level of the premises alone, or why it can't be known.
-pub type Rating = level(Decibels) | too_close | no_background | mixed
+pub type Rating = level(Decibels) | too_close | no_background | mixed | too_little
 
 pub fn rate(measured: Decibels, background: Decibels?, min_margin: Margin) -> Rating {
   claim (result is :no_background) == (background is none)
@@ -33,7 +33,7 @@ pub fn Rating.finding(self, limit: Level) -> Finding {
 
   match self {
     :level(level) => compare(level, limit)
-    :too_close | :no_background | :mixed => :inconclusive
+    :too_close | :no_background | :mixed | :too_little => :inconclusive
   }
 }
 

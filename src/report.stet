@@ -127,6 +127,7 @@ fn finding_with_reason(rated: RatedPeriod) -> Text {
     :level(_) => ""
     :too_close => " (too close to the background)"
     :no_background => " (no background was measured)"
+    :too_little => " (too little was measured)"
     :mixed if rated.partly_interrupted_seconds() > 0 => " (an interruption may be the cause)"
     :mixed => " (the {rated.period.part.other().name}'s sound may be the cause)"
   }

@@ -1,8 +1,17 @@
+type Kind = own | across_boundary | partly_interrupted
+
+fn steady(start: Int, length: Int, level: Corrected, kind: Kind = :own) -> List<Second> {
+  List.filled_by(length, i => Second {
+    at: Instant(start + i),
+    level,
+    has_interruption: kind == :partly_interrupted,
+    is_mixed: kind != :own,
+  })
+}
+
 // Returns steady seconds for each start and length.
 fn measured(runs: [(Int, Int)]) -> List<Second> {
-  runs.flat_map(((start, length)) => {
-    List.filled_by(length, i => Second { at: Instant(start + i), level: 40 })
-  })
+  runs.flat_map(((start, length)) => steady(start, length, 40))
 }
 
 const quarter_hour = WindowRule { seconds: 900, min_rated: 600 }
@@ -50,5 +59,93 @@ test "the windows that count are the model's, however ten seconds were measured"
     seconds = measured([(0, 10)]).filter(second => ((pattern >> second.at) & 1) == 1)
     expect that_count(seconds, rule).map(window => copy seconds[window.first..window.end])
       == model_windows(seconds, rule)
+  }
+}
+
+const night = Criteria { limit: 45, background: 30, min_margin: 3 }
+
+fn verdict(seconds: [Second]) -> Verdict { rate(seconds, quarter_hour, night) }
+
+test "the worst window is found wherever it starts" {
+  result = verdict(steady(0, 1037, 36) + steady(1037, 900, 52) + steady(1937, 1000, 36))
+  expect result.rating == :level(52) and result.worst?.start == 1037
+}
+
+test "of windows with the same sounds, the earliest is the worst" {
+  seconds = steady(0, 300, 50.2) + steady(300, 600, 47.7) + steady(900, 300, 50.2)
+  expect verdict(seconds).worst?.start == 0
+}
+
+test "a window exceeds only with enough seconds that aren't mixed" {
+  kind = each(Kind.across_boundary, Kind.partly_interrupted)
+  expect verdict(steady(0, 300, 60, kind) + steady(300, 600, 48)).rating == :level(47.9)
+  expect verdict(steady(0, 301, 60, kind) + steady(301, 599, 48)).rating == :mixed
+}
+
+test "a window that exceeds is worse than a louder one that's in doubt" {
+  result = verdict(steady(0, 900, 200, :partly_interrupted) + steady(900, 900, 46))
+  expect result.rating == :level(45.9) and result.worst?.start == 900
+}
+
+test "too little was measured if no window counts, whatever the background" {
+  criteria = Criteria { ..night, background: each(30, 59, none) }
+  expect rate(steady(0, 599, 60), quarter_hour, criteria)
+    == Verdict { rating: :too_little, worst: none }
+}
+
+test "a second above the limit that's in no window only stops a period from being within" {
+  at = each(0, 4000, 9000)
+  (level, stray, rating): (Corrected, Corrected, Rating) = each(
+    (40, 45, :level(39.5)),
+    (40, 45.1, :too_little),
+    (31, 45.1, :too_close),
+    (50, 90, :level(50)),
+  )
+
+  seconds = steady(2000, 900, level) + steady(6000, 900, level) + steady(at, 1, stray)
+  expect verdict(seconds.sorted_by(second => second.at)).rating == rating
+}
+
+test "the longest window holds the highest level" {
+  rule = WindowRule { seconds: 86_400, min_rated: 86_400 }
+  expect rate(steady(0, 90_000, 202.2), rule, night).rating == :level(202.2)
+}
+
+type Gap = Int where 0 <= it <= 8
+type Near = Corrected where 40 <= it <= 55
+type Quiet = Corrected where it <= 45
+
+fn in_turn(runs: [(Gap, Short, Near, Kind)]) -> List<Second> {
+  var seconds = List<Second>(), at = 0
+  for (gap, length, level, kind) in runs {
+    seconds.append(steady(at + gap, length, level, kind))
+    at += gap + length
+  }
+
+  seconds
+}
+
+test "no quiet that's measured around a full window hides its excess, or lowers it" (
+  lengths: [Short; 2],
+  level: Near,
+  quiet: Quiet,
+  before: u8,
+  after: u8,
+) {
+  rule = rule_of(lengths)
+  party = steady(0, rule.seconds, level)
+  all = steady(-Int(before), before, quiet) + party + steady(rule.seconds, after, quiet)
+  if rate(party, rule, night).rating is :level(alone) and alone > 45 {
+    expect rate(all, rule, night).rating == :level(alone)
+  }
+}
+
+test "an excess is never above the loudest second that isn't mixed" (
+  lengths: [Short; 2],
+  runs: List<(Gap, Short, Near, Kind)>,
+) {
+  seconds = in_turn(runs)
+  if rate(seconds, rule_of(lengths), night).rating is :level(level) and level > 45 {
+    expect seconds.any(second => not second.is_mixed and second.level >= level)
   }
 }
