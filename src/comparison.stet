@@ -1,8 +1,8 @@
 // Goes from the city's earlier finding to the new one a change at a time, to show which mattered.
 
-import ./assessment { Assessment }
+import ./assessment { Assessment, RatedPeriod }
 import ./decibels { Decibels, Exposure, Level }
-import ./findings { Finding }
+import ./findings { Finding, Rating }
 import ./legacy { Correction, Legacy }
 import ./rules { Rules }
 import ./timeline
@@ -15,6 +15,7 @@ pub table Step  | title: Str {
   interruptions | "excluding interruptions"
   periods       | "separating day and night"
   background    | "allowing for background"
+  windows       | "rating the worst window"
 }
 
 pub data LevelAndLimit { level: Decibels, limit: Level }
@@ -22,11 +23,10 @@ pub data LevelAndLimit { level: Decibels, limit: Level }
 // `deciding` is the level that's highest against its limit, or none if the step is inconclusive.
 pub data Outcome { step: Step, finding: Finding, deciding: LevelAndLimit? }
 
-pub data Comparison {
-  correction: Correction,
-  assessment: Assessment,
-  outcomes: [Outcome; 5],  // one for each step, in order
-}
+// There's one for each step, in order, but the last step is only taken if the rules have a window.
+pub type Outcomes = List<Outcome> where 5 <= it.size <= 6
+
+pub data Comparison { correction: Correction, assessment: Assessment, outcomes: Outcomes }
 
 pub fn compare(visit: Visit, rules: Rules) -> Comparison {
   // The city's module gets this visit's meter and all of its readings, and its answers are used.
@@ -88,7 +88,7 @@ pub fn compare(visit: Visit, rules: Rules) -> Comparison {
   correction = Legacy.correction(visit.meter)
   assessed = assessment.assess(visit, correction, rules)
   everything = all_that_was_read(visit, correction)
-  outcomes = [
+  var outcomes: List<Outcome> = [
     Outcome {
       step: :earlier,
       finding: if earlier.exceeds { :exceeds } else { :within },
@@ -97,8 +97,17 @@ pub fn compare(visit: Visit, rules: Rules) -> Comparison {
     judge(:energy, LevelAndLimit { level: everything.level(), limit }),
     judge(:interruptions, without_interruptions(assessed, limit)),
     judge(:periods, highest_measured(assessed)),
-    final_outcome(assessed),
+    Outcome {
+      step: :background,
+      finding: findings.overall(assessed.periods.map(rated => rated.whole_finding())),
+      deciding: highest_rating(assessed, rated => rated.whole_rating),
+    },
   ]
+
+  if rules.has_window() {
+    deciding = highest_rating(assessed, rated => rated.rating())
+    outcomes.push(Outcome { step: :windows, finding: assessed.finding, deciding })
+  }
 
   Comparison { correction, assessment: assessed, outcomes }
 }
@@ -161,20 +170,20 @@ fn judge(step: Step, deciding: LevelAndLimit?) -> Outcome {
   Outcome { step, finding, deciding }
 }
 
-fn final_outcome(assessed: Assessment) -> Outcome {
+fn highest_rating(assessed: Assessment, rating_of: fn(RatedPeriod) -> Rating) -> LevelAndLimit? {
   ratings = assessed.periods.map(rated => {
-    :level(level) = rated.rating else return none
+    :level(level) = rating_of(rated) else return none
     LevelAndLimit { level, limit: rated.limit }
   })
 
-  Outcome { step: :background, finding: assessed.finding, deciding: highest(ratings) }
+  highest(ratings)
 }
 
 pub fn Comparison.after(self, step: Step) -> Finding { @outcomes[Int(step)].finding }
 
 pub fn Comparison.earlier(self) -> Finding { @after(:earlier) }
 
-pub fn Comparison.now(self) -> Finding { @after(:background) }
+pub fn Comparison.now(self) -> Finding { @outcomes[@outcomes.size - 1].finding }
 
 // This can be true of a finding that stands, if a later step changes it back.
 pub fn Comparison.relied_on_averaging(self) -> Bool { @after(:energy) != @earlier() }
@@ -184,7 +193,7 @@ pub fn Comparison.changed_by(self) -> Step? {
   claim (result is none) == (@earlier() == @now())
   claim if result is some(step) {
     @outcomes[Int(step) - 1].finding != @now()
-      and every i in Int(step)..5 { @outcomes[i].finding == @now() }
+      and every i in Int(step)..@outcomes.size { @outcomes[i].finding == @now() }
   }
 
   if @earlier() == @now() { return none }

@@ -1,8 +1,9 @@
 // These tests call the real C module.
-import ./helpers { schedule_in, usual_hours, usual_rules, visit_with }
+import ./helpers { rules_with_night_window, schedule_in, usual_hours, usual_rules, visit_with }
 import ./legacy { Meter, Position }
 import ./periods { Hours }
 import ./visits { Background }
+import ./windows { WindowRule }
 
 fn Comparison.levels(self) -> List<Decibels?> { @outcomes.map(outcome => outcome.deciding?.level) }
 
@@ -99,7 +100,7 @@ test "the rating of a night that exceeds isn't the siren's" {
   visit =
     visit_with([("23:00", 15, 68), ("23:15", 15, 48)], [("23:05", 1)], Background { night: 30 })
   result = compare(visit, usual_rules())
-  expect result.now() == :exceeds and result.assessment.periods[0].rating == :level(47.9)
+  expect result.now() == :exceeds and result.assessment.periods[0].rating() == :level(47.9)
   expect result.levels() == [58, 65, 48, 48, 47.9]
 }
 
@@ -219,7 +220,7 @@ test "a level that exceeds is never above the premises' own, whatever else the m
   premises = List.filled_by(60, minute => Level(if minute < 30 { by_day } else { by_night }))
   result = compare(logged(premises, sirens, logged_every), usual_rules())
   for rated in result.assessment.periods {
-    if rated.period.part == :night and rated.rating is :level(level) { expect level <= by_night }
+    if rated.period.part == :night and rated.rating() is :level(level) { expect level <= by_night }
   }
 
   // A day takes a reading that runs into the night as steady, so it may have the night's sound.
@@ -228,4 +229,38 @@ test "a level that exceeds is never above the premises' own, whatever else the m
       expect shown.level <= if shown.limit == 45 { by_night } else { max(by_day, by_night) }
     }
   }
+}
+
+test "an hour's party isn't diluted by a quiet night that has a window" {
+  visit = visit_with([("00:00", 60, 52), ("01:00", 360, 36)])
+  result = compare(visit, rules_with_night_window())
+  expect result.levels() == [44, 44.2, 44.2, 44.2, 44.2, 52]
+  expect result.now() == :exceeds and result.changed_by() == :windows
+}
+
+test "a day with no window is rated whole, in the last step too" {
+  result = compare(visit_with([("12:00", 1, 56)]), rules_with_night_window())
+  expect result.levels() == [56, 56, 56, 56, 56, 56] and result.now() == :exceeds
+}
+
+test "a window doesn't count the day's seconds, or excluded ones" {
+  visit = each(
+    visit_with([("21:50", 10, 50), ("22:00", 9, 50)]),
+    visit_with([("23:00", 9, 50), ("23:09", 6, 50)], [("23:09", 6)]),
+  )
+  result = compare(visit, rules_with_night_window())
+  expect result.after(:background) == :exceeds and result.now() == :inconclusive
+  expect result.assessment.periods.last()?.rating() == :too_little
+}
+
+test "windows never change the first five steps" (
+  premises: [Other; 60],
+  sirens: List<(Minute, Minutes, Other)>,
+  logged_every: Minutes,
+  day_window: WindowRule?,
+  night_window: WindowRule?,
+) {
+  visit = logged(premises.map(own => Level(own)), sirens, logged_every)
+  result = compare(visit, Rules { ..usual_rules(), day_window, night_window })
+  expect result.outcomes[..5] == compare(visit, usual_rules()).outcomes
 }

@@ -8,6 +8,7 @@ import ./periods { Hours, Instant, Schedule }
 import ./rules { Rules }
 import ./timeline { Interruption, Reading, Span, Timeline }
 import ./visits { Background, Visit }
+import ./windows { WindowRule }
 
 pub fn instant(text: Str) -> Instant {
   Instant((time.parse(text) else panic("that's a time")).seconds())
@@ -22,6 +23,11 @@ pub const usual_hours = Hours { day_starts: 7 * 3600, night_starts: 22 * 3600 }
 
 pub fn usual_rules() -> Rules {
   Rules { schedule: schedule_in("UTC"), day_limit: 55, night_limit: 45, min_margin: 3 }
+}
+
+// The night is rated by its worst 15 minutes, of which 10 have to be rated.
+pub fn rules_with_night_window() -> Rules {
+  Rules { ..usual_rules(), night_window: WindowRule { seconds: 900, min_rated: 600 } }
 }
 
 // Returns the span that starts at this time of day on 12 June 2026.

@@ -110,7 +110,7 @@ fn periods_table(assessed: Assessment, periods: [RatedPeriod]) -> Text {
     percent(rated.exposure.energy / all_energy),
     "{rated.exposure.level()}",
     level_or_dash(rated.background),
-    level_or_dash(rated.rating.known_level()),
+    level_or_dash(rated.rating().known_level()),
     "{rated.limit}",
     finding_with_reason(rated),
   ]))
@@ -123,7 +123,7 @@ fn periods_table(assessed: Assessment, periods: [RatedPeriod]) -> Text {
 }
 
 fn finding_with_reason(rated: RatedPeriod) -> Text {
-  reason = match rated.rating {
+  reason = match rated.rating() {
     :level(_) => ""
     :too_close => " (too close to the background)"
     :no_background => " (no background was measured)"

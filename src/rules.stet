@@ -6,8 +6,16 @@ import tzdata
 import ./decibels { Level }
 import ./findings { Margin }
 import ./periods { Hours, Part, Schedule, SecondOfDay }
+import ./windows { WindowRule }
 
-pub data Rules { schedule: Schedule, day_limit: Level, night_limit: Level, min_margin: Margin }
+pub data Rules {
+  schedule: Schedule,
+  day_limit: Level,
+  night_limit: Level,
+  min_margin: Margin,
+  day_window: WindowRule? = none,
+  night_window: WindowRule? = none,
+}
 
 pub fn Rules.limit(self, part: Part) -> Level {
   match part {
@@ -15,6 +23,15 @@ pub fn Rules.limit(self, part: Part) -> Level {
     :night => @night_limit
   }
 }
+
+pub fn Rules.window(self, part: Part) -> WindowRule? {
+  match part {
+    :day => @day_window
+    :night => @night_window
+  }
+}
+
+pub fn Rules.has_window(self) -> Bool { @day_window is not none or @night_window is not none }
 
 type ZoneName = Text where tzdata.load(it) is not none, "must be a time zone, such as Europe/London"
 type Start = TimeOfDay where it.ms == 0, "must be a whole second"
