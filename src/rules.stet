@@ -36,7 +36,9 @@ pub fn Rules.has_window(self) -> Bool { @day_window is not none or @night_window
 type ZoneName = Text where tzdata.load(it) is not none, "must be a time zone, such as Europe/London"
 type Start = TimeOfDay where it.ms == 0, "must be a whole second"
 
-data PartEntry { starts: Start, limit: Level }
+data PartEntry { starts: Start, limit: Level, window: WindowRule? = none }
+
+PartEntry is Json { null_is_none = false }
 
 data RulesFile { time_zone: ZoneName, day: PartEntry, night: PartEntry, min_margin: Margin }
   where @day.starts != @night.starts, "day and night can't start at the same time"
@@ -60,5 +62,7 @@ pub fn parse(source: [u8]) -> Rules {
     day_limit: file.day.limit,
     night_limit: file.night.limit,
     min_margin: file.min_margin,
+    day_window: file.day.window,
+    night_window: file.night.window,
   }
 }

@@ -47,3 +47,34 @@ test "a mistake is refused, with its place" {
   expect complaint(": 3", ": 0") == `"min_margin": must be more than 0`
   expect complaint("min_margin", "margin").ends_with("Did you mean min_margin?")
 }
+
+fn window_field(rule: WindowRule?) -> Text {
+  WindowRule { seconds, min_rated } = rule else return ""
+  ", \"window\": \{ \"seconds\": {seconds}, \"min_rated\": {min_rated} }"
+}
+
+test "the day and the night may each have a window" (day: WindowRule?, night: WindowRule?) {
+  rules = parse(
+    example
+      .replace(`"07:00"`, `"07:00"` + window_field(day))
+      .replace(`"22:00"`, `"22:00"` + window_field(night))
+  )
+  expect rules.window(:day) == day and rules.window(:night) == night
+}
+
+fn window_complaint(window: Str) -> Text { complaint("45", "45, \"window\": {window}") }
+
+test window_complaint {
+  `{"seconds": 1, "min_rated": 1}`         => "accepted"
+  `{"seconds": 86400, "min_rated": 86400}` => "accepted"
+  `{"seconds": 86401, "min_rated": 1}`     => `"night.window.seconds": must be 1 to 86400`
+  `{"seconds": 900, "min_rated": 0}`       => `"night.window.min_rated": must be 1 to 86400`
+  `{"seconds": 900, "min_rated": 901}`     => `"night.window": min_rated can't be more than seconds`
+  `{"seconds": 900.5, "min_rated": 1}`     => `"night.window.seconds": must be a whole number`
+  `{"seconds": "900", "min_rated": 1}`     => `"night.window.seconds": must be a whole number`
+  `{"seconds": 900}`                       => `"night.window.min_rated": is needed`
+  `{"min_rated": 600}`                     => `"night.window.seconds": is needed`
+  `{"seconds": 9, "min_rated": 6, "x": 1}` => `"night.window": line 4: the name at column 87 isn't allowed here`
+  `[900, 600]`                             => `"night.window": must be an object`
+  `null`                                   => `"night.window": is null`
+}
