@@ -9,6 +9,7 @@ import ./periods { Schedule }
 import ./spells
 import ./timeline
 import ./visits { Visit }
+import ./windows { RatedWindow }
 
 pub data ComparedVisit { visit: Visit, comparison: Comparison }
 
@@ -56,6 +57,7 @@ pub fn details(compared: ComparedVisit, schedule: Schedule, top: Size) -> Text {
     steps_table(result),
     periods_table(result.assessment, periods),
     unmixed_table(periods),
+    windows_table(periods, schedule),
     spells_table(result, periods, schedule, top),
     exclusions_table(visit, result.assessment, schedule),
   ]
@@ -128,11 +130,17 @@ fn finding_with_reason(rated: RatedPeriod) -> Text {
     :too_close => " (too close to the background)"
     :no_background => " (no background was measured)"
     :too_little => " (too little was measured)"
-    :mixed if rated.partly_interrupted_seconds() > 0 => " (an interruption may be the cause)"
+    :mixed if has_interruption_in_rating(rated) => " (an interruption may be the cause)"
     :mixed => " (the {rated.period.part.other().name}'s sound may be the cause)"
   }
 
   "{rated.finding().name}{reason}"
+}
+
+// A period that has a worst window goes by that window's seconds alone.
+fn has_interruption_in_rating(rated: RatedPeriod) -> Bool {
+  worst = rated.worst_window() else return rated.partly_interrupted_seconds() > 0
+  worst.heard.uninterrupted.seconds < worst.heard.all.seconds
 }
 
 // Has a row for each period in which a rated second is mixed.
@@ -151,6 +159,27 @@ fn unmixed_table(periods: [RatedPeriod]) -> Text {
   titled(
     ["Without mixed readings", "Rated", "Measured", "Rating"],
     [:left, :right, :right, :right],
+    rows,
+  )
+}
+
+fn windows_table(periods: [RatedPeriod], schedule: Schedule) -> Text {
+  rows = periods.filter_map(rated => {
+    RatedWindow { start, heard, rating } = try rated.worst_window()
+    row([
+      schedule.local_time(start),
+      seconds(heard.all.seconds),
+      seconds(heard.all.seconds - heard.unmixed.seconds),
+      "{heard.measured()}",
+      level_or_dash(heard.unmixed.level()),
+      level_or_dash(rating.known_level()),
+      "{rated.period}",
+    ])
+  })
+
+  titled(
+    ["Worst window from", "Rated", "Mixed", "Measured", "Unmixed", "Rating", "Of the"],
+    [:left, :right, :right, :right, :right, :right],
     rows,
   )
 }

@@ -1,12 +1,15 @@
 import ./decibels { Level }
-import ./helpers { usual_rules, visit_with }
+import ./helpers { rules_with_night_window, usual_rules, visit_with }
 import ./periods { Instant }
+import ./rules { Rules }
 import ./timeline { Interruption, Reading, Span, Timeline }
 import ./visits { Background }
 
-fn details_of(take visit: Visit) -> Text {
-  result = comparison.compare(visit, usual_rules())
-  details(ComparedVisit { visit, comparison: result }, usual_rules().schedule, 3)
+fn details_of(take visit: Visit) -> Text { details_under(usual_rules(), visit) }
+
+fn details_under(rules: Rules, take visit: Visit) -> Text {
+  result = comparison.compare(visit, rules)
+  details(ComparedVisit { visit, comparison: result }, rules.schedule, 3)
 }
 
 // Returns the lines that have this part, with single spaces between their columns.
@@ -124,4 +127,21 @@ test "periods and spells with the same sounds are listed earliest first, however
 
   listed = lines_with(text, " UTC ").map(line => copy line[8..19])
   expect listed.filter(start => not start.ends_with("10:00:00")) == starts.map(start => Text(start))
+}
+
+test "a worst window is shown with and without its mixed seconds, and a day with none isn't" {
+  visit = visit_with([("21:30", 35, 54), ("22:05", 10, 49)])
+  (_, below) = details_under(rules_with_night_window(), visit).cut_text("Worst window from")
+  expect lines_with(below else "", "").first_items(4) == [
+    "Rated Mixed Measured Unmixed Rating Of the",
+    "2026-06-12 22:00:00 UTC 900 s 300 s 51.4 49.0 49.0 night of 2026-06-12",
+    "",
+    "Spell from Lasted Level Energy Of the",
+  ]
+}
+
+test "an interruption outside the worst window isn't given as its reason" {
+  visit = visit_with([("21:50", 15, 54), ("22:05", 15, 38), ("23:00", 15, 40)], [("23:05", 1)])
+  expect lines_with(details_under(rules_with_night_window(), visit), "cause") is [line]
+    and line.ends_with("inconclusive (the day's sound may be the cause)")
 }
