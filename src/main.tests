@@ -123,17 +123,30 @@ fn expect_ranked(lines: [Text], rows: [Ranked]) -> List<Ranked> {
   ranked
 }
 
-test "the report agrees with a plain model, as the clocks change" (case: Case) with scenarios {
+// Compares all but the spells, and returns the periods in the report's order.
+fn expect_as_modeled(lines: [Text], case: Case) -> List<Ranked> {
+  expect lines[..4] == case.summary_lines()
+  expect rows_under(lines, "Step Level") == case.step_lines()
+  expect rows_under(lines, "V1") == case.account_lines()
+  expect rows_under(lines, "Interruption from") == case.interruption_lines()
+
+  periods = expect_ranked(rows_under(lines, "Period Rated"), case.period_rows())
+  expect rows_under(lines, "Without mixed")
+    == periods.filter_map(row => case.unmixed_line(row.period))
+  expect rows_under(lines, "Worst window")
+    == periods.filter_map(row => case.window_line(row.period))
+  periods
+}
+
+test "with windows, the report agrees with a plain model" (case: Case) with scenarios {
+  with_examples(() => { _ = expect_as_modeled(report_for(case), case) })
+}
+
+test "the report agrees with a plain model, as the clocks change" (drawn: Case) with scenarios {
+  case = Case { ..drawn, windows: [none, none] }
   with_examples(() => {
     lines = report_for(case)
-    expect lines[..4] == case.summary_lines()
-    expect rows_under(lines, "Step Level") == case.step_lines()
-    expect rows_under(lines, "V1") == case.account_lines()
-    expect rows_under(lines, "Interruption from") == case.interruption_lines()
-
-    periods = expect_ranked(rows_under(lines, "Period Rated"), case.period_rows())
-    expect rows_under(lines, "Without mixed")
-      == periods.filter_map(row => case.unmixed_line(row.period))
+    periods = expect_as_modeled(lines, case)
 
     // Each period's spells are together, and the periods are in the same order in each table.
     var spell_lines = rows_under(lines, "Spell from")

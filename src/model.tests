@@ -1,14 +1,15 @@
 // A slow and plain version of the whole command, written from README.md and NOTES.md. It shares no
-// code with the program. Time goes in slots of half an hour, from 12 hours before a city's clocks
-// change, and levels are whole tenths of a decibel.
+// code with the program. Time goes in slots, from 24 slots before a city's clocks change, and
+// levels are whole tenths of a decibel.
 
 import time
 
-const slot_seconds = 1800
+const half_hour = 1800
+const seconds_per_day = 86_400
 const slots_per_day = 48
 const change_slot = 24
 
-// A clock is its offset from UTC in slots, and its name.
+// A clock is its offset from UTC in half hours, and its name.
 pub table City | zone: Str             | change: Str            | before: (Int, Str) | after: (Int, Str) {
   london       | "Europe/London"       | "2026-10-25T01:00:00Z" | (2, "BST")         | (0, "GMT")
   st_johns     | "America/St_Johns"    | "2026-03-08T05:30:00Z" | (-7, "NST")        | (-5, "NDT")
@@ -33,6 +34,7 @@ pub type Length = Int where 1 <= it <= 16
 
 pub data Run { gap: Gap, length: Length, level: Tenths }
 pub data Siren { start: Slot, length: Length }
+pub data Window { seconds: Length, min_rated: Length } where @min_rated <= @seconds
 pub type Runs = List<Run> where 1 <= it.size <= 8
 pub type Sirens = List<Siren> where it.size <= 4
 
@@ -42,6 +44,7 @@ pub data Case {
   day_starts: Slot,
   day_length: DayLength,
   limits: [Tenths; 2],
+  windows: [Window?; 2],
   min_margin: Margin,
   calibrator: Tenths,
   check_errors: [CheckError; 2],
@@ -54,25 +57,45 @@ pub data Case {
 
 fn db(tenths: Int) -> Text { (F64(tenths) / 10.0).to_fixed(1) }
 
-fn clock_face(slot: Int) -> Text {
-  of_day = slot.floor_mod(slots_per_day)
-  "{(of_day / 2).zero_pad(2)}:{(of_day % 2 * 30).zero_pad(2)}"
+fn Case.has_window(self) -> Bool { @windows.any(window => window is not none) }
+
+// A window may start at any second, so a case that has one goes a second at a time.
+fn Case.slot_seconds(self) -> Int {
+  if @has_window() { 1 } else { half_hour }
 }
 
-fn Case.slots_since_1970(self, slot: Int) -> Int {
+fn clock_face(second: Int) -> Text {
+  [second / 3600 % 24, second / 60 % 60, second % 60].map(part => part.zero_pad(2)).join(":")
+}
+
+fn Case.seconds_since_1970(self, slot: Int) -> Int {
   change = time.parse(@city.change) else panic("that's a time")
-  change.seconds() / slot_seconds + slot - change_slot
+  change.seconds() + (slot - change_slot) * @slot_seconds()
 }
 
 fn Case.stamp(self, slot: Int) -> Text {
-  time.format(Moment.from_seconds(@slots_since_1970(slot) * slot_seconds))
+  time.format(Moment.from_seconds(@seconds_since_1970(slot)))
+}
+
+// Returns when the day starts, in seconds after midnight. If slots are seconds, it's at one of
+// them.
+fn Case.dawn(self) -> Int {
+  if @has_window() { @local_second(@day_starts) % seconds_per_day } else { @day_starts * half_hour }
 }
 
 pub fn Case.rules_file(self) -> Text {
+  parts = [0, 1].map(part => {
+    starts = clock_face(@dawn() + part * @day_length * @slot_seconds())
+    window = @windows[part].map(one => {
+      ", \"window\": \{ \"seconds\": {one.seconds}, \"min_rated\": {one.min_rated} }"
+    })
+
+    "\{ \"starts\": \"{starts}\", \"limit\": {db(@limits[part])}{window else ""} }"
+  })
+
   """
     \{ "time_zone": "{@city.zone}", "min_margin": {db(@min_margin)},
-      "day": \{ "starts": "{clock_face(@day_starts)}", "limit": {db(@limits[0])} },
-      "night": \{ "starts": "{clock_face(@day_starts + @day_length)}", "limit": {db(@limits[1])} } }
+      "day": {parts[0]}, "night": {parts[1]} }
     """
 }
 
@@ -81,7 +104,7 @@ pub fn Case.visits_file(self) -> Text {
   var readings = List<Text>(), slot = 0
   for run in @runs {
     start = @stamp(slot + run.gap)
-    seconds = run.length * slot_seconds
+    seconds = run.length * @slot_seconds()
     readings.insert(
       0,
       "\{ \"start\": \"{start}\", \"seconds\": {seconds}, \"level\": {db(run.level)} }",
@@ -128,10 +151,12 @@ fn Case.clock(self, slot: Int) -> (Int, Str) {
   if slot < change_slot { @city.before } else { @city.after }
 }
 
-fn Case.local_slot(self, slot: Int) -> Int { @slots_since_1970(slot) + @clock(slot).0 }
+fn Case.local_second(self, slot: Int) -> Int {
+  @seconds_since_1970(slot) + @clock(slot).0 * half_hour
+}
 
-fn date_of(local_slot: Int) -> Text {
-  "{time.Date.from_day_number(time.DayNumber(local_slot / slots_per_day))}"
+fn date_of(local_second: Int) -> Text {
+  "{time.Date.from_day_number(time.DayNumber(local_second / seconds_per_day))}"
 }
 
 fn Case.is_interrupted(self, slot: Int) -> Bool {
@@ -139,9 +164,10 @@ fn Case.is_interrupted(self, slot: Int) -> Bool {
 }
 
 fn Case.heard_at(self, slot: Int, level: Int) -> Heard {
-  var dawn = @local_slot(slot)
-  while dawn % slots_per_day != @day_starts { dawn -= 1 }
-  part = if @local_slot(slot) - dawn < @day_length { 0 } else { 1 }
+  now = @local_second(slot)
+  var dawn = now - now % seconds_per_day + @dawn()
+  if dawn > now { dawn -= seconds_per_day }
+  part = if now - dawn < @day_length * @slot_seconds() { 0 } else { 1 }
   Heard {
     slot,
     level: level + @correction(),
@@ -219,42 +245,108 @@ fn finding(judged: Judged?) -> Str {
   if level > limit { "exceeds" } else { "within" }
 }
 
+// Tries a window from every second, and compares each with all of the others.
+fn Case.counting_windows(self, period: [Heard]) -> List<List<Heard>> {
+  rule = @windows[period[0].part] else return []
+  var all = List<List<Heard>>()
+  for from in period[0].slot - rule.seconds..=period[period.size - 1].slot {
+    all.push(period.filter(heard => from <= heard.slot < from + rule.seconds))
+  }
+
+  all.filter(held => {
+    held.size >= rule.min_rated
+      and not all.any(other => other.size > held.size and held.all(heard => other.has(heard)))
+  })
+}
+
+fn Case.window_rating(self, held: [Heard]) -> Judged? {
+  judged = @rating(held)
+  has_too_few = unmixed(held).size < (try @windows[held[0].part]).min_rated
+  if finding(judged) == "exceeds" and has_too_few { none } else { judged }
+}
+
+// Floats that are added in the same order have the same sum.
+fn sorted_energy(slots: [Heard]) -> F64 { energy(slots.sorted_by(heard => heard.level)) }
+
+fn Case.worst_window(self, period: [Heard]) -> List<Heard>? {
+  all = @counting_windows(period)
+  exceeding = all.filter(held => finding(@window_rating(held)) == "exceeds")
+  ranked = if exceeding.is_empty() {
+    all.sorted_by(held => (-average(held), -sorted_energy(held), held[0].slot))
+  } else {
+    exceeding.sorted_by(held => {
+      judged = @window_rating(held) else panic("it exceeds")
+      (-judged.level, -sorted_energy(unmixed(held)), held[0].slot)
+    })
+  }
+
+  copy ranked.first()
+}
+
+// Returns the slots that a period's finding comes from, or none if too little was measured.
+fn Case.evidence(self, period: [Heard]) -> List<Heard>? {
+  if @windows[period[0].part] is none { return copy period }
+  held = try @worst_window(period)
+  all = @counting_windows(period)
+  has_stray = period.any(heard => {
+    heard.level > @limits[heard.part] and not all.any(window => window.has(heard))
+  })
+
+  if finding(@window_rating(held)) == "within" and has_stray { none } else { held }
+}
+
+fn Case.final_rating(self, period: [Heard]) -> Judged? {
+  if @windows[period[0].part] is none {
+    @rating(period)
+  } else {
+    @window_rating(try @evidence(period))
+  }
+}
+
 fn worst(periods: [Judged?]) -> Judged? {
   all = periods.filter_map(one => one)
   if all.size < periods.size and all.all(one => one.level <= one.limit) { return none }
   all.first_where(one => all.all(other => other.level - other.limit <= one.level - one.limit))
 }
 
-const step_titles: [Str; 5] = [
+const step_titles: [Str; 6] = [
   "average of decibels",
   "time-weighted energy",
   "excluding interruptions",
   "separating day and night",
   "allowing for background",
+  "rating the worst window",
 ]
 
 fn Case.steps(self) -> List<Judged?> {
   limit = @limits[@measured()[0].part]
   mean = F64(@runs.sum(run => run.level + @correction())) / F64(@runs.size)
-  [
+  var steps: List<Judged?> = [
     Judged { level: nearest(mean), limit },
     Judged { level: average(@measured()), limit },
     judge(@rated().map(heard => Heard { ..heard, has_laxer_part: false }), limit, plain_average),
     worst(@periods().map(period => judge(period, @limits[period[0].part], plain_average))),
     worst(@periods().map(period => @rating(period))),
   ]
+
+  if @has_window() {
+    steps.push(worst(@periods().map(period => @final_rating(period))))
+  }
+
+  steps
 }
 
 // Here and below, a line has single spaces between its columns.
 pub fn Case.summary_lines(self) -> List<Text> {
   found = @steps().map(step => finding(step))
-  is_changed = found[0] != found[4]
+  now = found[found.size - 1]
+  is_changed = found[0] != now
   relied = found[0] != found[1]
-  var from = 4
-  while is_changed and found[from - 1] == found[4] { from -= 1 }
+  var from = found.size - 1
+  while is_changed and found[from - 1] == now { from -= 1 }
   [
     "Visit Earlier Now Relied on averaging Changed by",
-    "V1 {found[0]} {found[4]} {if relied { "yes" } else { "no" }} {if is_changed { step_titles[from] } else { "-" }}",
+    "V1 {found[0]} {now} {if relied { "yes" } else { "no" }} {if is_changed { step_titles[from] } else { "-" }}",
     "",
     "Of 1 earlier finding, {Int(is_changed)} changed, and {Int(relied)} relied on averaging decibels directly.",
   ]
@@ -270,26 +362,26 @@ pub fn Case.step_lines(self) -> List<Text> {
   lines
 }
 
-fn seconds(slots: Int) -> Text { "{(slots * slot_seconds).with_commas()} s" }
+fn Case.seconds(self, slots: Int) -> Text { "{(slots * @slot_seconds()).with_commas()} s" }
 
 fn Case.local_time(self, slot: Int) -> Text {
-  "{date_of(@local_slot(slot))} {clock_face(@local_slot(slot))}:00 {@clock(slot).1}"
+  "{date_of(@local_second(slot))} {clock_face(@local_second(slot))} {@clock(slot).1}"
 }
 
 pub fn Case.account_lines(self) -> List<Text> {
   measured = @measured().size
   rated = @rated().size
-  gaps = seconds(@runs[1..].sum(run => run.gap))
-  uses = "{seconds(rated)} rated and {seconds(measured - rated)} excluded"
+  gaps = @seconds(@runs[1..].sum(run => run.gap))
+  uses = "{@seconds(rated)} rated and {@seconds(measured - rated)} excluded"
   var lines: List<Text> = [
-    "Measured {seconds(measured)}: {uses}. Unmeasured gaps: {gaps}.",
+    "Measured {@seconds(measured)}: {uses}. Unmeasured gaps: {gaps}.",
     "Levels are in dB, after a meter correction of {db(@correction())}.",
   ]
 
   mixed = @rated().count(heard => heard.has_siren)
   if mixed > 0 {
     lines.push(
-      "For {seconds(mixed)} of those rated, the level is from a reading that includes an interruption."
+      "For {@seconds(mixed)} of those rated, the level is from a reading that includes an interruption."
     )
   }
 
@@ -301,7 +393,7 @@ pub fn Case.interruption_lines(self) -> List<Text> {
   for siren in @sirens.sorted_by(siren => siren.start) {
     size_before = left.size
     left.retain(heard => not (siren.start <= heard.slot < siren.start + siren.length))
-    lines.push("{@local_time(siren.start)} {seconds(size_before - left.size)} siren")
+    lines.push("{@local_time(siren.start)} {@seconds(size_before - left.size)} siren")
   }
 
   lines
@@ -315,11 +407,14 @@ pub fn Case.period_rows(self) -> List<Ranked> {
   @periods().map(period => {
     limit = @limits[period[0].part]
     background = @backgrounds[period[0].part].map(level => db(level + @correction()))
-    verdict = if @rating(period) is some(rating) {
+    evidence = @evidence(period)
+    verdict = if @final_rating(period) is some(rating) {
       "{db(rating.level)} {db(limit)} {finding(rating)}"
-    } else if @less_background(period) is not none {
+    } else if evidence is none {
+      "- {db(limit)} inconclusive (too little was measured)"
+    } else if evidence is some(slots) and @less_background(slots) is not none {
       other = "the {part_names[1 - period[0].part]}'s sound"
-      cause = if period.any(heard => heard.has_siren) { "an interruption" } else { other }
+      cause = if slots.any(heard => heard.has_siren) { "an interruption" } else { other }
       "- {db(limit)} inconclusive ({cause} may be the cause)"
     } else if background is none {
       "- {db(limit)} inconclusive (no background was measured)"
@@ -329,7 +424,7 @@ pub fn Case.period_rows(self) -> List<Ranked> {
 
     name = period[0].period
     Ranked {
-      line: "{name} {seconds(period.size)} {db(average(period))} {background else "-"} {verdict}",
+      line: "{name} {@seconds(period.size)} {db(average(period))} {background else "-"} {verdict}",
       percent: 100.0 * energy(period) / energy(@rated()),
       period: name,
     }
@@ -342,10 +437,21 @@ pub fn Case.unmixed_line(self, name: Str) -> Text? {
   left = unmixed(period)
   if left.size == period.size { return none }
   levels = [plain_average(left), @less_background(left)].map(level => level.map(db) else "-")
-  "{name} {seconds(left.size)} {levels[0]} {levels[1]}"
+  "{name} {@seconds(left.size)} {levels[0]} {levels[1]}"
 }
 
-// These are in time order. A slot is too long to be a lull inside a loud spell.
+// It's none if the period has no worst window.
+pub fn Case.window_line(self, name: Str) -> Text? {
+  held = try @worst_window(@rated().filter(heard => heard.period == name))
+  counts = [held.size, held.size - unmixed(held).size].map(slots => @seconds(slots))
+  levels = [plain_average(held), plain_average(unmixed(held)), @window_rating(held)?.level].map(
+    level => level.map(db) else "-"
+  )
+  "{@local_time(held[0].slot)} {counts.join(" ")} {levels.join(" ")} {name}"
+}
+
+// These are in time order. They're only for slots of half an hour, each of which is too long to be
+// a lull inside a loud spell.
 pub fn Case.spell_rows(self, name: Str) -> List<Ranked> {
   period = @rated().filter(heard => heard.period == name)
   level = average(period)
@@ -359,7 +465,7 @@ pub fn Case.spell_rows(self, name: Str) -> List<Ranked> {
 
     spell = period[from..=at]
     rows.push(Ranked {
-      line: "{@local_time(spell[0].slot)} {seconds(spell.size)} {db(average(spell))} {name}",
+      line: "{@local_time(spell[0].slot)} {@seconds(spell.size)} {db(average(spell))} {name}",
       percent: 100.0 * energy(spell) / energy(period),
       period: name,
     })
