@@ -68,7 +68,10 @@ pub fn without_background(measured: Decibels, background: Decibels) -> Decibels 
 }
 
 // A user's level after any correction that the city's module can make.
-pub type Corrected = Decibels where -8 <= it <= 202.2
+pub type Corrected = Decibels where lowest <= it <= highest
+
+const lowest: Decibels = -8
+const highest: Decibels = 202.2
 
 // Like an Exposure, but its energy is a whole number of small units. So a loud second can be taken
 // out again without a trace, and the same seconds have the same energy in any order. It may be
@@ -78,14 +81,24 @@ pub data ExactExposure { seconds: Int = 0, energy: i128 = 0 }
 // This many units are a second at 0 dB. An i128 then holds 11 days at the highest level.
 const units_at_zero = 1e12
 
-// Returns one second at this level. Its energy is exactly ten times that of one 10 dB quieter.
-pub fn ExactExposure.second(level: Corrected) -> ExactExposure {
+// Returns the units in one second, which are exactly ten times those of a level 10 dB quieter.
+fn exact_power(level: Decibels) -> i128 {
   tens = level.units.floor_div(100) + 1
   below_zero = Decibels.units(level.units - tens * 100)
   units = (power(below_zero) * units_at_zero).round().to_int() else panic("that power is under 1")
   var energy = i128(units)
   for _ in 0..tens { energy *= 10 }
-  ExactExposure { seconds: 1, energy }
+  energy
+}
+
+// This has every corrected level, by tenths from the lowest.
+const exact_powers = List.filled_by(
+  highest.units - lowest.units + 1,
+  tenths => exact_power(lowest + Decibels.units(tenths)),
+)
+
+pub fn ExactExposure.second(level: Corrected) -> ExactExposure {
+  ExactExposure { seconds: 1, energy: exact_powers[level.units - lowest.units] }
 }
 
 pub fn ExactExposure.plus(self, other: ExactExposure) -> ExactExposure {

@@ -32,12 +32,7 @@ pub data Verdict { rating: Rating, worst: RatedWindow? }
 
 pub fn rate(seconds: [Second], rule: WindowRule, criteria: Criteria) -> Verdict {
   counting = that_count(seconds, rule)
-  totals = running_totals(seconds)
-  rated = counting.map(window => {
-    heard = totals[window.end].minus(totals[window.first])
-    RatedWindow { start: seconds[window.first].at, heard, rating: heard.rating(rule, criteria) }
-  })
-
+  rated = rate_each(counting, seconds, rule, criteria)
   worst = rated.max_by(window => window.severity(criteria))
     else return Verdict { rating: :too_little, worst: none }
   is_unsupported = worst.rating.finding(criteria.limit) == :within
@@ -57,6 +52,25 @@ fn that_count(seconds: [Second], rule: WindowRule) -> List<Window> {
   }
 
   found
+}
+
+// Leaves out a window that has the same sound as the one before it, since that one wins the tie.
+fn rate_each(
+  windows: [Window],
+  seconds: [Second],
+  rule: WindowRule,
+  criteria: Criteria,
+) -> List<RatedWindow> {
+  totals = running_totals(seconds)
+  var rated = List<RatedWindow>()
+  for window in windows {
+    heard = totals[window.end].minus(totals[window.first])
+    if rated.last() is some(before) and before.heard == heard { continue }
+    start = seconds[window.first].at
+    rated.push(RatedWindow { start, heard, rating: heard.rating(rule, criteria) })
+  }
+
+  rated
 }
 
 // Returns the sound of the seconds before each position, and then that of them all.
@@ -85,6 +99,11 @@ fn Heard.minus(self, other: Heard) -> Heard {
 pub fn Heard.measured(self) -> Decibels { @all.level() else panic("a window has a rated second") }
 
 fn Heard.rating(self, rule: WindowRule, criteria: Criteria) -> Rating {
+  // Most windows have no mixed second, and it saves time to work out only one level for them.
+  if @uninterrupted == @all and @unmixed == @all {
+    return findings.rate(@measured(), criteria.background, criteria.min_margin)
+  }
+
   rating = criteria.rating(@measured(), @uninterrupted.level(), @unmixed.level())
   exceeds = rating.finding(criteria.limit) == :exceeds
   if exceeds and @unmixed.seconds < rule.min_rated { :mixed } else { rating }
