@@ -37,3 +37,18 @@ has 'day of 2026-10-24 53,100 s 8.9% 62.3 30.0 62.3 65.0 within'
 has 'night of 2026-10-23 31,860 s 5.4% 62.3 30.0 62.3 45.0 exceeds'
 has 'night of 2026-10-24 35,400 s 6.0% 62.3 30.0 62.3 45.0 exceeds'
 has '2026-10-24 22:59:00 BST 60 s 80.0 9.9% night of 2026-10-24'
+
+# With hour-long windows, every one has a loud minute and an interrupted one. So they all tie, and the
+# earliest is the worst.
+cat > rules.json <<'END'
+{ "time_zone": "Europe/London", "min_margin": 3,
+  "day": { "starts": "07:00", "limit": 65, "window": { "seconds": 3600, "min_rated": 3540 } },
+  "night": { "starts": "22:00", "limit": 45, "window": { "seconds": 3600, "min_rated": 1800 } } }
+END
+
+"$PROGRAM" --rules rules.json visits.json > report
+tr -s ' ' < report > squeezed
+
+has 'rating the worst window 62.3 45.0 exceeds'
+has '2026-10-24 07:01:00 BST 3,540 s 0 s 62.3 62.3 62.3 day of 2026-10-24'
+has '2026-10-24 22:01:00 BST 3,540 s 0 s 62.3 62.3 62.3 night of 2026-10-24'
