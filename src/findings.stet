@@ -63,6 +63,18 @@ pub fn held_level(
 // What the sound of one period is judged by. `background` has been corrected.
 pub data Criteria { limit: Level, background: Decibels?, min_margin: Margin }
 
+pub spec fn Criteria.is_clear(self, measured: Decibels) -> Bool {
+  @background is some(quiet) and measured >= quiet + @min_margin
+}
+
+// There's a level that's clear of the background, and is above the limit when that's taken away.
+pub spec fn Criteria.is_over(self, measured: Decibels?) -> Bool {
+  measured is some(level)
+    and @is_clear(level)
+    and @background is some(quiet)
+    and decibels.without_background(level, quiet) > @limit
+}
+
 // Rates some seconds, given their measured level with and without each kind of mixed reading.
 pub fn Criteria.rating(
   self,

@@ -31,10 +31,45 @@ pub data RatedWindow { start: Instant, heard: Heard, rating: Rating }
 pub data Verdict { rating: Rating, worst: RatedWindow? }
 
 pub fn rate(seconds: [Second], rule: WindowRule, criteria: Criteria) -> Verdict {
+  proved require are_in_order(seconds)
+
+  // The period exceeds just when a window that counts does, whatever was measured outside it.
+  claim (result.rating.finding(criteria.limit) == :exceeds) == any_exceeds(seconds, rule, criteria)
+
+  // The worst window is one that counts, and is rated by its own seconds.
+  claim (result.worst is none) == every window: Window { not window.counts(seconds, rule) }
+  claim if result.worst is some(worst) {
+    worst.heard.has_rating(worst.rating, rule, criteria) and any window: Window {
+      window.counts(seconds, rule) and worst.is_of(window, seconds)
+    }
+  }
+
+  claim result.rating == :too_little or result.rating == result.worst?.rating
+
+  // Nobody is cleared while a second above the limit is in no window that counts.
+  claim (result.rating.finding(criteria.limit) == :within)
+    == (result.worst is some(worst)
+      and worst.heard.is_within(criteria)
+      and every at, second in seconds {
+        if second.level > criteria.limit { is_covered(at, seconds, rule) }
+      })
+
   counting = that_count(seconds, rule)
   rated = rate_each(counting, seconds, rule, criteria)
   worst = rated.max_by(window => window.severity(criteria))
     else return Verdict { rating: :too_little, worst: none }
+  prove every one in rated {
+    if one.rating.finding(criteria.limit) == :exceeds {
+      worst.rating.finding(criteria.limit) == :exceeds
+    }
+  }
+
+  proof no_excess_is_missed(rated, counting, seconds, rule, criteria)
+  prove (worst.rating.finding(criteria.limit) == :exceeds) == any_exceeds(seconds, rule, criteria)
+  prove every at in 0..seconds.size {
+    is_covered(at, seconds, rule) == any window in counting { window.holds(at) }
+  }
+
   is_unsupported = worst.rating.finding(criteria.limit) == :within
     and misses_a_loud_second(counting, seconds, criteria.limit)
   Verdict { rating: if is_unsupported { :too_little } else { worst.rating }, worst }
@@ -42,10 +77,42 @@ pub fn rate(seconds: [Second], rule: WindowRule, criteria: Criteria) -> Verdict 
 
 // Returns the windows that count, from the earliest.
 fn that_count(seconds: [Second], rule: WindowRule) -> List<Window> {
+  proved require are_in_order(seconds)
+
+  claim every window in result { window.counts(seconds, rule) }
+  claim every window: Window {
+    if window.counts(seconds, rule) { result.has(window) }
+  }
+
+  claim start_in_order(result)
+
   var found = List<Window>(), end = 0
   for first, second in seconds {
+    invariant first <= end <= seconds.size
+    invariant if first == 0 {
+      end == 0
+    } else {
+      fit(seconds, first - 1, end, rule) and not fit(seconds, first - 1, end + 1, rule)
+    }
+
+    invariant every window in found { window.first < first and window.counts(seconds, rule) }
+    invariant every window: Window {
+      if window.first < first and window.counts(seconds, rule) { found.has(window) }
+    }
+
+    invariant start_in_order(found)
+
     earlier_end = end
-    while end < seconds.size and seconds[end].at < second.at + rule.seconds { end += 1 }
+    while end < seconds.size and seconds[end].at < second.at + rule.seconds {
+      invariant earlier_end <= end <= seconds.size
+      invariant end == first or fit(seconds, first, end, rule)
+
+      end += 1
+    }
+
+    prove every window: Window {
+      if window.first == first and window.counts(seconds, rule) { window.end == end }
+    }
 
     // If it reaches no further than the window before it, that one holds all of its seconds.
     if end > earlier_end and end - first >= rule.min_rated { found.push(Window { first, end }) }
@@ -61,10 +128,26 @@ fn rate_each(
   rule: WindowRule,
   criteria: Criteria,
 ) -> List<RatedWindow> {
+  proved require every window in windows { window.counts(seconds, rule) }
+
+  claim every one in result { one.heard.has_rating(one.rating, rule, criteria) }
+  claim every one in result {
+    any window in windows { one.is_of(window, seconds) }
+  }
+
+  claim every window in windows {
+    any one in result { one.heard.is_sound_of(seconds[window.first..window.end]) }
+  }
+
   totals = running_totals(seconds)
   var rated = List<RatedWindow>()
-  for window in windows {
+  for at, window in windows {
+    invariant every done in windows[..at] {
+      any one in rated { one.heard.is_sound_of(seconds[done.first..done.end]) }
+    }
+
     heard = totals[window.end].minus(totals[window.first])
+    prove heard.is_sound_of(seconds[window.first..window.end])
     if rated.last() is some(before) and before.heard == heard { continue }
     start = seconds[window.first].at
     rated.push(RatedWindow { start, heard, rating: heard.rating(rule, criteria) })
@@ -75,6 +158,9 @@ fn rate_each(
 
 // Returns the sound of the seconds before each position, and then that of them all.
 fn running_totals(seconds: [Second]) -> List<Heard> {
+  claim result.size == seconds.size + 1
+  claim every at, total in result { total.is_sound_of(seconds[..at]) }
+
   var so_far = Heard {}
   var totals: List<Heard> = [so_far]
   for second in seconds {
@@ -99,6 +185,10 @@ fn Heard.minus(self, other: Heard) -> Heard {
 pub fn Heard.measured(self) -> Decibels { @all.level() else panic("a window has a rated second") }
 
 fn Heard.rating(self, rule: WindowRule, criteria: Criteria) -> Rating {
+  proved require @all.seconds >= rule.min_rated
+
+  claim @has_rating(result, rule, criteria)
+
   // Most windows have no mixed second, and it saves time to work out only one level for them.
   if @uninterrupted == @all and @unmixed == @all {
     return findings.rate(@measured(), criteria.background, criteria.min_margin)
@@ -118,14 +208,143 @@ fn RatedWindow.severity(self, criteria: Criteria) -> (Bool, Decibels, i128) {
   }
 }
 
-// Returns whether a second that's above the limit is in none of the windows, which are in order.
+// Returns whether a second that's above the limit is in none of the windows.
 fn misses_a_loud_second(windows: [Window], seconds: [Second], limit: Decibels) -> Bool {
+  proved require start_in_order(windows)
+
+  claim result == any at, second in seconds {
+    second.level > limit and every window in windows { not window.holds(at) }
+  }
+
   var next = 0  // The windows before this position are over.
   for at, second in seconds {
-    while next < windows.size and windows[next].end <= at { next += 1 }
+    invariant next <= windows.size and every i in 0..next { windows[i].end <= at }
+
+    while next < windows.size and windows[next].end <= at {
+      invariant next <= windows.size and every i in 0..next { windows[i].end <= at }
+
+      next += 1
+    }
+
     is_held = next < windows.size and windows[next].first <= at
+    prove is_held == any window in windows { window.holds(at) }
     if second.level > limit and not is_held { return true }
   }
 
   false
+}
+
+pub spec fn are_in_order(seconds: [Second]) -> Bool {
+  every j in 0..seconds.size {
+    every i in 0..j { seconds[i].at < seconds[j].at }
+  }
+}
+
+spec fn start_in_order(windows: [Window]) -> Bool {
+  every j in 0..windows.size {
+    every i in 0..j { windows[i].first < windows[j].first }
+  }
+}
+
+// The seconds from `first` up to `end` exist, and one window can hold them all.
+spec fn fit(seconds: [Second], first: Int, end: Int, rule: WindowRule) -> Bool {
+  0 <= first < end <= seconds.size and seconds[end - 1].at < seconds[first].at + rule.seconds
+}
+
+// It holds enough seconds, and no window holds them all and one more, before or after.
+spec fn Window.counts(self, seconds: [Second], rule: WindowRule) -> Bool {
+  fit(seconds, @first, @end, rule)
+    and @end - @first >= rule.min_rated
+    and not fit(seconds, @first - 1, @end, rule)
+    and not fit(seconds, @first, @end + 1, rule)
+}
+
+spec fn Window.holds(self, at: Int) -> Bool { @first <= at < @end }
+
+spec fn is_covered(at: Int, seconds: [Second], rule: WindowRule) -> Bool {
+  any window: Window { window.counts(seconds, rule) and window.holds(at) }
+}
+
+// `sum` has the number and the energy of the seconds that are chosen, and nothing else.
+spec fn is_total(sum: ExactExposure, seconds: [Second], is_chosen: fn(Second) -> Bool) -> Bool {
+  sum.seconds == seconds.count(second => is_chosen(second))
+    and sum.energy == seconds.sum(second => if is_chosen(second) {
+      ExactExposure.second(second.level).energy
+    } else {
+      0
+    })
+}
+
+spec fn Heard.is_sound_of(self, seconds: [Second]) -> Bool {
+  is_total(@all, seconds, _ => true)
+    and is_total(@uninterrupted, seconds, second => not second.has_interruption)
+    and is_total(@unmixed, seconds, second => not second.is_mixed)
+}
+
+spec fn RatedWindow.is_of(self, window: Window, seconds: [Second]) -> Bool {
+  window.first < window.end <= seconds.size
+    and @start == seconds[window.first].at
+    and @heard.is_sound_of(seconds[window.first..window.end])
+}
+
+spec fn Heard.exceeds(self, rule: WindowRule, criteria: Criteria) -> Bool {
+  criteria.is_over(@measured())
+    and criteria.is_over(@uninterrupted.level())
+    and criteria.is_over(@unmixed.level())
+    and @unmixed.seconds >= rule.min_rated
+}
+
+spec fn Heard.is_within(self, criteria: Criteria) -> Bool {
+  criteria.is_clear(@measured()) and not criteria.is_over(@measured())
+}
+
+// An excess has the lower of the ratings with and without mixed readings.
+spec fn Heard.has_rating(self, rating: Rating, rule: WindowRule, criteria: Criteria) -> Bool {
+  (rating.finding(criteria.limit) == :exceeds) == @exceeds(rule, criteria)
+    and (rating.finding(criteria.limit) == :within) == @is_within(criteria)
+    and if rating is :level(level) and level > criteria.limit {
+      criteria.background is some(quiet)
+        and @unmixed.level() is some(unmixed)
+        and level == min(
+          decibels.without_background(@measured(), quiet),
+          decibels.without_background(unmixed, quiet),
+        )
+    }
+}
+
+pub spec fn any_exceeds(seconds: [Second], rule: WindowRule, criteria: Criteria) -> Bool {
+  any window: Window {
+    window.counts(seconds, rule) and any heard: Heard {
+      heard.is_sound_of(seconds[window.first..window.end]) and heard.exceeds(rule, criteria)
+    }
+  }
+}
+
+proof fn no_excess_is_missed(
+  rated: [RatedWindow],
+  counting: [Window],
+  seconds: [Second],
+  rule: WindowRule,
+  criteria: Criteria,
+) {
+  require every window: Window {
+    if window.counts(seconds, rule) { counting.has(window) }
+  }
+
+  require every window in counting {
+    window.counts(seconds, rule)
+      and any one in rated { one.heard.is_sound_of(seconds[window.first..window.end]) }
+  }
+
+  claim if any_exceeds(seconds, rule, criteria) {
+    any one in rated { one.heard.exceeds(rule, criteria) }
+  }
+
+  prove every window: Window {
+    every heard: Heard {
+      if window.counts(seconds, rule) and heard.is_sound_of(seconds[window.first..window.end]) {
+        any one in rated { one.heard == heard }
+      }
+    }
+  }
 }
