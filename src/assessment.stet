@@ -7,7 +7,7 @@ import ./periods { Period }
 import ./rules { Rules }
 import ./timeline { Piece }
 import ./visits { Visit }
-import ./windows { RatedWindow, Second, Verdict }
+import ./windows { RatedWindow, Second }
 
 // The exposures and `background` have been corrected.
 pub data RatedPeriod {
@@ -16,19 +16,13 @@ pub data RatedPeriod {
   uninterrupted: Exposure?,  // the part of it from readings that weren't interrupted at all
   unmixed: Exposure?,  // the part of that from readings that aren't mixed in the other way either
   background: Decibels?,
-  whole_rating: Rating,       // that of all its seconds together
+  rating: Rating,
   unmixed_rating: Decibels?,  // what `unmixed` gives by itself, if it's clear of the background
   limit: Level,
-  by_windows: Verdict? = none,  // none if the rules give the period no window
+  worst_window: RatedWindow? = none,
 }
 
-pub fn RatedPeriod.rating(self) -> Rating { @by_windows?.rating else @whole_rating }
-
-pub fn RatedPeriod.finding(self) -> Finding { @rating().finding(@limit) }
-
-pub fn RatedPeriod.whole_finding(self) -> Finding { @whole_rating.finding(@limit) }
-
-pub fn RatedPeriod.worst_window(self) -> RatedWindow? { (try @by_windows).worst }
+pub fn RatedPeriod.finding(self) -> Finding { @rating.finding(@limit) }
 
 // Returns how many of its seconds are from readings that were partly interrupted.
 pub fn RatedPeriod.partly_interrupted_seconds(self) -> Int {
@@ -43,6 +37,7 @@ pub data Assessment {
   finding: Finding,
 }
 
+// Rates each period whole, whether or not the rules give it a window.
 pub fn assess(visit: Visit, correction: Correction, rules: Rules) -> Assessment {
   claim result.excluded_seconds + result.periods.sum(rated => rated.exposure.seconds)
     == timeline.seconds_read(visit.timeline.readings)
@@ -114,9 +109,8 @@ pub fn assess(visit: Visit, correction: Correction, rules: Rules) -> Assessment 
   totals = tally(pieces, correction)
   uninterrupted = tally(pieces.filter(piece => not piece.has_interruption), correction).by_period
   unmixed = tally(pieces.filter(piece => not is_mixed(piece, rules)), correction).by_period
-  by_use = pieces.filter(piece => has_window(piece, rules)).group_by(piece => piece.use)
   periods = totals.by_period.map((period, exposure) => {
-    whole = rate_period(
+    rate_period(
       period,
       exposure,
       uninterrupted.get(period),
@@ -125,36 +119,10 @@ pub fn assess(visit: Visit, correction: Correction, rules: Rules) -> Assessment 
       correction,
       rules,
     )
-
-    rule = rules.window(period.part) else return whole
-    own = by_use.get(:rated(period)) else panic("a rated period has a piece")
-    criteria = criteria_in(period, visit, correction, rules)
-    verdict = windows.rate(seconds_of(own, correction, rules), rule, criteria)
-    RatedPeriod { ..whole, by_windows: verdict }
   })
 
   finding = findings.overall(periods.map(rated => rated.finding()))
   Assessment { pieces, periods, excluded_seconds: totals.excluded_seconds, finding }
-}
-
-fn has_window(piece: Piece, rules: Rules) -> Bool {
-  piece.use is :rated(period) and rules.window(period.part) is not none
-}
-
-fn seconds_of(pieces: [Piece], correction: Correction, rules: Rules) -> List<Second> {
-  var seconds = List<Second>()
-  for piece in pieces {
-    for at in piece.span.start..piece.span.end {
-      seconds.push(Second {
-        at,
-        level: piece.level + correction,
-        has_interruption: piece.has_interruption,
-        is_mixed: is_mixed(piece, rules),
-      })
-    }
-  }
-
-  seconds
 }
 
 // A reading that has both a day and a night in it is only mixed under the lower of their limits.
@@ -213,7 +181,7 @@ pub spec fn is_shown_to_exceed(
 spec fn has_lower_rating(rated: RatedPeriod, visit: Visit, correction: Correction) -> Bool {
   background_in(rated.period, visit) is some(quiet)
     and rated.unmixed is some(unmixed)
-    and rated.whole_rating is :level(level)
+    and rated.rating is :level(level)
     and level == min(
       decibels.without_background(rated.exposure.level(), quiet + correction),
       decibels.without_background(unmixed.level(), quiet + correction),
@@ -251,7 +219,7 @@ fn rate_period(
     uninterrupted,
     unmixed,
     background: criteria.background,
-    whole_rating: criteria.rating(exposure.level(), uninterrupted?.level(), unmixed?.level()),
+    rating: criteria.rating(exposure.level(), uninterrupted?.level(), unmixed?.level()),
     unmixed_rating: criteria.less_background(unmixed?.level()),
     limit: criteria.limit,
   }
@@ -263,6 +231,53 @@ fn criteria_in(period: Period, visit: Visit, correction: Correction, rules: Rule
     background: visit.background.during(period.part).map(level => level + correction),
     min_margin: rules.min_margin,
   }
+}
+
+// Gives each period that has a window the rating of its worst one, and the visit a new finding.
+pub fn with_windows(
+  take assessed: Assessment,
+  visit: Visit,
+  correction: Correction,
+  rules: Rules,
+) -> Assessment {
+  by_use = assessed.pieces.group_by(piece => piece.use)
+  for edit rated in assessed.periods {
+    own = by_use.get(:rated(rated.period)) else panic("a rated period has a piece")
+    rated = rate_by_windows(rated, own, visit, correction, rules)
+  }
+
+  assessed.finding = findings.overall(assessed.periods.map(rated => rated.finding()))
+  assessed
+}
+
+// `pieces` are the period's own.
+fn rate_by_windows(
+  whole: RatedPeriod,
+  pieces: [Piece],
+  visit: Visit,
+  correction: Correction,
+  rules: Rules,
+) -> RatedPeriod {
+  rule = rules.window(whole.period.part) else return whole
+  criteria = criteria_in(whole.period, visit, correction, rules)
+  verdict = windows.rate(seconds_of(pieces, correction, rules), rule, criteria)
+  RatedPeriod { ..whole, rating: verdict.rating, worst_window: verdict.worst }
+}
+
+fn seconds_of(pieces: [Piece], correction: Correction, rules: Rules) -> List<Second> {
+  var seconds = List<Second>()
+  for piece in pieces {
+    for at in piece.span.start..piece.span.end {
+      seconds.push(Second {
+        at,
+        level: piece.level + correction,
+        has_interruption: piece.has_interruption,
+        is_mixed: is_mixed(piece, rules),
+      })
+    }
+  }
+
+  seconds
 }
 
 data Tally { by_period: Map<Period, Exposure>, excluded_seconds: Int }

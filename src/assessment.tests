@@ -6,7 +6,7 @@ fn assessed(visit: Visit, correction: Correction = 0) -> Assessment {
   assess(visit, correction, usual_rules())
 }
 
-fn Assessment.ratings(self) -> List<Rating> { @periods.map(rated => rated.rating()) }
+fn Assessment.ratings(self) -> List<Rating> { @periods.map(rated => rated.rating) }
 
 test "a short loud spell counts for all of its energy" {
   result = assessed(visit_with([("12:00", 59, 40), ("12:59", 1, 80)]))
@@ -53,7 +53,7 @@ test "a reading with both a day and a night is mixed only under the lower limit"
   for rated in assess(visit, 0, Rules { ..usual_rules(), day_limit, night_limit }).periods {
     is_lower = rated.limit < max(day_limit, night_limit)
     expect rated.exposure.seconds == 3600
-    expect rated.rating() == if is_lower { :mixed } else { :level(70) }
+    expect rated.rating == if is_lower { :mixed } else { :level(70) }
   }
 }
 
@@ -169,10 +169,10 @@ test "ratings match a model that goes a second at a time" (
 
     quiet = background + correction
     if measured < quiet + 3 {
-      expect rated.rating() == :too_close
+      expect rated.rating == :too_close
     } else if exceeds(measured, quiet, limit)
         and not others.all(level => exceeds(level, quiet, limit)) {
-      expect rated.rating() == :mixed
+      expect rated.rating == :mixed
     } else {
       lower = if exceeds(measured, quiet, limit) and own_level is some(own) {
         min(measured, own)
@@ -181,7 +181,7 @@ test "ratings match a model that goes a second at a time" (
       }
 
       left = model_power(F64(lower)) - model_power(F64(quiet))
-      expect rated.rating() is :level(level) and is_nearest_tenth(level, left)
+      expect rated.rating is :level(level) and is_nearest_tenth(level, left)
     }
   }
 }

@@ -1,8 +1,8 @@
 // Goes from the city's earlier finding to the new one a change at a time, to show which mattered.
 
-import ./assessment { Assessment, RatedPeriod }
+import ./assessment { Assessment }
 import ./decibels { Decibels, Exposure, Level }
-import ./findings { Finding, Rating }
+import ./findings { Finding }
 import ./legacy { Correction, Legacy }
 import ./rules { Rules }
 import ./timeline
@@ -86,7 +86,7 @@ pub fn compare(visit: Visit, rules: Rules) -> Comparison {
   earlier = Legacy.rate(visit.meter, readings.map(reading => reading.level), limit)
 
   correction = Legacy.correction(visit.meter)
-  assessed = assessment.assess(visit, correction, rules)
+  var assessed = assessment.assess(visit, correction, rules)
   everything = all_that_was_read(visit, correction)
   var outcomes: List<Outcome> = [
     Outcome {
@@ -97,16 +97,12 @@ pub fn compare(visit: Visit, rules: Rules) -> Comparison {
     judge(:energy, LevelAndLimit { level: everything.level(), limit }),
     judge(:interruptions, without_interruptions(assessed, limit)),
     judge(:periods, highest_measured(assessed)),
-    Outcome {
-      step: :background,
-      finding: findings.overall(assessed.periods.map(rated => rated.whole_finding())),
-      deciding: highest_rating(assessed, rated => rated.whole_rating),
-    },
+    outcome_of_ratings(:background, assessed),
   ]
 
   if rules.has_window() {
-    deciding = highest_rating(assessed, rated => rated.rating())
-    outcomes.push(Outcome { step: :windows, finding: assessed.finding, deciding })
+    assessed = assessment.with_windows(assessed, visit, correction, rules)
+    outcomes.push(outcome_of_ratings(:windows, assessed))
   }
 
   Comparison { correction, assessment: assessed, outcomes }
@@ -170,13 +166,13 @@ fn judge(step: Step, deciding: LevelAndLimit?) -> Outcome {
   Outcome { step, finding, deciding }
 }
 
-fn highest_rating(assessed: Assessment, rating_of: fn(RatedPeriod) -> Rating) -> LevelAndLimit? {
+fn outcome_of_ratings(step: Step, assessed: Assessment) -> Outcome {
   ratings = assessed.periods.map(rated => {
-    :level(level) = rating_of(rated) else return none
+    :level(level) = rated.rating else return none
     LevelAndLimit { level, limit: rated.limit }
   })
 
-  highest(ratings)
+  Outcome { step, finding: assessed.finding, deciding: highest(ratings) }
 }
 
 pub fn Comparison.after(self, step: Step) -> Finding { @outcomes[Int(step)].finding }

@@ -100,7 +100,7 @@ test "the rating of a night that exceeds isn't the siren's" {
   visit =
     visit_with([("23:00", 15, 68), ("23:15", 15, 48)], [("23:05", 1)], Background { night: 30 })
   result = compare(visit, usual_rules())
-  expect result.now() == :exceeds and result.assessment.periods[0].rating() == :level(47.9)
+  expect result.now() == :exceeds and result.assessment.periods[0].rating == :level(47.9)
   expect result.levels() == [58, 65, 48, 48, 47.9]
 }
 
@@ -220,7 +220,7 @@ test "a level that exceeds is never above the premises' own, whatever else the m
   premises = List.filled_by(60, minute => Level(if minute < 30 { by_day } else { by_night }))
   result = compare(logged(premises, sirens, logged_every), usual_rules())
   for rated in result.assessment.periods {
-    if rated.period.part == :night and rated.rating() is :level(level) { expect level <= by_night }
+    if rated.period.part == :night and rated.rating is :level(level) { expect level <= by_night }
   }
 
   // A day takes a reading that runs into the night as steady, so it may have the night's sound.
@@ -250,7 +250,7 @@ test "a window doesn't count the day's seconds, or excluded ones" {
   )
   result = compare(visit, rules_with_night_window())
   expect result.after(:background) == :exceeds and result.now() == :inconclusive
-  expect result.assessment.periods.last()?.rating() == :too_little
+  expect result.assessment.periods.last()?.rating == :too_little
 }
 
 test "windows never change the first five steps" (

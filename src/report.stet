@@ -112,7 +112,7 @@ fn periods_table(assessed: Assessment, periods: [RatedPeriod]) -> Text {
     percent(rated.exposure.energy / all_energy),
     "{rated.exposure.level()}",
     level_or_dash(rated.background),
-    level_or_dash(rated.rating().known_level()),
+    level_or_dash(rated.rating.known_level()),
     "{rated.limit}",
     finding_with_reason(rated),
   ]))
@@ -125,7 +125,7 @@ fn periods_table(assessed: Assessment, periods: [RatedPeriod]) -> Text {
 }
 
 fn finding_with_reason(rated: RatedPeriod) -> Text {
-  reason = match rated.rating() {
+  reason = match rated.rating {
     :level(_) => ""
     :too_close => " (too close to the background)"
     :no_background => " (no background was measured)"
@@ -139,7 +139,7 @@ fn finding_with_reason(rated: RatedPeriod) -> Text {
 
 // A period that has a worst window goes by that window's seconds alone.
 fn has_interruption_in_rating(rated: RatedPeriod) -> Bool {
-  worst = rated.worst_window() else return rated.partly_interrupted_seconds() > 0
+  worst = rated.worst_window else return rated.partly_interrupted_seconds() > 0
   worst.heard.uninterrupted.seconds < worst.heard.all.seconds
 }
 
@@ -165,7 +165,7 @@ fn unmixed_table(periods: [RatedPeriod]) -> Text {
 
 fn windows_table(periods: [RatedPeriod], schedule: Schedule) -> Text {
   rows = periods.filter_map(rated => {
-    RatedWindow { start, heard, rating } = try rated.worst_window()
+    RatedWindow { start, heard, rating } = try rated.worst_window
     row([
       schedule.local_time(start),
       seconds(heard.all.seconds),
