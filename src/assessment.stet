@@ -7,7 +7,7 @@ import ./periods { Period }
 import ./rules { Rules }
 import ./timeline { Piece }
 import ./visits { Visit }
-import ./windows { RatedWindow, Second }
+import ./windows { RatedWindow, Second, Verdict, WindowRule }
 
 // The exposures and `background` have been corrected.
 pub data RatedPeriod {
@@ -149,6 +149,21 @@ pub spec fn is_clear_of_background(
     and heard.level() >= level + correction + rules.min_margin
 }
 
+// The level that a period's finding rests on is clear of its background.
+pub spec fn is_evidence_clear(
+  rated: RatedPeriod,
+  visit: Visit,
+  correction: Correction,
+  rules: Rules,
+) -> Bool {
+  if window_in(rated.period, rules) is none {
+    is_clear_of_background(rated.exposure, rated.period, visit, correction, rules)
+  } else {
+    rated.worst_window is some(worst)
+      and criteria_in(rated.period, visit, correction, rules).is_clear(worst.heard.measured())
+  }
+}
+
 // The sound is clear of the period's background, and is above its limit when that's taken away.
 spec fn is_over_limit(
   heard: Exposure,
@@ -196,6 +211,10 @@ pub spec fn limit_in(period: Period, rules: Rules) -> Level {
   if period.part == :day { rules.day_limit } else { rules.night_limit }
 }
 
+pub spec fn window_in(period: Period, rules: Rules) -> WindowRule? {
+  if period.part == :day { rules.day_window } else { rules.night_window }
+}
+
 fn rate_period(
   period: Period,
   exposure: Exposure,
@@ -205,6 +224,8 @@ fn rate_period(
   correction: Correction,
   rules: Rules,
 ) -> RatedPeriod {
+  claim result.period == period and identical(result.exposure, exposure)
+  claim identical(result.uninterrupted, uninterrupted) and identical(result.unmixed, unmixed)
   claim result.limit == if period.part == :day { rules.day_limit } else { rules.night_limit }
   claim (result.finding() == :within)
     == (is_clear_of_background(exposure, period, visit, correction, rules)
@@ -226,6 +247,9 @@ fn rate_period(
 }
 
 fn criteria_in(period: Period, visit: Visit, correction: Correction, rules: Rules) -> Criteria {
+  claim result.limit == limit_in(period, rules) and result.min_margin == rules.min_margin
+  claim result.background == background_in(period, visit).map(level => level + correction)
+
   Criteria {
     limit: rules.limit(period.part),
     background: visit.background.during(period.part).map(level => level + correction),
@@ -240,9 +264,36 @@ pub fn with_windows(
   correction: Correction,
   rules: Rules,
 ) -> Assessment {
+  proved require timeline.are_apart(assessed.pieces)
+  proved require every rated in assessed.periods { rated.limit == limit_in(rated.period, rules) }
+
+  // Each period is rated from its own pieces, and no second is moved.
+  spec before = old assessed
+  claim result.pieces == before.pieces and result.excluded_seconds == before.excluded_seconds
+  claim result.periods.size == before.periods.size
+  claim every at, rated in result.periods {
+    if window_in(rated.period, rules) is none {
+      identical(rated, before.periods[at])
+    } else {
+      rated.finding() == :inconclusive or is_evidence_clear(rated, visit, correction, rules)
+    }
+  }
+
+  claim every at, whole in before.periods {
+    identical(
+      result.periods[at],
+      rate_by_windows(whole, pieces_in(before.pieces, whole.period), visit, correction, rules),
+    )
+  }
+
+  claim (result.finding == :exceeds) == any rated in result.periods { rated.finding() == :exceeds }
+  claim (result.finding == :within)
+    == (result.periods.size > 0 and every rated in result.periods { rated.finding() == :within })
+
   by_use = assessed.pieces.group_by(piece => piece.use)
   for edit rated in assessed.periods {
     own = by_use.get(:rated(rated.period)) else panic("a rated period has a piece")
+    prove own == pieces_in(assessed.pieces, rated.period)
     rated = rate_by_windows(rated, own, visit, correction, rules)
   }
 
@@ -258,6 +309,30 @@ fn rate_by_windows(
   correction: Correction,
   rules: Rules,
 ) -> RatedPeriod {
+  proved require timeline.are_apart(pieces)
+  proved require whole.limit == limit_in(whole.period, rules)
+
+  // Only the rating changes, and only if the rules give the period a window.
+  claim identical(result, RatedPeriod {
+    ..whole,
+    rating: result.rating,
+    worst_window: result.worst_window,
+  })
+
+  claim if window_in(whole.period, rules) is some(given) {
+    Verdict { rating: result.rating, worst: result.worst_window } == windows.rate(
+      seconds_of(pieces, correction, rules),
+      given,
+      criteria_in(whole.period, visit, correction, rules),
+    )
+  } else {
+    identical(result, whole)
+  }
+
+  claim if window_in(whole.period, rules) is not none and result.finding() != :inconclusive {
+    is_evidence_clear(result, visit, correction, rules)
+  }
+
   rule = rules.window(whole.period.part) else return whole
   criteria = criteria_in(whole.period, visit, correction, rules)
   verdict = windows.rate(seconds_of(pieces, correction, rules), rule, criteria)
@@ -265,9 +340,24 @@ fn rate_by_windows(
 }
 
 fn seconds_of(pieces: [Piece], correction: Correction, rules: Rules) -> List<Second> {
+  proved require timeline.are_apart(pieces)
+
+  // Each second of the pieces is there once, and nothing is made up for the time between them.
+  claim windows.are_in_order(result)
+  claim result.size == timeline.seconds_in(pieces)
+  claim every second in result {
+    any piece in pieces { is_second_of(second, piece, correction, rules) }
+  }
+
   var seconds = List<Second>()
-  for piece in pieces {
+  for done, piece in pieces {
+    invariant seconds.size == timeline.seconds_in(pieces[..done])
+    invariant done == pieces.size or every second in seconds { second.at < pieces[done].span.start }
+
     for at in piece.span.start..piece.span.end {
+      invariant seconds.size == timeline.seconds_in(pieces[..done]) + at - piece.span.start
+      invariant every second in seconds { second.at < at }
+
       seconds.push(Second {
         at,
         level: piece.level + correction,
@@ -278,6 +368,19 @@ fn seconds_of(pieces: [Piece], correction: Correction, rules: Rules) -> List<Sec
   }
 
   seconds
+}
+
+spec fn is_second_of(second: Second, piece: Piece, correction: Correction, rules: Rules) -> Bool {
+  piece.span.start <= second.at < piece.span.end
+    and second.level == piece.level + correction
+    and second.has_interruption == piece.has_interruption
+    and second.is_mixed == is_mixed(piece, rules)
+}
+
+spec fn pieces_in(pieces: [Piece], period: Period) -> [Piece] {
+  claim if timeline.are_apart(pieces) { timeline.are_apart(result) }
+
+  pieces.filter(piece => piece.use == :rated(period))
 }
 
 data Tally { by_period: Map<Period, Exposure>, excluded_seconds: Int }

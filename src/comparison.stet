@@ -59,24 +59,35 @@ pub fn compare(visit: Visit, rules: Rules) -> Comparison {
   claim fails == (Legacy.rate failed _ or Legacy.correction failed _)
 
   claim if succeeds {
-    identical(result.assessment, assessment.assess(visit, result.correction, rules))
+    whole = assessment.assess(visit, result.correction, rules)
+    if rules.day_window is none and rules.night_window is none {
+      identical(result.assessment, whole) and result.outcomes.size == 5
+    } else {
+      identical(result.assessment, assessment.with_windows(whole, visit, result.correction, rules))
+    }
   }
 
   claim if succeeds { result.now() == result.assessment.finding }
 
-  // Nobody is cleared while a period is too close to its background.
+  // Nobody is cleared while a period, or its worst window, is too close to its background.
   claim if succeeds and result.now() == :within {
     every rated in result.assessment.periods {
-      assessment.is_clear_of_background(
-        rated.exposure, rated.period, visit, result.correction, rules,
-      )
+      assessment.is_evidence_clear(rated, visit, result.correction, rules)
     }
   }
 
   // A period that's shown to exceed is never hidden by one that's quiet or inconclusive.
   claim if succeeds {
-    (result.now() == :exceeds) == any rated in result.assessment.periods {
-      assessment.is_shown_to_exceed(rated, visit, result.correction, rules)
+    (result.now() == :exceeds)
+      == any rated in result.assessment.periods { rated.finding() == :exceeds }
+  }
+
+  claim if succeeds {
+    every rated in result.assessment.periods {
+      if assessment.window_in(rated.period, rules) is none {
+        (rated.finding() == :exceeds)
+          == assessment.is_shown_to_exceed(rated, visit, result.correction, rules)
+      }
     }
   }
 

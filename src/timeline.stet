@@ -177,7 +177,7 @@ spec fn share_no_second(readings: [Reading]) -> Bool {
   }
 }
 
-spec fn are_apart(pieces: [Piece]) -> Bool {
+pub spec fn are_apart(pieces: [Piece]) -> Bool {
   every j in 0..pieces.size {
     every i in 0..j { pieces[i].span.end <= pieces[j].span.start }
   }
