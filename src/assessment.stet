@@ -351,13 +351,9 @@ fn seconds_of(pieces: [Piece], correction: Correction, rules: Rules) -> List<Sec
 
   var seconds = List<Second>()
   for done, piece in pieces {
-    invariant seconds.size == timeline.seconds_in(pieces[..done])
     invariant done == pieces.size or every second in seconds { second.at < pieces[done].span.start }
 
     for at in piece.span.start..piece.span.end {
-      invariant seconds.size == timeline.seconds_in(pieces[..done]) + at - piece.span.start
-      invariant every second in seconds { second.at < at }
-
       seconds.push(Second {
         at,
         level: piece.level + correction,

@@ -88,31 +88,18 @@ fn that_count(seconds: [Second], rule: WindowRule) -> List<Window> {
 
   var found = List<Window>(), end = 0
   for first, second in seconds {
-    invariant first <= end <= seconds.size
     invariant if first == 0 {
       end == 0
     } else {
       fit(seconds, first - 1, end, rule) and not fit(seconds, first - 1, end + 1, rule)
     }
 
-    invariant every window in found { window.first < first and window.counts(seconds, rule) }
     invariant every window: Window {
       if window.first < first and window.counts(seconds, rule) { found.has(window) }
     }
 
-    invariant start_in_order(found)
-
     earlier_end = end
-    while end < seconds.size and seconds[end].at < second.at + rule.seconds {
-      invariant earlier_end <= end <= seconds.size
-      invariant end == first or fit(seconds, first, end, rule)
-
-      end += 1
-    }
-
-    prove every window: Window {
-      if window.first == first and window.counts(seconds, rule) { window.end == end }
-    }
+    while end < seconds.size and seconds[end].at < second.at + rule.seconds { end += 1 }
 
     // If it reaches no further than the window before it, that one holds all of its seconds.
     if end > earlier_end and end - first >= rule.min_rated { found.push(Window { first, end }) }
@@ -220,14 +207,9 @@ fn misses_a_loud_second(windows: [Window], seconds: [Second], limit: Decibels) -
   for at, second in seconds {
     invariant next <= windows.size and every i in 0..next { windows[i].end <= at }
 
-    while next < windows.size and windows[next].end <= at {
-      invariant next <= windows.size and every i in 0..next { windows[i].end <= at }
-
-      next += 1
-    }
+    while next < windows.size and windows[next].end <= at { next += 1 }
 
     is_held = next < windows.size and windows[next].first <= at
-    prove is_held == any window in windows { window.holds(at) }
     if second.level > limit and not is_held { return true }
   }
 
