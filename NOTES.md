@@ -1,7 +1,10 @@
 # Notes
 
 ## Open questions about the spec
-None.
+- **Should a penalty count for a second that's in no window?** Take a night whose windows are at 36 dB,
+  and a separate two minutes at 43, too short for a window. With a penalty of 5 and a limit of 45, it's
+  within, since the penalty goes on ratings, and that 43 is a measured level. If it went on the 43 too,
+  the night would be "inconclusive (too little was measured)".
 
 ## Rules that must always hold
 1. Every measured second is either excluded or assigned to exactly one rating period.
@@ -19,12 +22,17 @@ None.
    finding.
 8. A period exceeds only if its readings that aren't mixed show it, and its rating is then never higher
    than they show. For a period that's rated by windows, those are the readings in its worst window.
+   Here and in rule 3, what readings show includes the visit's penalty.
 9. A period that's rated by windows exceeds just when some window that counts exceeds, however much
    quiet was measured outside that window.
 10. A window's level comes only from its period's rated seconds. Gaps and excluded seconds are never
     silence, and never count toward `min_rated`.
 11. Rules with no window give a report with nothing of windows in it. Windows never change "Earlier",
     "Relied on averaging" or the first five steps.
+12. A penalty never changes "Earlier", "Relied on averaging" or the steps before its own.
+13. A penalty never helps the premises. A visit that exceeds still does with a larger one, and one that
+    isn't within still isn't.
+14. A visit with no penalty, or one of 0, has nothing of penalties in its findings or its working.
 
 ## Other rules
 - A period's measured level is rounded to 0.1 dB before the margin is tested and the background is
@@ -45,10 +53,16 @@ None.
   those and more. To exceed, it needs `min_rated` that aren't mixed.
 - A period takes the rating, finding and reason of its worst window. But too little was measured if no
   window counts, or if it would be within and a second above the limit is in no window that counts.
-  That second's level is corrected, has no background taken off, and may be from a mixed reading.
+  That second's level is corrected, has no background taken off and no penalty added, and may be from a
+  mixed reading.
 - A period that's rated by windows can be within although its quieter windows are too close to the
   background.
-- `"window": null` is a mistake. To have no window, leave the field out.
+- `"window": null` and `"penalty": null` are mistakes. To have none, leave the field out.
+- A penalty goes on the ratings with and without mixed readings alike, before any of them meets the
+  limit. So it can make a period that was within inconclusive, or one that was inconclusive exceed. A
+  period that comes to exceed takes the lower rating, which may have risen by less than the penalty.
+- The worst window is chosen with the penalty, so it may not be the one that the step before went by.
+- A penalty doesn't count toward `min_margin`.
 - A rating that equals the limit is within it, and a margin that equals `min_margin` is enough.
 - `min_margin` has to be above 0. The background is always subtracted, however far below it is.
 - The background gets the same meter correction as the readings.
