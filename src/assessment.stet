@@ -241,7 +241,7 @@ fn rate_period(
     unmixed,
     background: criteria.background,
     rating: criteria.rating(exposure.level(), uninterrupted?.level(), unmixed?.level()),
-    unmixed_rating: criteria.less_background(unmixed?.level()),
+    unmixed_rating: criteria.shown_by(unmixed?.level()),
     limit: criteria.limit,
   }
 }

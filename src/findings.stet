@@ -7,10 +7,13 @@ pub type Finding = within | exceeds | inconclusive
 // How far a measured level has to be above the background. At 0, nothing would be left to rate.
 pub type Margin = Level where it > 0
 
-// The level of the premises alone, or why it can't be known.
+// What an inspector adds to a visit's ratings for a tone or for impulses.
+pub type Penalty = Decibels where 0 <= it <= 20
+
+// The level of the premises alone, with any penalty, or why it can't be known.
 pub type Rating = level(Decibels) | too_close | no_background | mixed | too_little
 
-pub fn rate(measured: Decibels, background: Decibels?, min_margin: Margin) -> Rating {
+fn rate(measured: Decibels, background: Decibels?, min_margin: Margin) -> Rating {
   claim (result is :no_background) == (background is none)
   claim (result is :too_close) == (background is some(quiet) and measured < quiet + min_margin)
 
@@ -61,18 +64,19 @@ pub fn held_level(
 }
 
 // What the sound of one period is judged by. `background` has been corrected.
-pub data Criteria { limit: Level, background: Decibels?, min_margin: Margin }
+pub data Criteria { limit: Level, background: Decibels?, min_margin: Margin, penalty: Penalty = 0 }
 
 pub spec fn Criteria.is_clear(self, measured: Decibels) -> Bool {
   @background is some(quiet) and measured >= quiet + @min_margin
 }
 
-// There's a level that's clear of the background, and is above the limit when that's taken away.
+// There's a level that's clear of the background, and is above the limit when that's taken away and
+// the penalty is added.
 pub spec fn Criteria.is_over(self, measured: Decibels?) -> Bool {
   measured is some(level)
     and @is_clear(level)
     and @background is some(quiet)
-    and decibels.without_background(level, quiet) > @limit
+    and decibels.without_background(level, quiet) + @penalty > @limit
 }
 
 // Rates some seconds, given their measured level with and without each kind of mixed reading.
@@ -82,15 +86,21 @@ pub fn Criteria.rating(
   uninterrupted: Decibels?,
   unmixed: Decibels?,
 ) -> Rating {
-  rating = rate(all, @background, @min_margin)
+  rating = @at_face_value(all)
   :level(level) = rating else return rating
-  held = held_level(level, @less_background(uninterrupted), @less_background(unmixed), @limit)
+  held = held_level(level, @shown_by(uninterrupted), @shown_by(unmixed), @limit)
   if held is some(shown) { :level(shown) } else { :mixed }
 }
 
-// Returns none unless there's a level that's clear of the background.
-pub fn Criteria.less_background(self, measured: Decibels?) -> Decibels? {
-  rate(try measured, @background, @min_margin).known_level()
+// Rates a measured level as if none of its readings were mixed.
+pub fn Criteria.at_face_value(self, measured: Decibels) -> Rating {
+  rating = rate(measured, @background, @min_margin)
+  if rating is :level(level) { :level(level + @penalty) } else { rating }
+}
+
+// Returns a measured level's rating, or none unless there's a level that's clear of the background.
+pub fn Criteria.shown_by(self, measured: Decibels?) -> Decibels? {
+  @at_face_value(try measured).known_level()
 }
 
 // Returns a visit's finding from those of its periods.

@@ -177,9 +177,7 @@ fn Heard.rating(self, rule: WindowRule, criteria: Criteria) -> Rating {
   claim @has_rating(result, rule, criteria)
 
   // Most windows have no mixed second, and it saves time to work out only one level for them.
-  if @uninterrupted == @all and @unmixed == @all {
-    return findings.rate(@measured(), criteria.background, criteria.min_margin)
-  }
+  if @uninterrupted == @all and @unmixed == @all { return criteria.at_face_value(@measured()) }
 
   rating = criteria.rating(@measured(), @uninterrupted.level(), @unmixed.level())
   exceeds = rating.finding(criteria.limit) == :exceeds
@@ -287,10 +285,11 @@ spec fn Heard.has_rating(self, rating: Rating, rule: WindowRule, criteria: Crite
     and if rating is :level(level) and level > criteria.limit {
       criteria.background is some(quiet)
         and @unmixed.level() is some(unmixed)
-        and level == min(
-          decibels.without_background(@measured(), quiet),
-          decibels.without_background(unmixed, quiet),
-        )
+        and level
+          == criteria.penalty + min(
+            decibels.without_background(@measured(), quiet),
+            decibels.without_background(unmixed, quiet),
+          )
     }
 }
 

@@ -149,3 +149,28 @@ test "an excess is never above the loudest second that isn't mixed" (
     expect seconds.any(second => not second.is_mixed and second.level >= level)
   }
 }
+
+fn verdict_with(penalty: findings.Penalty, seconds: [Second]) -> Verdict {
+  rate(seconds, quarter_hour, Criteria { ..night, penalty })
+}
+
+test "a window that a penalty makes exceed is worse than a louder one that's mixed" {
+  seconds = steady(0, 900, each(44, 70), :partly_interrupted) + steady(2000, 900, 42)
+  expect verdict(seconds).worst?.start == 0
+
+  result = verdict_with(5, seconds)
+  expect result.rating == :level(46.7) and result.worst?.start == 2000
+}
+
+test "with a penalty, a window still needs enough seconds that aren't mixed" {
+  kind = each(Kind.across_boundary, Kind.partly_interrupted)
+  expect verdict_with(5, steady(0, 300, 42, kind) + steady(300, 600, 42)).rating == :level(46.7)
+  expect verdict_with(5, steady(0, 301, 42, kind) + steady(301, 599, 42)).rating == :mixed
+}
+
+test "a second that's in no window has no penalty, and hides no excess that a penalty makes" {
+  (level, stray, rating): (Corrected, Corrected, Rating) =
+    each((40, 45, :level(44.5)), (40, 45.1, :too_little), (42, 45.1, :level(46.7)))
+
+  expect verdict_with(5, steady(0, 900, level) + steady(4000, 1, stray)).rating == rating
+}
