@@ -1,4 +1,5 @@
-// The new rating of a visit: time-weighted energy for each period, less the background.
+// The new rating of a visit: time-weighted energy for each period, less the background, and with
+// the visit's penalty.
 
 import ./decibels { Decibels, Exposure, Level }
 import ./findings { Criteria, Finding, Rating }
@@ -35,6 +36,12 @@ pub data Assessment {
   periods: List<RatedPeriod>,
   excluded_seconds: Int,
   finding: Finding,
+}
+
+// Rates each period by its windows if the rules give it any, and otherwise whole.
+pub fn in_full(visit: Visit, correction: Correction, rules: Rules) -> Assessment {
+  whole = assess(visit, correction, rules)
+  if rules.has_window() { with_windows(whole, visit, correction, rules) } else { whole }
 }
 
 // Rates each period whole, whether or not the rules give it a window.
@@ -164,7 +171,8 @@ pub spec fn is_evidence_clear(
   }
 }
 
-// The sound is clear of the period's background, and is above its limit when that's taken away.
+// The sound is clear of the period's background, and is above its limit when that's taken away and
+// the penalty is added.
 spec fn is_over_limit(
   heard: Exposure,
   period: Period,
@@ -174,7 +182,8 @@ spec fn is_over_limit(
 ) -> Bool {
   is_clear_of_background(heard, period, visit, correction, rules)
     and background_in(period, visit) is some(level)
-    and decibels.without_background(heard.level(), level + correction) > limit_in(period, rules)
+    and decibels.without_background(heard.level(), level + correction) + visit.penalty
+      > limit_in(period, rules)
 }
 
 // The period is over its limit with all of its readings, without those that were partly
@@ -197,7 +206,7 @@ spec fn has_lower_rating(rated: RatedPeriod, visit: Visit, correction: Correctio
   background_in(rated.period, visit) is some(quiet)
     and rated.unmixed is some(unmixed)
     and rated.rating is :level(level)
-    and level == min(
+    and level - visit.penalty == min(
       decibels.without_background(rated.exposure.level(), quiet + correction),
       decibels.without_background(unmixed.level(), quiet + correction),
     )
@@ -249,11 +258,13 @@ fn rate_period(
 fn criteria_in(period: Period, visit: Visit, correction: Correction, rules: Rules) -> Criteria {
   claim result.limit == limit_in(period, rules) and result.min_margin == rules.min_margin
   claim result.background == background_in(period, visit).map(level => level + correction)
+  claim result.penalty == visit.penalty
 
   Criteria {
     limit: rules.limit(period.part),
     background: visit.background.during(period.part).map(level => level + correction),
     min_margin: rules.min_margin,
+    penalty: visit.penalty,
   }
 }
 

@@ -16,6 +16,7 @@ pub table Step  | title: Str {
   periods       | "separating day and night"
   background    | "allowing for background"
   windows       | "rating the worst window"
+  penalty       | "adding the penalty"
 }
 
 pub data LevelAndLimit { level: Decibels, limit: Level }
@@ -23,8 +24,9 @@ pub data LevelAndLimit { level: Decibels, limit: Level }
 // `deciding` is the level that's highest against its limit, or none if the step is inconclusive.
 pub data Outcome { step: Step, finding: Finding, deciding: LevelAndLimit? }
 
-// There's one for each step, in order, but the last step is only taken if the rules have a window.
-pub type Outcomes = List<Outcome> where 5 <= it.size <= 6
+// There's one for each step, in order, but `windows` is only taken if the rules have a window, and
+// `penalty` if the visit has one.
+pub type Outcomes = List<Outcome> where 5 <= it.size <= 7
 
 pub data Comparison { correction: Correction, assessment: Assessment, outcomes: Outcomes }
 
@@ -97,7 +99,8 @@ pub fn compare(visit: Visit, rules: Rules) -> Comparison {
   earlier = Legacy.rate(visit.meter, readings.map(reading => reading.level), limit)
 
   correction = Legacy.correction(visit.meter)
-  var assessed = assessment.assess(visit, correction, rules)
+  plain = if visit.penalty == 0 { visit } else { visit.without_penalty() }
+  var assessed = assessment.assess(plain, correction, rules)
   everything = all_that_was_read(visit, correction)
   var outcomes: List<Outcome> = [
     Outcome {
@@ -112,8 +115,15 @@ pub fn compare(visit: Visit, rules: Rules) -> Comparison {
   ]
 
   if rules.has_window() {
-    assessed = assessment.with_windows(assessed, visit, correction, rules)
+    assessed = assessment.with_windows(assessed, plain, correction, rules)
     outcomes.push(outcome_of_ratings(:windows, assessed))
+  }
+
+  // The penalty can't just be added to those ratings. Whether mixed readings matter, and which
+  // window is the worst, depend on what's over the limit.
+  if visit.penalty > 0 {
+    assessed = assessment.in_full(visit, correction, rules)
+    outcomes.push(outcome_of_ratings(:penalty, assessed))
   }
 
   Comparison { correction, assessment: assessed, outcomes }
@@ -186,7 +196,12 @@ fn outcome_of_ratings(step: Step, assessed: Assessment) -> Outcome {
   Outcome { step, finding: assessed.finding, deciding: highest(ratings) }
 }
 
-pub fn Comparison.after(self, step: Step) -> Finding { @outcomes[Int(step)].finding }
+// This is only for the steps that every visit takes.
+pub fn Comparison.after(self, step: Step) -> Finding {
+  require Int(step) <= Int(Step.background)
+
+  @outcomes[Int(step)].finding
+}
 
 pub fn Comparison.earlier(self) -> Finding { @after(:earlier) }
 
@@ -199,12 +214,15 @@ pub fn Comparison.relied_on_averaging(self) -> Bool { @after(:energy) != @earlie
 pub fn Comparison.changed_by(self) -> Step? {
   claim (result is none) == (@earlier() == @now())
   claim if result is some(step) {
-    @outcomes[Int(step) - 1].finding != @now()
-      and every i in Int(step)..@outcomes.size { @outcomes[i].finding == @now() }
+    any from in 1..@outcomes.size {
+      @outcomes[from].step == step
+        and @outcomes[from - 1].finding != @now()
+        and every i in from..@outcomes.size { @outcomes[i].finding == @now() }
+    }
   }
 
   if @earlier() == @now() { return none }
   last_other = @outcomes.find_last_where(outcome => outcome.finding != @now())
     else panic("the earlier finding is another")
-  Step.all[last_other + 1]
+  @outcomes[last_other + 1].step
 }

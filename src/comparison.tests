@@ -1,4 +1,5 @@
 // These tests call the real C module.
+import ./findings { Penalty }
 import ./helpers { rules_with_night_window, schedule_in, usual_hours, usual_rules, visit_with }
 import ./legacy { Meter, Position }
 import ./periods { Hours }
@@ -263,4 +264,85 @@ test "windows never change the first five steps" (
   visit = logged(premises.map(own => Level(own)), sirens, logged_every)
   result = compare(visit, Rules { ..usual_rules(), day_window, night_window })
   expect result.outcomes[..5] == compare(visit, usual_rules()).outcomes
+}
+
+test "a penalty is the last step, with or without windows" {
+  rules = each(usual_rules(), rules_with_night_window())
+  result = compare(Visit { ..visit_with([("23:00", 15, 43)]), penalty: 5 }, rules)
+  expect result.levels()
+    == List.filled(if rules.has_window() { 6 } else { 5 }, some(Decibels(43))) + [48]
+  expect result.now() == :exceeds and result.changed_by() == :penalty
+}
+
+test "a penalty that only a mixed reading takes over the limit is inconclusive" {
+  visit = each(
+    visit_with([("23:00", 6, 47), ("23:06", 10, 36)], [("23:00", 1)]),
+    visit_with([("21:50", 15, 47), ("22:05", 10, 36)]),
+  )
+
+  result = compare(Visit { ..visit, penalty: 5 }, each(usual_rules(), rules_with_night_window()))
+  expect result.after(:background) == :within
+  expect result.now() == :inconclusive and result.changed_by() == :penalty
+}
+
+test "a period that a penalty makes exceed has the lower of its two ratings" {
+  visit = visit_with([("23:00", 6, 47), ("23:06", 10, 41)], [("23:00", 1)])
+  expect compare(Visit { ..visit, penalty: 5 }, usual_rules()).levels()[4..] == [44, 46]
+}
+
+type Near = Level where 30 <= it <= 56
+type Hum = Level where 20 <= it <= 45
+
+// An hour from 21:30, whose levels are near its limits and its background.
+data Evening {
+  premises: [Near; 6],  // for ten minutes each
+  siren: (Minute, Minutes, Other)?,
+  logged_every: Minutes,
+  background: Hum,
+  windows: [(Minutes, Minutes)?; 2],
+}
+
+fn Evening.compared(self, penalty: Penalty) -> Comparison {
+  premises = List.filled_by(60, minute => Level(@premises[minute / 10]))
+  visit = logged(premises, [@siren].filter_map(one => one), @logged_every)
+  [day_window, night_window] = @windows.map(lengths => {
+    (one, other) = lengths else return none
+    WindowRule { seconds: max(one, other) * 60, min_rated: min(one, other) * 60 }
+  }) else panic("there are two")
+
+  compare(
+    Visit { ..visit, background: Background { day: @background, night: @background }, penalty },
+    Rules { ..usual_rules(), day_window, night_window },
+  )
+}
+
+test "a penalty never changes the steps before its own" (evening: Evening, penalty: Penalty) {
+  steps = evening.compared(penalty).outcomes
+  expect steps[..steps.size - Int(penalty > 0)] == evening.compared(0).outcomes
+}
+
+test "a larger penalty never helps a period" (evening: Evening, one: Penalty, other: Penalty) {
+  smaller = evening.compared(each(0, min(one, other))).assessment.periods
+  for at, rated in evening.compared(max(one, other)).assessment.periods {
+    if smaller[at].finding() == :exceeds { expect rated.finding() == :exceeds }
+    if rated.finding() == :within { expect smaller[at].finding() == :within }
+    if rated.rating is :level(level) and smaller[at].rating is :level(before) {
+      expect level >= before
+    }
+  }
+}
+
+test "sirens never make premises exceed that keep to their limits with their penalty" (
+  penalty: Penalty,
+  leeway: [Leeway; 60],
+  sirens: List<(Minute, Minutes, Other)>,
+  logged_every: Minutes,
+) {
+  premises = List.filled_by(60, minute => {
+    limit: Level = if minute < 30 { 55 } else { 45 }
+    Level(limit - penalty - leeway[minute])
+  })
+
+  visit = Visit { ..logged(premises, sirens, logged_every), penalty }
+  expect compare(visit, each(usual_rules(), rules_with_night_window())).now() != :exceeds
 }

@@ -3,6 +3,7 @@
 import json { Json }
 import time { Timestamp }
 import ./decibels { Level }
+import ./findings { Penalty }
 import ./legacy { Meter }
 import ./periods { Instant, Part }
 import ./timeline { Interruption, InvalidReadings, Reading, Span, Timeline }
@@ -23,7 +24,10 @@ pub data Visit {
   meter: Meter,
   background: Background,
   timeline: Timeline,
+  penalty: Penalty = 0,
 }
+
+pub fn Visit.without_penalty(self) -> Visit { Visit { ..self, penalty: 0 } }
 
 pub data InvalidVisit { id: Text, problem: Problem }
 pub type Problem = repeated_id | readings(InvalidReadings)
