@@ -53,7 +53,7 @@ pub fn details(compared: ComparedVisit, schedule: Schedule, top: Size) -> Text {
   heading = if visit.complaint.is_blank() { visit.id } else { "{visit.id}: {visit.complaint}" }
   periods = most_energy_first(result)
   sections = [
-    accounts(visit, result) + interruption_warning(result.assessment),
+    accounts(visit, result) + penalty_note(visit) + interruption_warning(result.assessment),
     steps_table(result),
     periods_table(result.assessment, periods),
     unmixed_table(periods),
@@ -76,6 +76,10 @@ fn accounts(visit: Visit, result: Comparison) -> Text {
     Levels are in dB, after a meter correction of {result.correction}.
 
     """
+}
+
+fn penalty_note(visit: Visit) -> Text {
+  if visit.penalty == 0 { "" } else { "Ratings include a penalty of {visit.penalty} dB.\n" }
 }
 
 fn interruption_warning(assessed: Assessment) -> Text {

@@ -145,3 +145,20 @@ test "an interruption outside the worst window isn't given as its reason" {
   expect lines_with(details_under(rules_with_night_window(), visit), "cause") is [line]
     and line.ends_with("inconclusive (the day's sound may be the cause)")
 }
+
+test "a penalty is stated after the correction, and is in every rating but in no measured level" {
+  visit =
+    visit_with([("23:00", 15, 68), ("23:15", 15, 43)], [("23:05", 1)], Background { night: 33 })
+  text = details_under(rules_with_night_window(), Visit { ..visit, penalty: 5 })
+  expect lines_with(text, "")[2..5] == [
+    "Levels are in dB, after a meter correction of 0.0.",
+    "Ratings include a penalty of 5.0 dB.",
+    "For 840 s of those rated, the level is from a reading that includes an interruption.",
+  ]
+
+  expect lines_with(text, "night of").first_items(3) == [
+    "night of 2026-06-12 1,740 s 100.0% 64.9 33.0 47.5 45.0 exceeds",
+    "night of 2026-06-12 900 s 43.0 47.5",
+    "2026-06-12 23:15:00 UTC 900 s 0 s 43.0 43.0 47.5 night of 2026-06-12",
+  ]
+}

@@ -2,7 +2,7 @@
 
 import json { Json }
 import time { Timestamp }
-import ./decibels { Level }
+import ./decibels { Decibels, Level }
 import ./findings { Penalty }
 import ./legacy { Meter }
 import ./periods { Instant, Part }
@@ -73,6 +73,19 @@ fn InterruptionEntry.interruption(self) -> Interruption {
   Interruption { span: Span { start: instant(@start), end: instant(@end) }, reason: @reason }
 }
 
+// A penalty has to be a number, and a Decimal by itself would be read from a string too.
+data PenaltyEntry { amount: Penalty }
+
+PenaltyEntry is StandIn {
+  rejection = "must be 0 to 20, with at most one decimal place"
+
+  fn stand_in(self) -> json.Number { json.Number.of("{@amount}") else panic("that's a number") }
+
+  fn from_stand_in(take number: json.Number) -> PenaltyEntry? {
+    PenaltyEntry { amount: try Penalty.of(try json.try_decode<Decibels>(number.source)) }
+  }
+}
+
 data VisitEntry {
   id: Id,
   complaint: Text = "",
@@ -80,6 +93,7 @@ data VisitEntry {
   background: Background = Background {},
   interruptions: List<InterruptionEntry> = [],
   readings: List<ReadingEntry>,
+  penalty: PenaltyEntry = PenaltyEntry { amount: 0 },
 }
 
 VisitEntry is Json
@@ -89,6 +103,7 @@ spec fn VisitEntry.is_kept_in(self, visit: Visit) -> Bool {
   visit.id == @id
     and visit.meter == @meter
     and visit.background == @background
+    and visit.penalty == @penalty.amount
     and is_permutation(visit.timeline.readings, @readings.map(entry => entry.reading()))
     and is_permutation(
       visit.timeline.interruptions,
@@ -111,6 +126,7 @@ fn VisitEntry.visit(self) -> Visit {
     meter: @meter,
     background: @background,
     timeline: in_order,
+    penalty: @penalty.amount,
   }
 }
 

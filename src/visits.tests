@@ -90,3 +90,18 @@ test "damaged input is read or refused, and never panics" (position: u16, new_by
   visits = parse(source) catch _ { return }
   expect visits.size == 1
 }
+
+fn file_with_penalty(given: Str) -> Text {
+  "[{entry.replace(`"V1"`, "\"V1\", \"penalty\": {given}")}]"
+}
+
+test "a penalty is from 0 to 20 dB, and is 0 if it's left out" {
+  (given, penalty): (Str, Penalty) = each(("0", 0), ("0.1", 0.1), ("2.50", 2.5), ("20", 20))
+  expect parse(file_with_penalty(given))[0].penalty == penalty
+  expect parse("[{entry}]")[0].penalty == 0
+}
+
+test "any other penalty is refused" {
+  given = each("20.1", "-0.1", "2.55", "0.01", "1e30", "null", "true", `"5"`, "[5]")
+  expect refusal(file_with_penalty(given)).starts_with(`"[0].penalty": `)
+}
