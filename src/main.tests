@@ -138,12 +138,13 @@ fn expect_as_modeled(lines: [Text], case: Case) -> List<Ranked> {
   periods
 }
 
-test "with windows, the report agrees with a plain model" (case: Case) with scenarios {
+test "with windows, the report agrees with a plain model" (drawn: Case) with scenarios {
+  case = Case { ..drawn, penalty: each(none, drawn.penalty) }
   with_examples(() => { _ = expect_as_modeled(report_for(case), case) })
 }
 
 test "the report agrees with a plain model, as the clocks change" (drawn: Case) with scenarios {
-  case = Case { ..drawn, windows: [none, none] }
+  case = Case { ..drawn, windows: [none, none], penalty: each(none, drawn.penalty) }
   with_examples(() => {
     lines = report_for(case)
     periods = expect_as_modeled(lines, case)

@@ -26,6 +26,7 @@ pub table Place | reflection: Int {
 pub type Tenths = Int where 440 <= it <= 560
 pub type Quiet = Int where 380 <= it <= 500
 pub type Margin = Int where 1 <= it <= 60
+pub type Penalty = Int where 0 <= it <= 200
 pub type CheckError = Int where -20 <= it <= 20
 pub type Slot = Int where 0 <= it < slots_per_day
 pub type DayLength = Int where 1 <= it < slots_per_day
@@ -53,11 +54,14 @@ pub data Case {
   backgrounds: [Quiet?; 2],
   runs: Runs,
   sirens: Sirens,
+  penalty: Penalty?,
 }
 
 fn db(tenths: Int) -> Text { (F64(tenths) / 10.0).to_fixed(1) }
 
 fn Case.has_window(self) -> Bool { @windows.any(window => window is not none) }
+
+fn Case.added(self) -> Int { @penalty else 0 }
 
 // A window may start at any second, so a case that has one goes a second at a time.
 fn Case.slot_seconds(self) -> Int {
@@ -119,8 +123,9 @@ pub fn Case.visits_file(self) -> Text {
 
   backgrounds = [0, 1].filter_map(part => "\"{part_names[part]}\": {db(try @backgrounds[part])}")
   checks = @check_errors.map(error => db(@calibrator + error))
+  penalty = @penalty.map(tenths => "\"penalty\": {db(tenths)},")
   """
-    [\{ "id": "V1",
+    [\{ "id": "V1", {penalty else ""}
       "meter": \{ "calibrator": {db(@calibrator)}, "check_before": {checks[0]}, "check_after": {checks[1]},
         "has_windscreen": {@has_windscreen}, "position": "{@place.name}" },
       "background": \{ {backgrounds.join(", ")} },
@@ -208,10 +213,11 @@ fn tenths_of(mean_power: F64) -> Int { nearest(100.0 * mean_power.ln() / F64(10)
 fn energy(slots: [Heard]) -> F64 { slots.sum(heard => power(heard.level)) }
 fn average(slots: [Heard]) -> Int { tenths_of(energy(slots) / F64(slots.size)) }
 
+// This includes the penalty.
 fn Case.less_background(self, period: [Heard]) -> Int? {
   background = (try @backgrounds[(try period.first()).part]) + @correction()
   if average(period) - background < @min_margin { return none }
-  tenths_of(power(average(period)) - power(background))
+  tenths_of(power(average(period)) - power(background)) + @added()
 }
 
 data Judged { level: Int, limit: Int }
@@ -309,16 +315,25 @@ fn worst(periods: [Judged?]) -> Judged? {
   all.first_where(one => all.all(other => other.level - other.limit <= one.level - one.limit))
 }
 
-const step_titles: [Str; 6] = [
+const first_step_titles: [Str; 5] = [
   "average of decibels",
   "time-weighted energy",
   "excluding interruptions",
   "separating day and night",
   "allowing for background",
-  "rating the worst window",
 ]
 
+fn Case.step_titles(self) -> List<Str> {
+  var titles = copy first_step_titles[..]
+  if @has_window() { titles.push("rating the worst window") }
+  if @added() > 0 { titles.push("adding the penalty") }
+  titles
+}
+
 fn Case.steps(self) -> List<Judged?> {
+  last = worst(@periods().map(period => @final_rating(period)))
+  if @added() > 0 { return Case { ..self, penalty: none }.steps() + [last] }
+
   limit = @limits[@measured()[0].part]
   mean = F64(@runs.sum(run => run.level + @correction())) / F64(@runs.size)
   var steps: List<Judged?> = [
@@ -329,9 +344,7 @@ fn Case.steps(self) -> List<Judged?> {
     worst(@periods().map(period => @rating(period))),
   ]
 
-  if @has_window() {
-    steps.push(worst(@periods().map(period => @final_rating(period))))
-  }
+  if @has_window() { steps.push(last) }
 
   steps
 }
@@ -346,7 +359,7 @@ pub fn Case.summary_lines(self) -> List<Text> {
   while is_changed and found[from - 1] == now { from -= 1 }
   [
     "Visit Earlier Now Relied on averaging Changed by",
-    "V1 {found[0]} {now} {if relied { "yes" } else { "no" }} {if is_changed { step_titles[from] } else { "-" }}",
+    "V1 {found[0]} {now} {if relied { "yes" } else { "no" }} {if is_changed { @step_titles()[from] } else { "-" }}",
     "",
     "Of 1 earlier finding, {Int(is_changed)} changed, and {Int(relied)} relied on averaging decibels directly.",
   ]
@@ -356,7 +369,7 @@ pub fn Case.step_lines(self) -> List<Text> {
   var lines = List<Text>()
   for at, step in @steps() {
     levels = step.map(one => "{db(one.level)} {db(one.limit)}") else "- -"
-    lines.push("{step_titles[at]} {levels} {finding(step)}")
+    lines.push("{@step_titles()[at]} {levels} {finding(step)}")
   }
 
   lines
@@ -377,6 +390,10 @@ pub fn Case.account_lines(self) -> List<Text> {
     "Measured {@seconds(measured)}: {uses}. Unmeasured gaps: {gaps}.",
     "Levels are in dB, after a meter correction of {db(@correction())}.",
   ]
+
+  if @added() > 0 {
+    lines.push("Ratings include a penalty of {db(@added())} dB.")
+  }
 
   mixed = @rated().count(heard => heard.has_siren)
   if mixed > 0 {
