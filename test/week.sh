@@ -52,3 +52,13 @@ tr -s ' ' < report > squeezed
 has 'rating the worst window 62.3 45.0 exceeds'
 has '2026-10-24 07:01:00 BST 3,540 s 0 s 62.3 62.3 62.3 day of 2026-10-24'
 has '2026-10-24 22:01:00 BST 3,540 s 0 s 62.3 62.3 62.3 night of 2026-10-24'
+
+# With a penalty, every window is rated again, and the days are now over their limit too.
+sed '1s/"id"/"penalty": 2.8, "id"/' visits.json > penalized.json
+"$PROGRAM" --rules rules.json penalized.json > report
+tr -s ' ' < report > squeezed
+
+has 'rating the worst window 62.3 45.0 exceeds'
+has 'adding the penalty 65.1 45.0 exceeds'
+has 'day of 2026-10-24 53,100 s 8.9% 62.3 30.0 65.1 65.0 exceeds'
+has '2026-10-24 07:01:00 BST 3,540 s 0 s 62.3 62.3 65.1 day of 2026-10-24'
