@@ -63,13 +63,25 @@ pub fn compare(visit: Visit, rules: Rules) -> Comparison {
   claim if succeeds {
     whole = assessment.assess(visit, result.correction, rules)
     if rules.day_window is none and rules.night_window is none {
-      identical(result.assessment, whole) and result.outcomes.size == 5
+      identical(result.assessment, whole) and result.outcomes.size == 5 + Int(visit.penalty > 0)
     } else {
       identical(result.assessment, assessment.with_windows(whole, visit, result.correction, rules))
     }
   }
 
   claim if succeeds { result.now() == result.assessment.finding }
+
+  // A penalty has the last step, and the one before it has the finding that there'd be without it.
+  claim if succeeds {
+    every at, outcome in result.outcomes {
+      (outcome.step == :penalty) == (visit.penalty > 0 and at == result.outcomes.size - 1)
+    }
+  }
+
+  claim if succeeds and visit.penalty > 0 {
+    result.outcomes[result.outcomes.size - 2].finding
+      == assessment.in_full(Visit { ..visit, penalty: 0 }, result.correction, rules).finding
+  }
 
   // Nobody is cleared while a period, or its worst window, is too close to its background.
   claim if succeeds and result.now() == :within {
