@@ -1,8 +1,10 @@
 // The new rating of a visit: time-weighted energy for each period, less the background, and with
 // the visit's penalty.
 
+part penalty_proofs
+
 import ./decibels { Decibels, Exposure, Level }
-import ./findings { Criteria, Finding, Rating }
+import ./findings { Criteria, Finding, Penalty, Rating }
 import ./legacy { Correction }
 import ./periods { Period }
 import ./rules { Rules }
@@ -288,6 +290,11 @@ pub fn with_windows(
     } else {
       rated.finding() == :inconclusive or is_evidence_clear(rated, visit, correction, rules)
     }
+  }
+
+  claim every whole in before.periods {
+    own = pieces_in(before.pieces, whole.period)
+    rate_by_windows(whole, own, visit, correction, rules) returns _
   }
 
   claim every at, whole in before.periods {

@@ -92,6 +92,25 @@ pub fn Criteria.rating(
   if held is some(shown) { :level(shown) } else { :mixed }
 }
 
+// A larger penalty neither takes an excess away, nor clears what was in doubt.
+pub proof fn penalty_never_helps(
+  criteria: Criteria,
+  larger: Penalty,
+  all: Decibels,
+  uninterrupted: Decibels?,
+  unmixed: Decibels?,
+) {
+  require criteria.penalty <= larger
+
+  spec raised = Criteria { ..criteria, penalty: larger }
+  spec limit = criteria.limit
+  claim if criteria.rating(all, uninterrupted, unmixed) returns before
+      and raised.rating(all, uninterrupted, unmixed) returns after {
+    (if before.finding(limit) == :exceeds { after.finding(limit) == :exceeds })
+      and (if after.finding(limit) == :within { before.finding(limit) == :within })
+  }
+}
+
 // Rates a measured level as if none of its readings were mixed.
 pub fn Criteria.at_face_value(self, measured: Decibels) -> Rating {
   rating = rate(measured, @background, @min_margin)

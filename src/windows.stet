@@ -1,7 +1,7 @@
 // Rates a period by the worst of its windows.
 
 import ./decibels { Corrected, Decibels, ExactExposure }
-import ./findings { Criteria, Rating }
+import ./findings { Criteria, Penalty, Rating }
 import ./periods { Instant }
 
 pub type Length = Int where 1 <= it <= 86_400
@@ -327,5 +327,18 @@ proof fn no_excess_is_missed(
         any one in rated { one.heard == heard }
       }
     }
+  }
+}
+
+pub proof fn still_exceeds(
+  seconds: [Second],
+  rule: WindowRule,
+  criteria: Criteria,
+  larger: Penalty,
+) {
+  require criteria.penalty <= larger
+
+  claim if any_exceeds(seconds, rule, criteria) {
+    any_exceeds(seconds, rule, Criteria { ..criteria, penalty: larger })
   }
 }

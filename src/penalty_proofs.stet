@@ -1,0 +1,118 @@
+// Proves that a visit which exceeds still does with a larger penalty.
+
+part of assessment
+
+pub proof fn still_exceeds(visit: Visit, larger: Penalty, correction: Correction, rules: Rules) {
+  require visit.penalty <= larger
+
+  spec raised = Visit { ..visit, penalty: larger }
+  claim if in_full(visit, correction, rules) returns before
+      and in_full(raised, correction, rules) returns after
+      and before.finding == :exceeds {
+    after.finding == :exceeds
+  }
+
+  if assess(visit, correction, rules) returns low
+      and assess(raised, correction, rules) returns high
+      and in_full(visit, correction, rules) returns before
+      and before.periods.find_where(rated => rated.finding() == :exceeds) is some(at) {
+    whole_still_exceeds(at, visit, larger, correction, rules)
+    if high.periods.find_where(rated => keeps_excess(low.periods[at], rated)) is some(same) {
+      windows_still_exceed(low, high, at, same, visit, larger, correction, rules)
+    }
+  }
+}
+
+// They're the same period, and if the first exceeds, so does the second.
+spec fn keeps_excess(low: RatedPeriod, high: RatedPeriod) -> Bool {
+  high.period == low.period and if low.finding() == :exceeds { high.finding() == :exceeds }
+}
+
+// The period at `at` is rated from the same sound with either penalty.
+proof fn whole_still_exceeds(
+  at: Size,
+  visit: Visit,
+  larger: Penalty,
+  correction: Correction,
+  rules: Rules,
+) {
+  require visit.penalty <= larger
+
+  spec raised = Visit { ..visit, penalty: larger }
+  claim if assess(visit, correction, rules) returns before
+      and assess(raised, correction, rules) returns after
+      and at < before.periods.size {
+    any rated in after.periods { keeps_excess(before.periods[at], rated) }
+  }
+
+  if assess(visit, correction, rules) returns before
+      and assess(raised, correction, rules) returns after
+      and at < before.periods.size {
+    low = before.periods[at]
+    prove seconds_assigned(before.pieces, low.period) > 0
+    prove any piece in after.pieces { piece.use == :rated(low.period) }
+    prove any rated in after.periods { rated.period == low.period }
+    if after.periods.find_where(rated => rated.period == low.period) is some(same) {
+      high = after.periods[same]
+      prove identical(high.exposure, low.exposure)
+      prove identical(high.uninterrupted, low.uninterrupted)
+      prove identical(high.unmixed, low.unmixed)
+      prove (low.finding() == :exceeds) == is_shown_to_exceed(low, visit, correction, rules)
+      prove (high.finding() == :exceeds) == is_shown_to_exceed(high, raised, correction, rules)
+      prove keeps_excess(low, high)
+    }
+  }
+}
+
+// `low` and `high` have the whole periods with each penalty. One of them is at `at` and at `same`.
+proof fn windows_still_exceed(
+  low: Assessment,
+  high: Assessment,
+  at: Size,
+  same: Size,
+  visit: Visit,
+  larger: Penalty,
+  correction: Correction,
+  rules: Rules,
+) {
+  require visit.penalty <= larger, timeline.are_apart(low.pieces), high.pieces == low.pieces
+  require at < low.periods.size, same < high.periods.size
+  require keeps_excess(low.periods[at], high.periods[same])
+  require every rated in low.periods { rated.limit == limit_in(rated.period, rules) }
+  require every rated in high.periods { rated.limit == limit_in(rated.period, rules) }
+
+  spec raised = Visit { ..visit, penalty: larger }
+  claim if with_windows(low, visit, correction, rules) returns before
+      and with_windows(high, raised, correction, rules) returns after {
+    keeps_excess(before.periods[at], after.periods[same])
+  }
+
+  period = low.periods[at].period
+  if with_windows(low, visit, correction, rules) returns before
+      and with_windows(high, raised, correction, rules) returns after {
+    own = pieces_in(low.pieces, period)
+    prove own == pieces_in(high.pieces, period)
+    prove identical(
+      before.periods[at],
+      rate_by_windows(low.periods[at], own, visit, correction, rules),
+    )
+    prove identical(
+      after.periods[same],
+      rate_by_windows(high.periods[same], own, raised, correction, rules),
+    )
+    prove before.periods[at].period == period and after.periods[same].period == period
+    prove before.periods[at].limit == limit_in(period, rules)
+      and after.periods[same].limit == limit_in(period, rules)
+    if window_in(period, rules) is some(rule) {
+      seconds = seconds_of(own, correction, rules)
+      criteria = criteria_in(period, visit, correction, rules)
+      prove criteria_in(period, raised, correction, rules)
+        == Criteria { ..criteria, penalty: larger }
+      prove (before.periods[at].finding() == :exceeds)
+        == windows.any_exceeds(seconds, rule, criteria)
+      prove (after.periods[same].finding() == :exceeds)
+        == windows.any_exceeds(seconds, rule, criteria_in(period, raised, correction, rules))
+      windows.still_exceeds(seconds, rule, criteria, larger)
+    }
+  }
+}
