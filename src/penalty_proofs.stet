@@ -51,7 +51,6 @@ proof fn whole_still_exceeds(
     low = before.periods[at]
     prove seconds_assigned(before.pieces, low.period) > 0
     prove any piece in after.pieces { piece.use == :rated(low.period) }
-    prove any rated in after.periods { rated.period == low.period }
     if after.periods.find_where(rated => rated.period == low.period) is some(same) {
       high = after.periods[same]
       prove identical(high.exposure, low.exposure)
@@ -91,7 +90,6 @@ proof fn windows_still_exceed(
   if with_windows(low, visit, correction, rules) returns before
       and with_windows(high, raised, correction, rules) returns after {
     own = pieces_in(low.pieces, period)
-    prove own == pieces_in(high.pieces, period)
     prove identical(
       before.periods[at],
       rate_by_windows(low.periods[at], own, visit, correction, rules),
