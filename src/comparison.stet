@@ -71,13 +71,18 @@ pub fn compare(visit: Visit, rules: Rules) -> Comparison {
 
   claim if succeeds { result.now() == result.assessment.finding }
 
-  // A penalty has the last step, and the one before it has the finding that there'd be without it.
+  // The steps are in order, and a penalty's is the last.
   claim if succeeds {
     every at, outcome in result.outcomes {
-      (outcome.step == :penalty) == (visit.penalty > 0 and at == result.outcomes.size - 1)
+      if visit.penalty > 0 and at == result.outcomes.size - 1 {
+        outcome.step == :penalty
+      } else {
+        outcome.step != :penalty and Int(outcome.step) == at
+      }
     }
   }
 
+  // The step before it has the finding that there'd be with no penalty.
   claim if succeeds and visit.penalty > 0 {
     result.outcomes[result.outcomes.size - 2].finding
       == assessment.in_full(Visit { ..visit, penalty: 0 }, result.correction, rules).finding
