@@ -40,3 +40,49 @@ background is 30 unless it's given.
 6. **A visit can be cleared on its day alone.** Take 900 s at 50 dB up to 22:00, and then 900 s at 70
    that's all interrupted. The visit is *within*, and the report has no row for the night. Should a
    period that was measured but wholly excluded make it inconclusive?
+
+## 2027-01-07, a second review of the same code
+**No bug was found.**
+
+### What was tried
+- Shares of energy, and every spell's start, length, level and rank, against a separate model that
+  goes a second at a time. That was 4,000 visits and 41,000 spells, with lulls on each side of a minute.
+  The one difference was a tie, which the program rightly listed earliest first.
+- Each period's date and seconds in 598 time zones, at their changes of the clocks in six years from
+  1996 to 9997, against Python. They agreed, except for Moldova, and for Morocco and parts of Canada
+  from 2038. That looks like the program's newer zone data (2026f against 2025b), which I couldn't check.
+- 3,600 visits rewritten in ways that shouldn't matter: shuffled, with other offsets, and with a meter
+  correction that cancels out. Their reports were the same. Six rising penalties never helped one, or
+  changed an earlier step.
+- 3,000 files with one value damaged. Each gave a report, or exit code 1 with a message and no report.
+  Also odd options, a byte order mark, UTF-16, odd words, negative corrected levels, the first and last
+  years, a closed output, and running the program through a link.
+- Awkward large inputs. A week of one-second bangs with day-long windows, 100,000 nested interruptions
+  and 20 years of nightly samples each took under 1 s. 2,000 whole nights with windows took 11 s.
+
+### For the owner to decide
+These are numbered on from those above, and use the same rules. Each follows README.md and NOTES.md,
+but could hurt someone. All start at 23:00 unless a time is given.
+
+7. **A siren can make premises exceed, if their only unmixed reading is a short loud one.** Take 3,540 s
+   at 36 dB and then 60 s at 50, with no windows. The night is within, at 36.6. Now let a marked 10 s
+   siren at 85 raise the first reading to 59.5. The night *exceeds*, at 50.0, which is the last minute
+   alone. With the siren in a reading of its own, it's within again. The day's sound does the same: 900 s
+   at 54 from 21:45, 1,740 s at 36 and 60 s at 50 are within, but *exceed* if the first two are one
+   reading at 49.5. This meets the second half of rule 3 in NOTES.md, but hardly its first, "An
+   interruption is never held against the premises". Should it be inconclusive unless the unmixed
+   readings would put the period over even if the mixed ones were quiet?
+8. **Measuring more quiet can make a night exceed by windows.** Take 840 s at 36 dB and then 60 s at 56.
+   It's within, at 44.7, and stays so if the meter runs on at 36. But stop for five minutes, and then take
+   900 s at 36, and it *exceeds*, at 46.3. The worst window has the first sample's last 599 seconds and
+   one of the second's. So the sample is in effect rated by its loudest ten minutes, which README.md says
+   never happens to an unbroken one. A five-minute interruption in place of the gap does the same.
+   Should a window that reaches across a gap count, when full windows cover all of its seconds?
+9. **"Earlier" may not be the finding that was issued.** It's worked out again with today's limits. Take
+   900 s at 48 dB, which was within when the night's limit was 50. Run with a limit of 45, "Earlier" is
+   *exceeds*, and the totals say that nothing changed. Should a visit be able to give its old limit?
+
+Two gaps that the owner has already accepted are still there:
+- With no window, 900 s at 70 dB that's all interrupted, and then one second at 36, is *within*.
+- Take 30 one-second bangs at 65 dB, two minutes apart with 35 between, and then six hours at 36. The
+  bangs have 49% of the energy, but the top spell is the quiet, with 44.9%, and each bang shows 1.6%.
