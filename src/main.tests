@@ -1255,3 +1255,220 @@ test "a penalty that's out of range, or has two decimal places, is a mistake" wi
       == refused(1, `bad: "[0].penalty": must be 0 to 20, with at most one decimal place`)
   })
 }
+
+test "a mixed reading doesn't make a quiet night exceed by its one loud reading" with scenarios {
+  entries = [
+    london_visit("clean", [("23:00:00", 2700, 36), ("23:45:00", 900, 48)]),
+    london_visit(
+      "siren",
+      [("23:00:00", 2700, 60.7), ("23:45:00", 900, 48)],
+      [("23:01:40", "23:01:50")],
+    ),
+    london_visit("curfew", [("21:45:00", 2640, 49.5), ("22:29:00", 60, 50)]),
+  ]
+
+  expect_output_under(example_rules, "--top 0", entries, """
+    Visit   Earlier  Now           Relied on averaging  Changed by
+    clean   within   within        no                   -
+    siren   exceeds  inconclusive  no                   excluding interruptions
+    curfew  within   inconclusive  no                   separating day and night
+
+    Of 3 earlier findings, 2 changed, and 0 relied on averaging decibels directly.
+
+    clean
+      Measured 3,600 s: 3,600 s rated and 0 s excluded. Unmeasured gaps: 0 s.
+      Levels are in dB, after a meter correction of 0.0.
+
+      Step                      Level  Limit  Finding
+      average of decibels        42.0   45.0  within
+      time-weighted energy       42.7   45.0  within
+      excluding interruptions    42.7   45.0  within
+      separating day and night   42.7   45.0  within
+      allowing for background    42.5   45.0  within
+
+      Period                 Rated  Energy  Measured  Background  Rating  Limit  Finding
+      night of 2026-06-12  3,600 s  100.0%      42.7        30.0    42.5   45.0  within
+
+    siren
+      Measured 3,600 s: 3,590 s rated and 10 s excluded. Unmeasured gaps: 0 s.
+      Levels are in dB, after a meter correction of 0.0.
+      For 2,690 s of those rated, the level is from a reading that includes an interruption.
+
+      Step                      Level  Limit  Finding
+      average of decibels        54.4   45.0  exceeds
+      time-weighted energy       59.5   45.0  exceeds
+      excluding interruptions       -      -  inconclusive
+      separating day and night      -      -  inconclusive
+      allowing for background       -      -  inconclusive
+
+      Period                 Rated  Energy  Measured  Background  Rating  Limit  Finding
+      night of 2026-06-12  3,590 s  100.0%      59.5        30.0       -   45.0  inconclusive (an interruption may be the cause)
+
+      Without mixed readings  Rated  Measured  Rating
+      night of 2026-06-12     900 s      48.0    47.9
+
+      Interruption from        Excluded  Reason
+      2026-06-12 23:01:40 BST      10 s  siren
+
+    curfew
+      Measured 2,700 s: 2,700 s rated and 0 s excluded. Unmeasured gaps: 0 s.
+      Levels are in dB, after a meter correction of 0.0.
+
+      Step                      Level  Limit  Finding
+      average of decibels        49.8   55.0  within
+      time-weighted energy       49.5   55.0  within
+      excluding interruptions    49.5   55.0  within
+      separating day and night      -      -  inconclusive
+      allowing for background       -      -  inconclusive
+
+      Period                 Rated  Energy  Measured  Background  Rating  Limit  Finding
+      night of 2026-06-12  1,800 s   66.8%      49.5        30.0       -   45.0  inconclusive (the day's sound may be the cause)
+      day of 2026-06-12      900 s   33.2%      49.5        30.0    49.5   55.0  within
+
+      Without mixed readings  Rated  Measured  Rating
+      night of 2026-06-12      60 s      50.0    50.0
+
+    """)
+}
+
+test "the least rating has to be above the limit, with any penalty" with scenarios {
+  entries = [
+    london_visit(
+      "equal",
+      [("23:00:00", 910, 68), ("23:15:10", 900, 48.1)],
+      [("23:01:40", "23:01:50")],
+    ),
+    london_visit(
+      "over",
+      [("23:00:00", 910, 68), ("23:15:10", 900, 48.2)],
+      [("23:01:40", "23:01:50")],
+    ),
+    with_penalty(
+      "0.1",
+      london_visit(
+        "hum",
+        [("23:00:00", 910, 68), ("23:15:10", 900, 48.1)],
+        [("23:01:40", "23:01:50")],
+      ),
+    ),
+  ]
+
+  expect_output_under(example_rules, "--top 0", entries, """
+    Visit  Earlier  Now           Relied on averaging  Changed by
+    equal  exceeds  inconclusive  no                   allowing for background
+    over   exceeds  exceeds       no                   -
+    hum    exceeds  exceeds       no                   -
+
+    Of 3 earlier findings, 1 changed, and 0 relied on averaging decibels directly.
+
+    equal
+      Measured 1,810 s: 1,800 s rated and 10 s excluded. Unmeasured gaps: 0 s.
+      Levels are in dB, after a meter correction of 0.0.
+      For 900 s of those rated, the level is from a reading that includes an interruption.
+
+      Step                      Level  Limit  Finding
+      average of decibels        58.1   45.0  exceeds
+      time-weighted energy       65.1   45.0  exceeds
+      excluding interruptions    45.1   45.0  exceeds
+      separating day and night   45.1   45.0  exceeds
+      allowing for background       -      -  inconclusive
+
+      Period                 Rated  Energy  Measured  Background  Rating  Limit  Finding
+      night of 2026-06-12  1,800 s  100.0%      65.0        30.0       -   45.0  inconclusive (an interruption may be the cause)
+
+      Without mixed readings  Rated  Measured  Rating
+      night of 2026-06-12     900 s      48.1    48.0
+
+      Interruption from        Excluded  Reason
+      2026-06-12 23:01:40 BST      10 s  siren
+
+    over
+      Measured 1,810 s: 1,800 s rated and 10 s excluded. Unmeasured gaps: 0 s.
+      Levels are in dB, after a meter correction of 0.0.
+      For 900 s of those rated, the level is from a reading that includes an interruption.
+
+      Step                      Level  Limit  Finding
+      average of decibels        58.1   45.0  exceeds
+      time-weighted energy       65.1   45.0  exceeds
+      excluding interruptions    45.2   45.0  exceeds
+      separating day and night   45.2   45.0  exceeds
+      allowing for background    45.1   45.0  exceeds
+
+      Period                 Rated  Energy  Measured  Background  Rating  Limit  Finding
+      night of 2026-06-12  1,800 s  100.0%      65.0        30.0    45.1   45.0  exceeds
+
+      Without mixed readings  Rated  Measured  Rating
+      night of 2026-06-12     900 s      48.2    48.1
+
+      Interruption from        Excluded  Reason
+      2026-06-12 23:01:40 BST      10 s  siren
+
+    hum
+      Measured 1,810 s: 1,800 s rated and 10 s excluded. Unmeasured gaps: 0 s.
+      Levels are in dB, after a meter correction of 0.0.
+      Ratings include a penalty of 0.1 dB.
+      For 900 s of those rated, the level is from a reading that includes an interruption.
+
+      Step                      Level  Limit  Finding
+      average of decibels        58.1   45.0  exceeds
+      time-weighted energy       65.1   45.0  exceeds
+      excluding interruptions    45.1   45.0  exceeds
+      separating day and night   45.1   45.0  exceeds
+      allowing for background       -      -  inconclusive
+      adding the penalty         45.1   45.0  exceeds
+
+      Period                 Rated  Energy  Measured  Background  Rating  Limit  Finding
+      night of 2026-06-12  1,800 s  100.0%      65.0        30.0    45.1   45.0  exceeds
+
+      Without mixed readings  Rated  Measured  Rating
+      night of 2026-06-12     900 s      48.1    48.1
+
+      Interruption from        Excluded  Reason
+      2026-06-12 23:01:40 BST      10 s  siren
+
+    """)
+}
+
+test "a loud minute that's enough by itself exceeds, at the least rating" with scenarios {
+  entries = [
+    london_visit(
+      "loud",
+      [("23:00:00", 3540, 59.5), ("23:59:00", 60, 70)],
+      [("23:01:40", "23:01:50")],
+    ),
+  ]
+
+  expect_output_under(example_rules, "", entries, """
+    Visit  Earlier  Now      Relied on averaging  Changed by
+    loud   exceeds  exceeds  no                   -
+
+    Of 1 earlier finding, 0 changed, and 0 relied on averaging decibels directly.
+
+    loud
+      Measured 3,600 s: 3,590 s rated and 10 s excluded. Unmeasured gaps: 0 s.
+      Levels are in dB, after a meter correction of 0.0.
+      For 3,530 s of those rated, the level is from a reading that includes an interruption.
+
+      Step                      Level  Limit  Finding
+      average of decibels        64.8   45.0  exceeds
+      time-weighted energy       60.2   45.0  exceeds
+      excluding interruptions    52.2   45.0  exceeds
+      separating day and night   52.2   45.0  exceeds
+      allowing for background    52.2   45.0  exceeds
+
+      Period                 Rated  Energy  Measured  Background  Rating  Limit  Finding
+      night of 2026-06-12  3,590 s  100.0%      60.2        30.0    52.2   45.0  exceeds
+
+      Without mixed readings  Rated  Measured  Rating
+      night of 2026-06-12      60 s      70.0    70.0
+
+      Spell from                Lasted  Level  Energy  Of the
+      2026-06-12 23:01:50 BST  3,430 s   59.5   81.6%  night of 2026-06-12
+      2026-06-12 23:59:00 BST     60 s   70.0   16.0%  night of 2026-06-12
+      2026-06-12 23:00:00 BST    100 s   59.5    2.4%  night of 2026-06-12
+
+      Interruption from        Excluded  Reason
+      2026-06-12 23:01:40 BST      10 s  siren
+
+    """)
+}
