@@ -189,7 +189,7 @@ spec fn is_over_limit(
 }
 
 // The period is over its limit with all of its readings, without those that were partly
-// interrupted, and without any that are mixed.
+// interrupted, without any that are mixed, and even if the premises were silent during those.
 pub spec fn is_shown_to_exceed(
   rated: RatedPeriod,
   visit: Visit,
@@ -201,16 +201,27 @@ pub spec fn is_shown_to_exceed(
     and is_over_limit(uninterrupted, rated.period, visit, correction, rules)
     and rated.unmixed is some(unmixed)
     and is_over_limit(unmixed, rated.period, visit, correction, rules)
+    and least_rating(rated, visit, correction) is some(least)
+    and least > limit_in(rated.period, rules)
 }
 
-// The period's rating is the lower of those with and without its mixed readings.
+// What the period would be rated if the premises were silent in its mixed seconds.
+spec fn least_rating(rated: RatedPeriod, visit: Visit, correction: Correction) -> Decibels? {
+  unmixed = try rated.unmixed
+  quiet = try background_in(rated.period, visit)
+  decibels.without_background(unmixed.level(), quiet + correction)
+    + visit.penalty
+    - decibels.dilution(unmixed.seconds, rated.exposure.seconds)
+}
+
+// The period's rating is the lower of its least rating and that with all of its readings.
 spec fn has_lower_rating(rated: RatedPeriod, visit: Visit, correction: Correction) -> Bool {
   background_in(rated.period, visit) is some(quiet)
-    and rated.unmixed is some(unmixed)
+    and least_rating(rated, visit, correction) is some(least)
     and rated.rating is :level(level)
-    and level - visit.penalty == min(
-      decibels.without_background(rated.exposure.level(), quiet + correction),
-      decibels.without_background(unmixed.level(), quiet + correction),
+    and level == min(
+      least,
+      decibels.without_background(rated.exposure.level(), quiet + correction) + visit.penalty,
     )
 }
 

@@ -346,3 +346,46 @@ test "sirens never make premises exceed that keep to their limits with their pen
   visit = Visit { ..logged(premises, sirens, logged_every), penalty }
   expect compare(visit, each(usual_rules(), rules_with_night_window())).now() != :exceeds
 }
+
+// Expects an excess to be no higher than the level that the premises really had in these seconds.
+// A reading, a measured level and a dilution are each rounded by up to 0.05 dB on the way.
+fn expect_deserved(level: Decibels, premises: [Level], seconds: [Int]) {
+  energy = seconds.sum(second => F64(10).pow(F64(premises[second / 60]) / 10.0))
+  expect F64(level) <= 10.0 * (energy / F64(seconds.size)).log10() + 0.15
+}
+
+test "no excess is above what the premises really gave, however their level varies" (
+  spells: [Near; 12],  // for five minutes each
+  sirens: [(Minute, Minutes, Other); 2],
+  logged_every: Minutes,
+  penalty: Penalty,
+) {
+  premises = List.filled_by(60, minute => Level(spells[minute / 5]))
+  visit = Visit { ..logged(premises, sirens, logged_every), penalty }
+  result = compare(visit, each(usual_rules(), rules_with_night_window()))
+  rated = List.filled_by(3600, second => Int(second)).filter(second => {
+    not sirens.any(((start, length, _)) => start <= second / 60 < start + length)
+  })
+
+  by_night = rated.filter(second => second >= 1800)
+  for outcome in result.outcomes.filter(outcome => outcome.finding == :exceeds) {
+    shown = outcome.deciding else panic("an excess has a level")
+    if outcome.step == :interruptions { expect_deserved(shown.level, premises, rated) }
+    if outcome.step == :periods and shown.limit == 45 {
+      expect_deserved(shown.level, premises, by_night)
+    }
+  }
+
+  // A day takes a reading that runs into the night as steady, so it may have the night's sound.
+  night = result.assessment.periods.first_where(one => one.period.part == :night) else return
+  if night.rating is :level(level) and level > 45 {
+    held = if night.worst_window is some(worst) {
+      from = worst.start - visit.timeline.readings[0].span.start
+      by_night.filter(second => from <= second < from + 900)
+    } else {
+      by_night
+    }
+
+    expect_deserved(level - penalty, premises, held)
+  }
+}

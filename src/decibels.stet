@@ -67,6 +67,14 @@ pub fn without_background(measured: Decibels, background: Decibels) -> Decibels 
   level_of(power(measured) - power(background))
 }
 
+pub type Dilution = Decibels where it >= 0
+
+// Returns how far the level of `seconds` falls if silence makes them up to `all_seconds`.
+pub fn dilution(seconds: Int, all_seconds: Int) -> Dilution {
+  if seconds == all_seconds { return 0 }
+  Dilution(level_of(F64(all_seconds) / F64(seconds)))
+}
+
 // A user's level after any correction that the city's module can make.
 pub type Corrected = Decibels where lowest <= it <= highest
 

@@ -57,6 +57,15 @@ test "every difference is subtracted to the nearest tenth, and never leaves more
   }
 }
 
+test "silence for half of the time takes off 3 dB, and for nine tenths of it 10 dB" {
+  expect [900, 910, 911, 1800, 3590, 9000].map(all => dilution(900, all)) == [0, 0, 0.1, 3, 6, 10]
+}
+
+test "a dilution is the nearest tenth" (seconds: Seconds, silent: Seconds) {
+  exact = 10.0 * (1.0 + F64(silent) / F64(seconds)).ln() / F64(10).ln()
+  expect (F64(dilution(seconds, seconds + silent)) - exact).abs() <= 0.050001
+}
+
 fn exact_total(levels: [Corrected]) -> ExactExposure {
   var sum = ExactExposure {}
   for level in levels { sum = sum.plus(ExactExposure.second(level)) }

@@ -272,24 +272,29 @@ spec fn Heard.exceeds(self, rule: WindowRule, criteria: Criteria) -> Bool {
     and criteria.is_over(@uninterrupted.level())
     and criteria.is_over(@unmixed.level())
     and @unmixed.seconds >= rule.min_rated
+    and @least_rating(criteria) is some(least)
+    and least > criteria.limit
+}
+
+// What the seconds would be rated if the premises were silent in the mixed ones.
+spec fn Heard.least_rating(self, criteria: Criteria) -> Decibels? {
+  decibels.without_background(try @unmixed.level(), try criteria.background)
+    + criteria.penalty
+    - decibels.dilution(@unmixed.seconds, @all.seconds)
 }
 
 spec fn Heard.is_within(self, criteria: Criteria) -> Bool {
   criteria.is_clear(@measured()) and not criteria.is_over(@measured())
 }
 
-// An excess has the lower of the ratings with and without mixed readings.
+// An excess has the lower of its least rating and that with all of its readings.
 spec fn Heard.has_rating(self, rating: Rating, rule: WindowRule, criteria: Criteria) -> Bool {
   (rating.finding(criteria.limit) == :exceeds) == @exceeds(rule, criteria)
     and (rating.finding(criteria.limit) == :within) == @is_within(criteria)
     and if rating is :level(level) and level > criteria.limit {
       criteria.background is some(quiet)
-        and @unmixed.level() is some(unmixed)
-        and level
-          == criteria.penalty + min(
-            decibels.without_background(@measured(), quiet),
-            decibels.without_background(unmixed, quiet),
-          )
+        and @least_rating(criteria) is some(least)
+        and level == min(least, decibels.without_background(@measured(), quiet) + criteria.penalty)
     }
 }
 
