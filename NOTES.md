@@ -9,8 +9,8 @@
 ## Rules that must always hold
 1. Every measured second is either excluded or assigned to exactly one rating period.
 2. A gap is never treated as silence. Only the seconds that were measured are rated.
-3. An interruption is never held against the premises, which only exceed if the readings that weren't
-   interrupted at all show it. Nothing but interruptions is excluded.
+3. An interruption is never held against the premises, which only exceed if they would even had they
+   been silent in every reading that was interrupted at all. Nothing but interruptions is excluded.
 4. When the measured level is too close to the background, the finding is inconclusive. For a period
    that's rated by windows, that's the level of its worst window.
 5. A short loud spell counts for all of its energy, against the limit for the time when it happened,
@@ -20,9 +20,9 @@
 7. An earlier finding is said to have relied on averaging decibels only if changing the average, and
    nothing else, changes it. Whether a reading is mixed makes no difference to that, or to the earlier
    finding.
-8. A period exceeds only if its readings that aren't mixed show it, and its rating is then never higher
-   than they show. For a period that's rated by windows, those are the readings in its worst window.
-   Here and in rule 3, what readings show includes the visit's penalty.
+8. A period or a window exceeds only if its least rating is above the limit. An excess is never rated
+   above its least rating, however loud its mixed readings are. A period that's rated by windows goes by
+   its worst window. Here and in rule 3, the visit's penalty is included.
 9. A period that's rated by windows exceeds just when some window that counts exceeds, however much
    quiet was measured outside that window.
 10. A window's level comes only from its period's rated seconds. Gaps and excluded seconds are never
@@ -39,10 +39,9 @@
   subtracted, and so is the rating before it meets the limit. So the report's own numbers give its
   findings, except under the next rule. With a background of 54.8, a level of 57.949 dB is rated 55.0
   and not 55.1.
-- A period or a window that exceeds without its mixed readings, but not with just the partly
-  interrupted ones left out, is inconclusive. That holds in "separating day and night" too. Take a
-  night with 50 minutes at 38 dB from a reading that began by day, 5 minutes at 70 with a siren in
-  them, and 5 at 49. It's the siren that puts it over 45, since the other two are at 41.1.
+- To exceed, a period or a window also has to be clear of the background and over its limit with just
+  the partly interrupted readings left out, whatever its least rating. The report doesn't show that
+  level. In "separating day and night" it only has to be over the limit.
 - A level that's too close to the background is inconclusive even if it's under the limit, as 32 dB is
   against 55.
 - A visit exceeds if any period does, even if another is inconclusive. It's within only if every rated
@@ -71,9 +70,9 @@
 - Periods follow the clock in the rules' time zone, whatever offset a time was written with.
 - A period in which every measured second was excluded has no finding. A visit with no rated second
   is inconclusive.
-- The steps from "excluding interruptions" on are each inconclusive if only mixed readings make
-  them exceed. In "excluding interruptions", and in the line "For 840 s of those rated…", only the
-  partly interrupted ones count.
+- The steps from "excluding interruptions" on each need a least rating above the limit to exceed. In
+  "excluding interruptions", and in the line "For 840 s of those rated…", only the partly interrupted
+  readings are mixed.
 - A period's Measured and Energy columns, and its spells, always include its mixed readings.
 - "Without mixed readings" has a row for each period with a rated second that's mixed, whatever its
   finding, in the order of the table of periods. It's left out if it has no rows. It's always about the

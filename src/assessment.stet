@@ -4,7 +4,7 @@
 part penalty_proofs
 
 import ./decibels { Decibels, Exposure, Level }
-import ./findings { Criteria, Finding, Penalty, Rating }
+import ./findings { Criteria, Finding, Penalty, RatedSeconds, Rating }
 import ./legacy { Correction }
 import ./periods { Period }
 import ./rules { Rules }
@@ -256,13 +256,14 @@ fn rate_period(
   claim if result.finding() == :exceeds { has_lower_rating(result, visit, correction) }
 
   criteria = criteria_in(period, visit, correction, rules)
+  seconds = RatedSeconds(exposure, unmixed)
   RatedPeriod {
     period,
     exposure,
     uninterrupted,
     unmixed,
     background: criteria.background,
-    rating: criteria.rating(exposure.level(), uninterrupted?.level(), unmixed?.level()),
+    rating: criteria.rating(exposure.level(), uninterrupted?.level(), unmixed?.level(), seconds),
     unmixed_rating: criteria.shown_by(unmixed?.level()),
     limit: criteria.limit,
   }

@@ -23,14 +23,19 @@ test "an interruption is left out, and isn't counted as silence" {
   expect result.ratings() == [:level(50)] and result.excluded_seconds == 420
 }
 
-test "premises that exceed in the other readings aren't let off by a mixed one" {
-  result = assessed(visit_with([("12:00", 5, 55.1), ("12:05", 5, 75)], [("12:07", 1)]))
+test "premises that would be within if silent in a mixed reading don't exceed" {
+  visit = visit_with([("12:00", 5, each(55.1, 57.6)), ("12:05", 5, 75)], [("12:07", 1)])
+  expect assessed(visit).ratings() == [:mixed]
+}
+
+test "premises that exceed even if silent in a mixed reading aren't let off by it" {
+  result = assessed(visit_with([("12:00", 5, 57.7), ("12:05", 5, 75)], [("12:07", 1)]))
   expect result.ratings() == [:level(55.1)] and result.finding == :exceeds
 }
 
-test "a mixed reading that's quieter than the others still lowers the rating" {
+test "a mixed reading that's quieter than the others adds nothing to an excess" {
   result = assessed(visit_with([("12:00", 5, 70), ("12:05", 6, 60)], [("12:07", 1)]))
-  expect result.ratings() == [:level(67.4)] and result.finding == :exceeds
+  expect result.ratings() == [:level(67)] and result.finding == :exceeds
 }
 
 test "a period that's within keeps the rating that has its mixed readings" {
@@ -170,18 +175,14 @@ test "ratings match a model that goes a second at a time" (
     quiet = background + correction
     if measured < quiet + 3 {
       expect rated.rating == :too_close
-    } else if exceeds(measured, quiet, limit)
-        and not others.all(level => exceeds(level, quiet, limit)) {
-      expect rated.rating == :mixed
+    } else if not exceeds(measured, quiet, limit) {
+      expect rated.rating == :level(less(measured, quiet))
+    } else if others.all(level => exceeds(level, quiet, limit)) and own_level is some(own) {
+      least = less(own, quiet) - model_level(F64(powers[part].size) / F64(unmixed[part].size))
+      lower = min(least, less(measured, quiet))
+      expect rated.rating == if F64(least) > limit { :level(lower) } else { :mixed }
     } else {
-      lower = if exceeds(measured, quiet, limit) and own_level is some(own) {
-        min(measured, own)
-      } else {
-        measured
-      }
-
-      left = model_power(F64(lower)) - model_power(F64(quiet))
-      expect rated.rating is :level(level) and is_nearest_tenth(level, left)
+      expect rated.rating == :mixed
     }
   }
 }
@@ -199,6 +200,14 @@ fn span_from(start: Int, seconds: Int) -> Span {
 }
 
 fn model_power(level: F64) -> F64 { (level * F64(10).ln() / 10.0).exp() }
+
+fn model_level(power: F64) -> Decibels {
+  Decibels.from_float(10.0 * power.ln() / F64(10).ln(), :half_up) else panic("that's finite")
+}
+
+fn less(measured: Decibels, quiet: Decibels) -> Decibels {
+  model_level(model_power(F64(measured)) - model_power(F64(quiet)))
+}
 
 fn exceeds(measured: Decibels?, quiet: Decibels, limit: F64) -> Bool {
   measured is some(level)

@@ -2,7 +2,7 @@
 
 import ./assessment { Assessment }
 import ./decibels { Decibels, Exposure, Level }
-import ./findings { Finding }
+import ./findings { Finding, RatedSeconds }
 import ./legacy { Correction, Legacy }
 import ./rules { Rules }
 import ./timeline
@@ -189,7 +189,9 @@ fn held_against(
   unmixed: Exposure?,
   limit: Level,
 ) -> LevelAndLimit? {
-  level = try findings.held_level(heard.level(), uninterrupted?.level(), unmixed?.level(), limit)
+  seconds = RatedSeconds(heard, unmixed)
+  level =
+    try findings.held_level(heard.level(), uninterrupted?.level(), unmixed?.level(), seconds, limit)
   LevelAndLimit { level, limit }
 }
 

@@ -99,10 +99,10 @@ test "music that stops at the curfew doesn't exceed the night's limit" {
 
 test "the rating of a night that exceeds isn't the siren's" {
   visit =
-    visit_with([("23:00", 15, 68), ("23:15", 15, 48)], [("23:05", 1)], Background { night: 30 })
+    visit_with([("23:00", 15, 68), ("23:15", 15, 49)], [("23:05", 1)], Background { night: 30 })
   result = compare(visit, usual_rules())
-  expect result.now() == :exceeds and result.assessment.periods[0].rating == :level(47.9)
-  expect result.levels() == [58, 65, 48, 48, 47.9]
+  expect result.now() == :exceeds and result.assessment.periods[0].rating == :level(46)
+  expect result.levels() == [58.5, 65, 46.1, 46.1, 46]
 }
 
 test "a step shows the period that's highest against its limit once the siren is left out" {
@@ -287,7 +287,8 @@ test "a penalty that only a mixed reading takes over the limit is inconclusive" 
 
 test "a period that a penalty makes exceed has the lower of its two ratings" {
   visit = visit_with([("23:00", 6, 47), ("23:06", 10, 41)], [("23:00", 1)])
-  expect compare(Visit { ..visit, penalty: 5 }, usual_rules()).levels()[4..] == [44, 46]
+  expect compare(Visit { ..visit, penalty: 5 }, usual_rules()).levels()[4..] == [44, none]
+  expect compare(Visit { ..visit, penalty: 7 }, usual_rules()).levels()[4..] == [44, 46.2]
 }
 
 type Near = Level where 30 <= it <= 56
@@ -347,10 +348,11 @@ test "sirens never make premises exceed that keep to their limits with their pen
   expect compare(visit, each(usual_rules(), rules_with_night_window())).now() != :exceeds
 }
 
-// Expects an excess to be no higher than the level that the premises really had in these seconds.
-// A reading, a measured level and a dilution are each rounded by up to 0.05 dB on the way.
-fn expect_deserved(level: Decibels, premises: [Level], seconds: [Int]) {
-  energy = seconds.sum(second => F64(10).pow(F64(premises[second / 60]) / 10.0))
+// Expects an excess to be no higher than the premises' level in these seconds, given their power in
+// each minute. A reading, a measured level and a dilution are each rounded by up to 0.05 dB on the
+// way.
+fn expect_deserved(level: Decibels, powers: [F64], seconds: [Int]) {
+  energy = seconds.sum(second => powers[second / 60])
   expect F64(level) <= 10.0 * (energy / F64(seconds.size)).log10() + 0.15
 }
 
@@ -367,25 +369,28 @@ test "no excess is above what the premises really gave, however their level vari
     not sirens.any(((start, length, _)) => start <= second / 60 < start + length)
   })
 
+  powers = premises.map(level => F64(10).pow(F64(level) / 10.0))
   by_night = rated.filter(second => second >= 1800)
   for outcome in result.outcomes.filter(outcome => outcome.finding == :exceeds) {
     shown = outcome.deciding else panic("an excess has a level")
-    if outcome.step == :interruptions { expect_deserved(shown.level, premises, rated) }
+    if outcome.step == :interruptions { expect_deserved(shown.level, powers, rated) }
     if outcome.step == :periods and shown.limit == 45 {
-      expect_deserved(shown.level, premises, by_night)
+      expect_deserved(shown.level, powers, by_night)
     }
   }
 
   // A day takes a reading that runs into the night as steady, so it may have the night's sound.
   night = result.assessment.periods.first_where(one => one.period.part == :night) else return
-  if night.rating is :level(level) and level > 45 {
-    held = if night.worst_window is some(worst) {
-      from = worst.start - visit.timeline.readings[0].span.start
-      by_night.filter(second => from <= second < from + 900)
-    } else {
-      by_night
-    }
+  :level(level) = night.rating else return
+  if level <= 45 { return }
+  worst = night.worst_window else return expect_deserved(level - penalty, powers, by_night)
 
-    expect_deserved(level - penalty, premises, held)
-  }
+  // A window may start or end inside a reading, which it then takes as steady.
+  as_read = powers.chunks(logged_every).map(minutes => minutes.sum() / F64(minutes.size))
+  from = worst.start - visit.timeline.readings[0].span.start
+  expect_deserved(
+    level - penalty,
+    List.filled_by(60, minute => as_read[minute / logged_every]),
+    by_night.filter(second => from <= second < from + 900),
+  )
 }

@@ -1,6 +1,6 @@
 // What a level means, given a limit and the background.
 
-import ./decibels { Decibels, Level }
+import ./decibels { Decibels, Exposure, Level }
 
 pub type Finding = within | exceeds | inconclusive
 
@@ -40,27 +40,38 @@ pub fn Rating.finding(self, limit: Level) -> Finding {
   }
 }
 
+// How many seconds were rated, and how many of those aren't mixed.
+pub data RatedSeconds { all: Int, unmixed: Int }
+
+pub fn RatedSeconds.new(all: Exposure, unmixed: Exposure?) -> RatedSeconds {
+  RatedSeconds { all: all.seconds, unmixed: unmixed?.seconds else 0 }
+}
+
 // Returns the level to hold against the premises, or none if it's over the limit and in doubt.
 //
 // A mixed reading has an interruption's sound in it, or that of a period with a higher limit, which
-// can't be taken out. So an excess is only as large as the other readings show. It also has to show
-// with only the interrupted ones left out, or a siren could be what put a period over.
+// can't be taken out. So an excess is only as large as it would be if the premises were silent in
+// the mixed seconds. It also has to show with only the interrupted ones left out.
 pub fn held_level(
   all: Decibels,
   uninterrupted: Decibels?,
   unmixed: Decibels?,
+  seconds: RatedSeconds,
   limit: Level,
 ) -> Decibels? {
   // Mixed readings never make an excess, or make one larger.
-  claim if result is some(held) and held > limit { unmixed is some(shown) and held <= shown }
+  claim if result is some(held) and held > limit {
+    unmixed is some(shown)
+      and held <= shown - decibels.dilution(seconds.unmixed, seconds.all) <= shown
+  }
 
   // Leaving them out never clears the premises, or raises their level.
   claim if result is some(held) { held <= all and (held > limit) == (all > limit) }
 
   if all <= limit { return all }
-  shown = try unmixed
-  if shown <= limit or (try uninterrupted) <= limit { return none }
-  min(all, shown)
+  least = (try unmixed) - decibels.dilution(seconds.unmixed, seconds.all)
+  if least <= limit or (try uninterrupted) <= limit { return none }
+  min(all, least)
 }
 
 // What the sound of one period is judged by. `background` has been corrected.
@@ -85,10 +96,11 @@ pub fn Criteria.rating(
   all: Decibels,
   uninterrupted: Decibels?,
   unmixed: Decibels?,
+  seconds: RatedSeconds,
 ) -> Rating {
   rating = @at_face_value(all)
   :level(level) = rating else return rating
-  held = held_level(level, @shown_by(uninterrupted), @shown_by(unmixed), @limit)
+  held = held_level(level, @shown_by(uninterrupted), @shown_by(unmixed), seconds, @limit)
   if held is some(shown) { :level(shown) } else { :mixed }
 }
 
@@ -99,13 +111,14 @@ pub proof fn penalty_never_helps(
   all: Decibels,
   uninterrupted: Decibels?,
   unmixed: Decibels?,
+  seconds: RatedSeconds,
 ) {
   require criteria.penalty <= larger
 
   spec raised = Criteria { ..criteria, penalty: larger }
   spec limit = criteria.limit
-  claim if criteria.rating(all, uninterrupted, unmixed) returns before
-      and raised.rating(all, uninterrupted, unmixed) returns after {
+  claim if criteria.rating(all, uninterrupted, unmixed, seconds) returns before
+      and raised.rating(all, uninterrupted, unmixed, seconds) returns after {
     (if before.finding(limit) == :exceeds { after.finding(limit) == :exceeds })
       and (if after.finding(limit) == :within { before.finding(limit) == :within })
   }

@@ -308,12 +308,12 @@ test "a night exceeds only by its own readings, and has their rating" with scena
       average of decibels        51.5   55.0  within
       time-weighted energy       52.2   55.0  within
       excluding interruptions    52.2   55.0  within
-      separating day and night   49.0   45.0  exceeds
-      allowing for background    48.9   45.0  exceeds
+      separating day and night   47.8   45.0  exceeds
+      allowing for background    47.7   45.0  exceeds
 
       Period                 Rated  Energy  Measured  Background  Rating  Limit  Finding
       day of 2026-06-12      600 s   50.6%      54.0        30.0    54.0   55.0  within
-      night of 2026-06-12  1,200 s   49.4%      50.9        30.0    48.9   45.0  exceeds
+      night of 2026-06-12  1,200 s   49.4%      50.9        30.0    47.7   45.0  exceeds
 
       Without mixed readings  Rated  Measured  Rating
       night of 2026-06-12     900 s      49.0    48.9
@@ -321,17 +321,17 @@ test "a night exceeds only by its own readings, and has their rating" with scena
     """)
 }
 
-test "the report has the premises' rating, and still shows the siren's energy" with scenarios {
+test "a siren's energy is in no rating, but the report still shows it" with scenarios {
   visit = london_visit(
     "siren",
     [("23:00:00", 900, 68), ("23:15:00", 900, 48)],
     [("23:05:00", "23:06:00")],
   )
   expect_output("--top 3", (55, 45), [visit], """
-    Visit  Earlier  Now      Relied on averaging  Changed by
-    siren  exceeds  exceeds  no                   -
+    Visit  Earlier  Now           Relied on averaging  Changed by
+    siren  exceeds  inconclusive  no                   allowing for background
 
-    Of 1 earlier finding, 0 changed, and 0 relied on averaging decibels directly.
+    Of 1 earlier finding, 1 changed, and 0 relied on averaging decibels directly.
 
     siren
       Measured 1,800 s: 1,740 s rated and 60 s excluded. Unmeasured gaps: 0 s.
@@ -341,12 +341,12 @@ test "the report has the premises' rating, and still shows the siren's energy" w
       Step                      Level  Limit  Finding
       average of decibels        58.0   45.0  exceeds
       time-weighted energy       65.0   45.0  exceeds
-      excluding interruptions    48.0   45.0  exceeds
-      separating day and night   48.0   45.0  exceeds
-      allowing for background    47.9   45.0  exceeds
+      excluding interruptions    45.1   45.0  exceeds
+      separating day and night   45.1   45.0  exceeds
+      allowing for background       -      -  inconclusive
 
       Period                 Rated  Energy  Measured  Background  Rating  Limit  Finding
-      night of 2026-06-12  1,740 s  100.0%      64.9        30.0    47.9   45.0  exceeds
+      night of 2026-06-12  1,740 s  100.0%      64.9        30.0       -   45.0  inconclusive (an interruption may be the cause)
 
       Without mixed readings  Rated  Measured  Rating
       night of 2026-06-12     900 s      48.0    47.9
@@ -703,7 +703,7 @@ test "a window exceeds only by readings that aren't mixed" with scenarios {
   expect_output_under(window_rules, "--top 0", entries, """
     Visit   Earlier  Now           Relied on averaging  Changed by
     siren   exceeds  exceeds       no                   -
-    minute  exceeds  inconclusive  no                   rating the worst window
+    minute  exceeds  inconclusive  no                   excluding interruptions
     paused  exceeds  exceeds       no                   -
     curfew  within   inconclusive  no                   separating day and night
 
@@ -717,9 +717,9 @@ test "a window exceeds only by readings that aren't mixed" with scenarios {
       Step                      Level  Limit  Finding
       average of decibels        58.0   45.0  exceeds
       time-weighted energy       65.0   45.0  exceeds
-      excluding interruptions    48.0   45.0  exceeds
-      separating day and night   48.0   45.0  exceeds
-      allowing for background    47.9   45.0  exceeds
+      excluding interruptions    45.1   45.0  exceeds
+      separating day and night   45.1   45.0  exceeds
+      allowing for background       -      -  inconclusive
       rating the worst window    47.9   45.0  exceeds
 
       Period                 Rated  Energy  Measured  Background  Rating  Limit  Finding
@@ -742,9 +742,9 @@ test "a window exceeds only by readings that aren't mixed" with scenarios {
       Step                      Level  Limit  Finding
       average of decibels        58.0   45.0  exceeds
       time-weighted energy       67.7   45.0  exceeds
-      excluding interruptions    48.0   45.0  exceeds
-      separating day and night   48.0   45.0  exceeds
-      allowing for background    47.9   45.0  exceeds
+      excluding interruptions       -      -  inconclusive
+      separating day and night      -      -  inconclusive
+      allowing for background       -      -  inconclusive
       rating the worst window       -      -  inconclusive
 
       Period               Rated  Energy  Measured  Background  Rating  Limit  Finding

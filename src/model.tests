@@ -233,13 +233,16 @@ fn plain_average(slots: [Heard]) -> Int? {
 }
 
 // A level above the limit only counts if the slots with no siren, and those that aren't mixed at
-// all, each give one too. It's then no higher than that of the last.
+// all, each give one too, and the last still do when spread over all of the slots. It's then no
+// higher than that.
 fn judge(slots: [Heard], limit: Int, level_of: fn([Heard]) -> Int?) -> Judged? {
   level = try level_of(slots)
   if level <= limit { return Judged { level, limit } }
   others = [try level_of(sirenless(slots)), try level_of(unmixed(slots))]
   if others.any(other => other <= limit) { return none }
-  Judged { level: min(level, others[1]), limit }
+  least = others[1] - tenths_of(F64(slots.size) / F64(unmixed(slots).size))
+  if least <= limit { return none }
+  Judged { level: min(level, least), limit }
 }
 
 fn Case.rating(self, period: [Heard]) -> Judged? {

@@ -134,7 +134,7 @@ test "a worst window is shown with and without its mixed seconds, and a day with
   (_, below) = details_under(rules_with_night_window(), visit).cut_text("Worst window from")
   expect lines_with(below else "", "").first_items(4) == [
     "Rated Mixed Measured Unmixed Rating Of the",
-    "2026-06-12 22:00:00 UTC 900 s 300 s 51.4 49.0 49.0 night of 2026-06-12",
+    "2026-06-12 22:00:00 UTC 900 s 300 s 51.4 49.0 47.2 night of 2026-06-12",
     "",
     "Spell from Lasted Level Energy Of the",
   ]

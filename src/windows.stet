@@ -1,7 +1,7 @@
 // Rates a period by the worst of its windows.
 
 import ./decibels { Corrected, Decibels, ExactExposure }
-import ./findings { Criteria, Penalty, Rating }
+import ./findings { Criteria, Penalty, RatedSeconds, Rating }
 import ./periods { Instant }
 
 pub type Length = Int where 1 <= it <= 86_400
@@ -179,7 +179,8 @@ fn Heard.rating(self, rule: WindowRule, criteria: Criteria) -> Rating {
   // Most windows have no mixed second, and it saves time to work out only one level for them.
   if @uninterrupted == @all and @unmixed == @all { return criteria.at_face_value(@measured()) }
 
-  rating = criteria.rating(@measured(), @uninterrupted.level(), @unmixed.level())
+  seconds = RatedSeconds { all: @all.seconds, unmixed: @unmixed.seconds }
+  rating = criteria.rating(@measured(), @uninterrupted.level(), @unmixed.level(), seconds)
   exceeds = rating.finding(criteria.limit) == :exceeds
   if exceeds and @unmixed.seconds < rule.min_rated { :mixed } else { rating }
 }

@@ -78,7 +78,7 @@ test "of windows with the same sounds, the earliest is the worst" {
 
 test "a window exceeds only with enough seconds that aren't mixed" {
   kind = each(Kind.across_boundary, Kind.partly_interrupted)
-  expect verdict(steady(0, 300, 60, kind) + steady(300, 600, 48)).rating == :level(47.9)
+  expect verdict(steady(0, 300, 60, kind) + steady(300, 600, 48)).rating == :level(46.1)
   expect verdict(steady(0, 301, 60, kind) + steady(301, 599, 48)).rating == :mixed
 }
 
@@ -164,8 +164,9 @@ test "a window that a penalty makes exceed is worse than a louder one that's mix
 
 test "with a penalty, a window still needs enough seconds that aren't mixed" {
   kind = each(Kind.across_boundary, Kind.partly_interrupted)
-  expect verdict_with(5, steady(0, 300, 42, kind) + steady(300, 600, 42)).rating == :level(46.7)
-  expect verdict_with(5, steady(0, 301, 42, kind) + steady(301, 599, 42)).rating == :mixed
+  expect verdict_with(5, steady(0, 300, 42, kind) + steady(300, 600, 42)).rating == :mixed
+  expect verdict_with(6, steady(0, 300, 42, kind) + steady(300, 600, 42)).rating == :level(45.9)
+  expect verdict_with(6, steady(0, 301, 42, kind) + steady(301, 599, 42)).rating == :mixed
 }
 
 test "a second that's in no window has no penalty, and hides no excess that a penalty makes" {
