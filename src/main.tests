@@ -1472,3 +1472,122 @@ test "a loud minute that's enough by itself exceeds, at the least rating" with s
 
     """)
 }
+
+test "passing cars don't excuse a party" with scenarios {
+  minutes = List.filled_by(60, minute => "23:{minute.zero_pad(2)}")
+  starts = minutes.map(minute => "{minute}:00")
+  cars = minutes.chunks(2).map(pair => ("{pair[0]}:10", "{pair[0]}:12"))
+  party = london_visit(
+    "party",
+    starts.map(start => (start[..], 60, Level(70))),
+    cars.map(car => (car.0[..], car.1[..])),
+  )
+
+  car_rows = cars.map(car => "  2026-06-12 {car.0} BST       2 s  siren")
+  expect_output_under(window_rules, "--top 0", [party], """
+    Visit  Earlier  Now      Relied on averaging  Changed by
+    party  exceeds  exceeds  no                   -
+
+    Of 1 earlier finding, 0 changed, and 0 relied on averaging decibels directly.
+
+    party
+      Measured 3,600 s: 3,540 s rated and 60 s excluded. Unmeasured gaps: 0 s.
+      Levels are in dB, after a meter correction of 0.0.
+      For 1,740 s of those rated, the level is from a reading that includes an interruption.
+
+      Step                      Level  Limit  Finding
+      average of decibels        70.0   45.0  exceeds
+      time-weighted energy       70.0   45.0  exceeds
+      excluding interruptions    67.1   45.0  exceeds
+      separating day and night   67.1   45.0  exceeds
+      allowing for background    67.1   45.0  exceeds
+      rating the worst window    67.3   45.0  exceeds
+
+      Period                 Rated  Energy  Measured  Background  Rating  Limit  Finding
+      night of 2026-06-12  3,540 s  100.0%      70.0        30.0    67.3   45.0  exceeds
+
+      Without mixed readings    Rated  Measured  Rating
+      night of 2026-06-12     1,800 s      70.0    70.0
+
+      Worst window from        Rated  Mixed  Measured  Unmixed  Rating  Of the
+      2026-06-12 23:01:00 BST  886 s  406 s      70.0     70.0    67.3  night of 2026-06-12
+
+      Interruption from        Excluded  Reason
+    {car_rows.join("\n")}
+
+    """)
+}
+
+test "a window with few unmixed seconds exceeds just when its least rating does" with scenarios {
+  entries = [
+    london_visit(
+      "enough",
+      [("23:00:00", 810, 65), ("23:13:30", 90, 55.1)],
+      [("23:01:40", "23:01:41")],
+    ),
+    london_visit(
+      "short",
+      [("23:00:00", 810, 65), ("23:13:30", 90, 55)],
+      [("23:01:40", "23:01:41")],
+    ),
+  ]
+
+  expect_output_under(window_rules, "--top 0", entries, """
+    Visit   Earlier  Now           Relied on averaging  Changed by
+    enough  exceeds  exceeds       no                   -
+    short   exceeds  inconclusive  no                   excluding interruptions
+
+    Of 2 earlier findings, 1 changed, and 0 relied on averaging decibels directly.
+
+    enough
+      Measured 900 s: 899 s rated and 1 s excluded. Unmeasured gaps: 0 s.
+      Levels are in dB, after a meter correction of 0.0.
+      For 809 s of those rated, the level is from a reading that includes an interruption.
+
+      Step                      Level  Limit  Finding
+      average of decibels        60.1   45.0  exceeds
+      time-weighted energy       64.6   45.0  exceeds
+      excluding interruptions    45.1   45.0  exceeds
+      separating day and night   45.1   45.0  exceeds
+      allowing for background    45.1   45.0  exceeds
+      rating the worst window    45.1   45.0  exceeds
+
+      Period               Rated  Energy  Measured  Background  Rating  Limit  Finding
+      night of 2026-06-12  899 s  100.0%      64.6        30.0    45.1   45.0  exceeds
+
+      Without mixed readings  Rated  Measured  Rating
+      night of 2026-06-12      90 s      55.1    55.1
+
+      Worst window from        Rated  Mixed  Measured  Unmixed  Rating  Of the
+      2026-06-12 23:00:00 BST  899 s  809 s      64.6     55.1    45.1  night of 2026-06-12
+
+      Interruption from        Excluded  Reason
+      2026-06-12 23:01:40 BST       1 s  siren
+
+    short
+      Measured 900 s: 899 s rated and 1 s excluded. Unmeasured gaps: 0 s.
+      Levels are in dB, after a meter correction of 0.0.
+      For 809 s of those rated, the level is from a reading that includes an interruption.
+
+      Step                      Level  Limit  Finding
+      average of decibels        60.0   45.0  exceeds
+      time-weighted energy       64.6   45.0  exceeds
+      excluding interruptions       -      -  inconclusive
+      separating day and night      -      -  inconclusive
+      allowing for background       -      -  inconclusive
+      rating the worst window       -      -  inconclusive
+
+      Period               Rated  Energy  Measured  Background  Rating  Limit  Finding
+      night of 2026-06-12  899 s  100.0%      64.6        30.0       -   45.0  inconclusive (an interruption may be the cause)
+
+      Without mixed readings  Rated  Measured  Rating
+      night of 2026-06-12      90 s      55.0    55.0
+
+      Worst window from        Rated  Mixed  Measured  Unmixed  Rating  Of the
+      2026-06-12 23:00:00 BST  899 s  809 s      64.6     55.0       -  night of 2026-06-12
+
+      Interruption from        Excluded  Reason
+      2026-06-12 23:01:40 BST       1 s  siren
+
+    """)
+}
