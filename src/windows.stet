@@ -39,7 +39,7 @@ pub fn rate(seconds: [Second], rule: WindowRule, criteria: Criteria) -> Verdict 
   // The worst window is one that counts, and is rated by its own seconds.
   claim (result.worst is none) == every window: Window { not window.counts(seconds, rule) }
   claim if result.worst is some(worst) {
-    worst.heard.has_rating(worst.rating, rule, criteria) and any window: Window {
+    worst.heard.has_rating(worst.rating, criteria) and any window: Window {
       window.counts(seconds, rule) and worst.is_of(window, seconds)
     }
   }
@@ -117,7 +117,7 @@ fn rate_each(
 ) -> List<RatedWindow> {
   proved require every window in windows { window.counts(seconds, rule) }
 
-  claim every one in result { one.heard.has_rating(one.rating, rule, criteria) }
+  claim every one in result { one.heard.has_rating(one.rating, criteria) }
   claim every one in result {
     any window in windows { one.is_of(window, seconds) }
   }
@@ -174,7 +174,7 @@ pub fn Heard.measured(self) -> Decibels { @all.level() else panic("a window has 
 fn Heard.rating(self, rule: WindowRule, criteria: Criteria) -> Rating {
   proved require @all.seconds >= rule.min_rated
 
-  claim @has_rating(result, rule, criteria)
+  claim @has_rating(result, criteria)
 
   // Most windows have no mixed second, and it saves time to work out only one level for them.
   if @uninterrupted == @all and @unmixed == @all { return criteria.at_face_value(@measured()) }
@@ -268,11 +268,10 @@ spec fn RatedWindow.is_of(self, window: Window, seconds: [Second]) -> Bool {
     and @heard.is_sound_of(seconds[window.first..window.end])
 }
 
-spec fn Heard.exceeds(self, rule: WindowRule, criteria: Criteria) -> Bool {
+spec fn Heard.exceeds(self, criteria: Criteria) -> Bool {
   criteria.is_over(@measured())
     and criteria.is_over(@uninterrupted.level())
     and criteria.is_over(@unmixed.level())
-    and @unmixed.seconds >= rule.min_rated
     and @least_rating(criteria) is some(least)
     and least > criteria.limit
 }
@@ -289,8 +288,8 @@ spec fn Heard.is_within(self, criteria: Criteria) -> Bool {
 }
 
 // An excess has the lower of its least rating and that with all of its readings.
-spec fn Heard.has_rating(self, rating: Rating, rule: WindowRule, criteria: Criteria) -> Bool {
-  (rating.finding(criteria.limit) == :exceeds) == @exceeds(rule, criteria)
+spec fn Heard.has_rating(self, rating: Rating, criteria: Criteria) -> Bool {
+  (rating.finding(criteria.limit) == :exceeds) == @exceeds(criteria)
     and (rating.finding(criteria.limit) == :within) == @is_within(criteria)
     and if rating is :level(level) and level > criteria.limit {
       criteria.background is some(quiet)
@@ -302,7 +301,7 @@ spec fn Heard.has_rating(self, rating: Rating, rule: WindowRule, criteria: Crite
 pub spec fn any_exceeds(seconds: [Second], rule: WindowRule, criteria: Criteria) -> Bool {
   any window: Window {
     window.counts(seconds, rule) and any heard: Heard {
-      heard.is_sound_of(seconds[window.first..window.end]) and heard.exceeds(rule, criteria)
+      heard.is_sound_of(seconds[window.first..window.end]) and heard.exceeds(criteria)
     }
   }
 }
@@ -324,7 +323,7 @@ proof fn no_excess_is_missed(
   }
 
   claim if any_exceeds(seconds, rule, criteria) {
-    any one in rated { one.heard.exceeds(rule, criteria) }
+    any one in rated { one.heard.exceeds(criteria) }
   }
 
   prove every window: Window {

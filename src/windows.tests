@@ -150,6 +150,25 @@ test "an excess is never above the loudest second that isn't mixed" (
   }
 }
 
+type Loud = Corrected where it >= 55
+
+// One such second has more energy than eight, the longest window here, may have at the limit.
+test "a second that's enough by itself makes its window exceed, however many others are mixed" (
+  lengths: [Short; 2],
+  runs: List<(Gap, Short, Near, Kind)>,
+  loud: Loud,
+  at: u8,
+) {
+  rule = rule_of(lengths)
+  var seconds = in_turn(runs)
+  if seconds.is_empty() { return }
+  position = at % seconds.size
+  seconds[position] = steady(seconds[position].at, 1, loud)[0]
+  if that_count(seconds, rule).any(window => window.first <= position < window.end) {
+    expect rate(seconds, rule, night).rating.finding(45) == :exceeds
+  }
+}
+
 fn verdict_with(penalty: findings.Penalty, seconds: [Second]) -> Verdict {
   rate(seconds, quarter_hour, Criteria { ..night, penalty })
 }
