@@ -49,7 +49,7 @@
 - A day or a night with no window has no least measured time, so one rated second is enough for a
   finding.
 - A window counts if it holds `min_rated` of a period's rated seconds, and no other window holds all of
-  those and more. To exceed, it needs `min_rated` that aren't mixed.
+  those and more. Mixed seconds count toward that too.
 - A period takes the rating, finding and reason of its worst window. But too little was measured if no
   window counts, or if it would be within and a second above the limit is in no window that counts.
   That second's level is corrected, has no background taken off and no penalty added, and may be from a

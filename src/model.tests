@@ -268,23 +268,17 @@ fn Case.counting_windows(self, period: [Heard]) -> List<List<Heard>> {
   })
 }
 
-fn Case.window_rating(self, held: [Heard]) -> Judged? {
-  judged = @rating(held)
-  has_too_few = unmixed(held).size < (try @windows[held[0].part]).min_rated
-  if finding(judged) == "exceeds" and has_too_few { none } else { judged }
-}
-
 // Floats that are added in the same order have the same sum.
 fn sorted_energy(slots: [Heard]) -> F64 { energy(slots.sorted_by(heard => heard.level)) }
 
 fn Case.worst_window(self, period: [Heard]) -> List<Heard>? {
   all = @counting_windows(period)
-  exceeding = all.filter(held => finding(@window_rating(held)) == "exceeds")
+  exceeding = all.filter(held => finding(@rating(held)) == "exceeds")
   ranked = if exceeding.is_empty() {
     all.sorted_by(held => (-average(held), -sorted_energy(held), held[0].slot))
   } else {
     exceeding.sorted_by(held => {
-      judged = @window_rating(held) else panic("it exceeds")
+      judged = @rating(held) else panic("it exceeds")
       (-judged.level, -sorted_energy(unmixed(held)), held[0].slot)
     })
   }
@@ -301,16 +295,10 @@ fn Case.evidence(self, period: [Heard]) -> List<Heard>? {
     heard.level > @limits[heard.part] and not all.any(window => window.has(heard))
   })
 
-  if finding(@window_rating(held)) == "within" and has_stray { none } else { held }
+  if finding(@rating(held)) == "within" and has_stray { none } else { held }
 }
 
-fn Case.final_rating(self, period: [Heard]) -> Judged? {
-  if @windows[period[0].part] is none {
-    @rating(period)
-  } else {
-    @window_rating(try @evidence(period))
-  }
-}
+fn Case.final_rating(self, period: [Heard]) -> Judged? { @rating(try @evidence(period)) }
 
 fn worst(periods: [Judged?]) -> Judged? {
   all = periods.filter_map(one => one)
@@ -464,7 +452,7 @@ pub fn Case.unmixed_line(self, name: Str) -> Text? {
 pub fn Case.window_line(self, name: Str) -> Text? {
   held = try @worst_window(@rated().filter(heard => heard.period == name))
   counts = [held.size, held.size - unmixed(held).size].map(slots => @seconds(slots))
-  levels = [plain_average(held), plain_average(unmixed(held)), @window_rating(held)?.level].map(
+  levels = [plain_average(held), plain_average(unmixed(held)), @rating(held)?.level].map(
     level => level.map(db) else "-"
   )
   "{@local_time(held[0].slot)} {counts.join(" ")} {levels.join(" ")} {name}"

@@ -55,7 +55,7 @@ pub fn rate(seconds: [Second], rule: WindowRule, criteria: Criteria) -> Verdict 
       })
 
   counting = that_count(seconds, rule)
-  rated = rate_each(counting, seconds, rule, criteria)
+  rated = rate_each(counting, seconds, criteria)
   worst = rated.max_by(window => window.severity(criteria))
     else return Verdict { rating: :too_little, worst: none }
   prove every one in rated {
@@ -109,13 +109,8 @@ fn that_count(seconds: [Second], rule: WindowRule) -> List<Window> {
 }
 
 // Leaves out a window that has the same sound as the one before it, since that one wins the tie.
-fn rate_each(
-  windows: [Window],
-  seconds: [Second],
-  rule: WindowRule,
-  criteria: Criteria,
-) -> List<RatedWindow> {
-  proved require every window in windows { window.counts(seconds, rule) }
+fn rate_each(windows: [Window], seconds: [Second], criteria: Criteria) -> List<RatedWindow> {
+  proved require every window in windows { window.first < window.end <= seconds.size }
 
   claim every one in result { one.heard.has_rating(one.rating, criteria) }
   claim every one in result {
@@ -137,7 +132,7 @@ fn rate_each(
     prove heard.is_sound_of(seconds[window.first..window.end])
     if rated.last() is some(before) and before.heard == heard { continue }
     start = seconds[window.first].at
-    rated.push(RatedWindow { start, heard, rating: heard.rating(rule, criteria) })
+    rated.push(RatedWindow { start, heard, rating: heard.rating(criteria) })
   }
 
   rated
@@ -171,8 +166,8 @@ fn Heard.minus(self, other: Heard) -> Heard {
 
 pub fn Heard.measured(self) -> Decibels { @all.level() else panic("a window has a rated second") }
 
-fn Heard.rating(self, rule: WindowRule, criteria: Criteria) -> Rating {
-  proved require @all.seconds >= rule.min_rated
+fn Heard.rating(self, criteria: Criteria) -> Rating {
+  proved require @all.seconds >= 1
 
   claim @has_rating(result, criteria)
 
@@ -180,9 +175,7 @@ fn Heard.rating(self, rule: WindowRule, criteria: Criteria) -> Rating {
   if @uninterrupted == @all and @unmixed == @all { return criteria.at_face_value(@measured()) }
 
   seconds = RatedSeconds { all: @all.seconds, unmixed: @unmixed.seconds }
-  rating = criteria.rating(@measured(), @uninterrupted.level(), @unmixed.level(), seconds)
-  exceeds = rating.finding(criteria.limit) == :exceeds
-  if exceeds and @unmixed.seconds < rule.min_rated { :mixed } else { rating }
+  criteria.rating(@measured(), @uninterrupted.level(), @unmixed.level(), seconds)
 }
 
 // The worst window is the earliest of those for which this is greatest.

@@ -76,10 +76,18 @@ test "of windows with the same sounds, the earliest is the worst" {
   expect verdict(seconds).worst?.start == 0
 }
 
-test "a window exceeds only with enough seconds that aren't mixed" {
+test "a window's least rating decides, and not how many seconds are unmixed" {
   kind = each(Kind.across_boundary, Kind.partly_interrupted)
   expect verdict(steady(0, 300, 60, kind) + steady(300, 600, 48)).rating == :level(46.1)
-  expect verdict(steady(0, 301, 60, kind) + steady(301, 599, 48)).rating == :mixed
+  expect verdict(steady(0, 301, 60, kind) + steady(301, 599, 48)).rating == :level(46.1)
+  expect verdict(steady(0, 433, 60, kind) + steady(433, 467, 48)).rating == :level(45.1)
+  expect verdict(steady(0, 434, 60, kind) + steady(434, 466, 48)).rating == :mixed
+}
+
+test "windows that exceed are compared by their least ratings" {
+  partly_mixed = steady(0, 810, 70, :partly_interrupted) + steady(810, 90, 60)
+  expect verdict(partly_mixed + steady(2000, 900, 49.9)).worst?.start == 0
+  expect verdict(partly_mixed + steady(2000, 900, 50.1)).worst?.start == 2000
 }
 
 test "a window that exceeds is worse than a louder one that's in doubt" {
@@ -181,11 +189,11 @@ test "a window that a penalty makes exceed is worse than a louder one that's mix
   expect result.rating == :level(46.7) and result.worst?.start == 2000
 }
 
-test "with a penalty, a window still needs enough seconds that aren't mixed" {
+test "a window's least rating includes the penalty" {
   kind = each(Kind.across_boundary, Kind.partly_interrupted)
   expect verdict_with(5, steady(0, 300, 42, kind) + steady(300, 600, 42)).rating == :mixed
   expect verdict_with(6, steady(0, 300, 42, kind) + steady(300, 600, 42)).rating == :level(45.9)
-  expect verdict_with(6, steady(0, 301, 42, kind) + steady(301, 599, 42)).rating == :mixed
+  expect verdict_with(6, steady(0, 301, 42, kind) + steady(301, 599, 42)).rating == :level(45.9)
 }
 
 test "a second that's in no window has no penalty, and hides no excess that a penalty makes" {
