@@ -46,12 +46,13 @@ pub fn rate(seconds: [Second], rule: WindowRule, criteria: Criteria) -> Verdict 
 
   claim result.rating == :too_little or result.rating == result.worst?.rating
 
-  // Nobody is cleared while a second above the limit is in no window that counts.
+  // Nobody is cleared while a second is above the limit, with the penalty, and in no window that
+  // counts.
   claim (result.rating.finding(criteria.limit) == :within)
     == (result.worst is some(worst)
       and worst.heard.is_within(criteria)
       and every at, second in seconds {
-        if second.level > criteria.limit { is_covered(at, seconds, rule) }
+        if second.level + criteria.penalty > criteria.limit { is_covered(at, seconds, rule) }
       })
 
   counting = that_count(seconds, rule)

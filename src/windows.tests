@@ -202,3 +202,19 @@ test "a second that's in no window has no penalty, and hides no excess that a pe
 
   expect verdict_with(5, steady(0, 900, level) + steady(4000, 1, stray)).rating == rating
 }
+
+type Hum = Corrected where 33 <= it <= 50
+
+test "a hum that would exceed in a full window is never cleared for being short" (
+  lengths: [Short; 2],
+  hum: Hum,
+  lasts: Short,
+  penalty: Penalty,
+) {
+  (rule, criteria) = (rule_of(lengths), Criteria { ..night, penalty })
+  if rate(steady(0, rule.seconds, hum), rule, criteria).rating.finding(45) == :exceeds {
+    seconds = steady(100, rule.seconds, 33) + steady(each(0, 200), lasts, hum)
+    expect rate(seconds.sorted_by(second => second.at), rule, criteria).rating.finding(45)
+      != :within
+  }
+}
