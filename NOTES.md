@@ -1,10 +1,7 @@
 # Notes
 
 ## Open questions about the spec
-- **Should a penalty count for a second that's in no window?** Take a night whose windows are at 36 dB,
-  and a separate two minutes at 43, too short for a window. With a penalty of 5 and a limit of 45, it's
-  within, since the penalty goes on ratings, and that 43 is a measured level. If it went on the 43 too,
-  the night would be "inconclusive (too little was measured)".
+None.
 
 ## Rules that must always hold
 1. Every measured second is either excluded or assigned to exactly one rating period.
@@ -15,7 +12,8 @@
    that's rated by windows, that's the level of its worst window.
 5. A short loud spell counts for all of its energy, against the limit for the time when it happened,
    as far as the readings show that. In a period that's rated by windows, each window has the part
-   that falls inside it. If a second above the limit is in no window that counts, the period isn't within.
+   that falls inside it. If a second that's above the limit, with any penalty, is in no window that
+   counts, the period isn't within.
 6. The old and the new rating start from the same readings, corrected by the city's own module.
 7. An earlier finding is said to have relied on averaging decibels only if changing the average, and
    nothing else, changes it. Whether a reading is mixed makes no difference to that, or to the earlier
@@ -52,7 +50,7 @@
   those and more. Mixed seconds count toward that too.
 - A period takes the rating, finding and reason of its worst window. But too little was measured if no
   window counts, or if it would be within and a second above the limit is in no window that counts.
-  That second's level is corrected, has no background taken off and no penalty added, and may be from a
+  That second's level is corrected, has the penalty added and no background taken off, and may be from a
   mixed reading.
 - A period that's rated by windows can be within although its quieter windows are too close to the
   background.

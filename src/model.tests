@@ -292,7 +292,7 @@ fn Case.evidence(self, period: [Heard]) -> List<Heard>? {
   held = try @worst_window(period)
   all = @counting_windows(period)
   has_stray = period.any(heard => {
-    heard.level > @limits[heard.part] and not all.any(window => window.has(heard))
+    heard.level + @added() > @limits[heard.part] and not all.any(window => window.has(heard))
   })
 
   if finding(@rating(held)) == "within" and has_stray { none } else { held }

@@ -72,7 +72,7 @@ pub fn rate(seconds: [Second], rule: WindowRule, criteria: Criteria) -> Verdict 
   }
 
   is_unsupported = worst.rating.finding(criteria.limit) == :within
-    and misses_a_loud_second(counting, seconds, criteria.limit)
+    and misses_a_loud_second(counting, seconds, criteria)
   Verdict { rating: if is_unsupported { :too_little } else { worst.rating }, worst }
 }
 
@@ -188,12 +188,13 @@ fn RatedWindow.severity(self, criteria: Criteria) -> (Bool, Decibels, i128) {
   }
 }
 
-// Returns whether a second that's above the limit is in none of the windows.
-fn misses_a_loud_second(windows: [Window], seconds: [Second], limit: Decibels) -> Bool {
+// Returns whether a second that's above the limit, with the penalty, is in none of the windows.
+fn misses_a_loud_second(windows: [Window], seconds: [Second], criteria: Criteria) -> Bool {
   proved require start_in_order(windows)
 
   claim result == any at, second in seconds {
-    second.level > limit and every window in windows { not window.holds(at) }
+    second.level + criteria.penalty > criteria.limit
+      and every window in windows { not window.holds(at) }
   }
 
   var next = 0  // The windows before this position are over.
@@ -203,7 +204,7 @@ fn misses_a_loud_second(windows: [Window], seconds: [Second], limit: Decibels) -
     while next < windows.size and windows[next].end <= at { next += 1 }
 
     is_held = next < windows.size and windows[next].first <= at
-    if second.level > limit and not is_held { return true }
+    if second.level + criteria.penalty > criteria.limit and not is_held { return true }
   }
 
   false

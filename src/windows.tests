@@ -196,9 +196,14 @@ test "a window's least rating includes the penalty" {
   expect verdict_with(6, steady(0, 301, 42, kind) + steady(301, 599, 42)).rating == :level(45.9)
 }
 
-test "a second that's in no window has no penalty, and hides no excess that a penalty makes" {
-  (level, stray, rating): (Corrected, Corrected, Rating) =
-    each((40, 45, :level(44.5)), (40, 45.1, :too_little), (42, 45.1, :level(46.7)))
+test "a second that's in no window has the penalty, and hides no excess that the penalty makes" {
+  (level, stray, rating): (Corrected, Corrected, Rating) = each(
+    (40, 40, :level(44.5)),
+    (40, 40.1, :too_little),
+    (40, 45, :too_little),
+    (40, 45.1, :too_little),
+    (42, 45.1, :level(46.7)),
+  )
 
   expect verdict_with(5, steady(0, 900, level) + steady(4000, 1, stray)).rating == rating
 }
