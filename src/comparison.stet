@@ -4,6 +4,7 @@ import ./assessment { Assessment }
 import ./decibels { Decibels, Exposure, Level }
 import ./findings { Finding, RatedSeconds }
 import ./legacy { Correction, Legacy }
+import ./periods { Instant }
 import ./rules { Rules }
 import ./timeline
 import ./visits { Visit }
@@ -86,6 +87,17 @@ pub fn compare(visit: Visit, rules: Rules) -> Comparison {
   claim if succeeds and visit.penalty > 0 {
     result.outcomes[result.outcomes.size - 2].finding
       == assessment.in_full(Visit { ..visit, penalty: 0 }, result.correction, rules).finding
+  }
+
+  // Nobody is cleared unless every period in which something was measured is within.
+  claim if succeeds and result.now() == :within {
+    every second: Instant {
+      if visit.timeline.has_measured(second) {
+        any rated in result.assessment.periods {
+          rated.period == rules.schedule.period_at(second) and rated.finding() == :within
+        }
+      }
+    }
   }
 
   // Nobody is cleared while a period, or its worst window, is too close to its background.

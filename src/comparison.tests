@@ -394,3 +394,28 @@ test "no excess is above what the premises really gave, however their level vari
     by_night.filter(second => from <= second < from + 900),
   )
 }
+
+// Returns the minutes from the earlier to the later, with both.
+fn minutes_between(ends: [Minute; 2]) -> List<Int> {
+  List.filled_by((ends[0] - ends[1]).abs() + 1, i => min(ends[0], ends[1]) + i)
+}
+
+test "quiet premises are cleared just when each period that was measured has a rated second" (
+  reading: [Minute; 2],
+  siren: [Minute; 2],
+) {
+  (measured, excluded) = (minutes_between(reading), minutes_between(siren))
+  (start, siren_start) = (clock_face(measured[0]), clock_face(excluded[0]))
+  visit = visit_with([(start, measured.size, 40)], [(siren_start, excluded.size)])
+  night_window: WindowRule? = each(none, WindowRule { seconds: 60, min_rated: 60 })
+  result = compare(Visit { ..visit, penalty: each(0, 5) }, Rules { ..usual_rules(), night_window })
+
+  is_each_rated = measured.all(minute => {
+    measured.any(other => (other < 30) == (minute < 30) and not excluded.has(other))
+  })
+
+  for outcome in result.outcomes[Int(Step.periods)..] {
+    expect outcome.finding == if is_each_rated { :within } else { :inconclusive }
+    expect (outcome.deciding is not none) == is_each_rated
+  }
+}

@@ -163,6 +163,10 @@ fn use_from(
   (rated, min(boundary, interruption.span.start))
 }
 
+pub spec fn Timeline.has_measured(self, second: Instant) -> Bool {
+  any reading in @readings { reading.span.holds(second) }
+}
+
 pub spec fn seconds_read(readings: [Reading]) -> Int {
   readings.sum(reading => reading.span.end - reading.span.start)
 }
@@ -182,6 +186,8 @@ pub spec fn are_apart(pieces: [Piece]) -> Bool {
     every i in 0..j { pieces[i].span.end <= pieces[j].span.start }
   }
 }
+
+pub spec fn Span.holds(self, second: Instant) -> Bool { @start <= second < @end }
 
 spec fn Span.is_inside(self, other: Span) -> Bool { other.start <= @start and @end <= other.end }
 
