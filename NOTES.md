@@ -31,6 +31,7 @@ None.
 13. A penalty never helps the premises. A visit that exceeds still does with a larger one, and one that
     isn't within still isn't.
 14. A visit with no penalty, or one of 0, has nothing of penalties in its findings or its working.
+15. A visit is within only if every period in which something was measured is within.
 
 ## Other rules
 - A period's measured level is rounded to 0.1 dB before the margin is tested and the background is
@@ -42,8 +43,7 @@ None.
   level. In "separating day and night" it only has to be over the limit.
 - A level that's too close to the background is inconclusive even if it's under the limit, as 32 dB is
   against 55.
-- A visit exceeds if any period does, even if another is inconclusive. It's within only if every rated
-  period is.
+- A visit exceeds if any period does, even if another is inconclusive.
 - A day or a night with no window has no least measured time, so one rated second is enough for a
   finding.
 - A window counts if it holds `min_rated` of a period's rated seconds, and no other window holds all of
@@ -66,8 +66,9 @@ None.
 - A span includes its start and not its end.
 - Each day and each night is a period of its own. A night has the date of the day before it.
 - Periods follow the clock in the rules' time zone, whatever offset a time was written with.
-- A period in which every measured second was excluded has no finding. A visit with no rated second
-  is inconclusive.
+- A visit with no rated second is inconclusive from "excluding interruptions" on. A period with an
+  interruption but no measured second has no finding, and no line.
+- The lines for periods that were all excluded go by each one's first measured second.
 - The steps from "excluding interruptions" on each need a least rating above the limit to exceed. In
   "excluding interruptions", and in the line "For 840 s of those rated…", only the partly interrupted
   readings are mixed.

@@ -6,7 +6,7 @@ part penalty_proofs
 import ./decibels { Decibels, Exposure, Level }
 import ./findings { Criteria, Finding, Penalty, RatedSeconds, Rating }
 import ./legacy { Correction }
-import ./periods { Period }
+import ./periods { Instant, Period, Schedule }
 import ./rules { Rules }
 import ./timeline { Piece }
 import ./visits { Visit }
@@ -32,10 +32,12 @@ pub fn RatedPeriod.partly_interrupted_seconds(self) -> Int {
   @exposure.seconds - (@uninterrupted?.seconds else 0)
 }
 
-// `periods` has those in which a second was rated, from the earliest.
+// `periods` has those in which a second was rated, and `excluded_periods` the others in which one
+// was measured. Both go from the earliest.
 pub data Assessment {
   pieces: List<Piece>,
   periods: List<RatedPeriod>,
+  excluded_periods: List<Period>,
   excluded_seconds: Int,
   finding: Finding,
 }
@@ -63,6 +65,13 @@ pub fn assess(visit: Visit, correction: Correction, rules: Rules) -> Assessment 
   claim every rated in result.periods {
     rated.exposure.seconds == seconds_assigned(result.pieces, rated.period)
   }
+
+  // A period that was measured is left unrated just when all of its pieces are excluded.
+  claim every period: Period {
+    result.excluded_periods.has(period) == is_all_excluded(period, result.pieces, rules.schedule)
+  }
+
+  claim result.has_every_measured_period(visit, rules)
 
   // A loud spell counts for all of its energy, in the period when it happened.
   claim every rated in result.periods {
@@ -97,7 +106,9 @@ pub fn assess(visit: Visit, correction: Correction, rules: Rules) -> Assessment 
 
   claim (result.finding == :exceeds) == any rated in result.periods { rated.finding() == :exceeds }
   claim (result.finding == :within)
-    == (result.periods.size > 0 and every rated in result.periods { rated.finding() == :within })
+    == (result.periods.size > 0
+      and result.excluded_periods.is_empty()
+      and every rated in result.periods { rated.finding() == :within })
 
   // A visit is only found to exceed on the evidence of a period that's clear of its background,
   // and is only cleared if every period is.
@@ -130,8 +141,62 @@ pub fn assess(visit: Visit, correction: Correction, rules: Rules) -> Assessment 
     )
   })
 
-  finding = findings.overall(periods.map(rated => rated.finding()))
-  Assessment { pieces, periods, excluded_seconds: totals.excluded_seconds, finding }
+  excluded_periods = all_excluded(pieces, totals.by_period, rules.schedule)
+  finding = overall_finding(periods, excluded_periods)
+  Assessment {
+    pieces,
+    periods,
+    excluded_periods,
+    excluded_seconds: totals.excluded_seconds,
+    finding,
+  }
+}
+
+// Returns the periods that have pieces but no rated one, from the earliest.
+fn all_excluded(pieces: [Piece], rated: Map<Period, Exposure>, schedule: Schedule) -> List<Period> {
+  proved require every period: Period {
+    rated.has(period) == any piece in pieces { piece.use == :rated(period) }
+  }
+
+  claim every period: Period {
+    result.has(period) == is_all_excluded(period, pieces, schedule)
+  }
+
+  var periods = Set<Period>()
+  for piece in pieces {
+    if piece.use is :rated(_) { continue }
+    period = schedule.period_at(piece.span.start)
+    if not rated.has(period) { periods.add(period) }
+  }
+
+  periods.keys()
+}
+
+spec fn is_all_excluded(period: Period, pieces: [Piece], schedule: Schedule) -> Bool {
+  (any piece in pieces {
+    piece.use is :excluded(_) and schedule.period_at(piece.span.start) == period
+  }) and every piece in pieces { piece.use != :rated(period) }
+}
+
+spec fn Assessment.has_every_measured_period(self, visit: Visit, rules: Rules) -> Bool {
+  every second: Instant {
+    if visit.timeline.has_measured(second) {
+      @excluded_periods.has(rules.schedule.period_at(second))
+        or any rated in @periods { rated.period == rules.schedule.period_at(second) }
+    }
+  }
+}
+
+fn overall_finding(periods: [RatedPeriod], excluded_periods: [Period]) -> Finding {
+  claim (result == :exceeds) == any rated in periods { rated.finding() == :exceeds }
+  claim (result == :within)
+    == (periods.size > 0
+      and excluded_periods.is_empty()
+      and every rated in periods { rated.finding() == :within })
+
+  findings.overall(
+    periods.map(rated => rated.finding()) + excluded_periods.map(_ => Finding.inconclusive)
+  )
 }
 
 // A reading that has both a day and a night in it is only mixed under the lower of their limits.
@@ -295,7 +360,9 @@ pub fn with_windows(
   // Each period is rated from its own pieces, and no second is moved.
   spec before = old assessed
   claim result.pieces == before.pieces and result.excluded_seconds == before.excluded_seconds
+  claim result.excluded_periods == before.excluded_periods
   claim result.periods.size == before.periods.size
+  claim every at, whole in before.periods { result.periods[at].period == whole.period }
   claim every at, rated in result.periods {
     if window_in(rated.period, rules) is none {
       identical(rated, before.periods[at])
@@ -318,7 +385,9 @@ pub fn with_windows(
 
   claim (result.finding == :exceeds) == any rated in result.periods { rated.finding() == :exceeds }
   claim (result.finding == :within)
-    == (result.periods.size > 0 and every rated in result.periods { rated.finding() == :within })
+    == (result.periods.size > 0
+      and result.excluded_periods.is_empty()
+      and every rated in result.periods { rated.finding() == :within })
 
   by_use = assessed.pieces.group_by(piece => piece.use)
   for edit rated in assessed.periods {
@@ -327,7 +396,7 @@ pub fn with_windows(
     rated = rate_by_windows(rated, own, visit, correction, rules)
   }
 
-  assessed.finding = findings.overall(assessed.periods.map(rated => rated.finding()))
+  assessed.finding = overall_finding(assessed.periods, assessed.excluded_periods)
   assessed
 }
 

@@ -1,6 +1,6 @@
 // Goes from the city's earlier finding to the new one a change at a time, to show which mattered.
 
-import ./assessment { Assessment }
+import ./assessment { Assessment, RatedPeriod }
 import ./decibels { Decibels, Exposure, Level }
 import ./findings { Finding, RatedSeconds }
 import ./legacy { Correction, Legacy }
@@ -189,9 +189,8 @@ fn without_interruptions(assessed: Assessment, limit: Level) -> LevelAndLimit? {
 
 fn highest_measured(assessed: Assessment) -> LevelAndLimit? {
   highest(
-    assessed.periods.map(
-      rated => held_against(rated.exposure, rated.uninterrupted, rated.unmixed, rated.limit)
-    )
+    assessed,
+    rated => held_against(rated.exposure, rated.uninterrupted, rated.unmixed, rated.limit),
   )
 }
 
@@ -207,10 +206,12 @@ fn held_against(
   LevelAndLimit { level, limit }
 }
 
-// Returns the level that's highest against its limit. If any is unknown, only an excess decides.
-fn highest(levels: [LevelAndLimit?]) -> LevelAndLimit? {
+// Returns the level that's highest against its limit. If a period has none, only an excess decides.
+fn highest(assessed: Assessment, level_of: fn(RatedPeriod) -> LevelAndLimit?) -> LevelAndLimit? {
+  levels = assessed.periods.map(level_of)
   worst = try levels.filter_map(one => one).max_by(one => one.level - one.limit)
-  if levels.has(none) and worst.level <= worst.limit { none } else { worst }
+  is_any_unknown = levels.has(none) or not assessed.excluded_periods.is_empty()
+  if is_any_unknown and worst.level <= worst.limit { none } else { worst }
 }
 
 fn judge(step: Step, deciding: LevelAndLimit?) -> Outcome {
@@ -219,12 +220,12 @@ fn judge(step: Step, deciding: LevelAndLimit?) -> Outcome {
 }
 
 fn outcome_of_ratings(step: Step, assessed: Assessment) -> Outcome {
-  ratings = assessed.periods.map(rated => {
+  deciding = highest(assessed, rated => {
     :level(level) = rated.rating else return none
     LevelAndLimit { level, limit: rated.limit }
   })
 
-  Outcome { step, finding: assessed.finding, deciding: highest(ratings) }
+  Outcome { step, finding: assessed.finding, deciding }
 }
 
 // This is only for the steps that every visit takes.

@@ -207,6 +207,13 @@ fn Case.periods(self) -> List<List<Heard>> {
   @rated().group_by(heard => copy heard.period).values()
 }
 
+fn Case.excluded_periods(self) -> List<Text> {
+  all = @measured().group_by(heard => copy heard.period).values()
+  all
+    .filter(period => period.all(heard => heard.is_interrupted))
+    .map(period => copy period[0].period)
+}
+
 fn nearest(number: F64) -> Int { number.round().to_int() else panic("that's finite") }
 fn power(tenths: Int) -> F64 { (F64(tenths) / 100.0 * F64(10).ln()).exp() }
 fn tenths_of(mean_power: F64) -> Int { nearest(100.0 * mean_power.ln() / F64(10).ln()) }
@@ -300,9 +307,10 @@ fn Case.evidence(self, period: [Heard]) -> List<Heard>? {
 
 fn Case.final_rating(self, period: [Heard]) -> Judged? { @rating(try @evidence(period)) }
 
-fn worst(periods: [Judged?]) -> Judged? {
+fn Case.worst(self, periods: [Judged?]) -> Judged? {
   all = periods.filter_map(one => one)
-  if all.size < periods.size and all.all(one => one.level <= one.limit) { return none }
+  measured = periods.size + @excluded_periods().size
+  if all.size < measured and all.all(one => one.level <= one.limit) { return none }
   all.first_where(one => all.all(other => other.level - other.limit <= one.level - one.limit))
 }
 
@@ -322,7 +330,7 @@ fn Case.step_titles(self) -> List<Str> {
 }
 
 fn Case.steps(self) -> List<Judged?> {
-  last = worst(@periods().map(period => @final_rating(period)))
+  last = @worst(@periods().map(period => @final_rating(period)))
   if @added() > 0 { return Case { ..self, penalty: none }.steps() + [last] }
 
   limit = @limits[@measured()[0].part]
@@ -331,8 +339,8 @@ fn Case.steps(self) -> List<Judged?> {
     Judged { level: nearest(mean), limit },
     Judged { level: average(@measured()), limit },
     judge(@rated().map(heard => Heard { ..heard, has_laxer_part: false }), limit, plain_average),
-    worst(@periods().map(period => judge(period, @limits[period[0].part], plain_average))),
-    worst(@periods().map(period => @rating(period))),
+    @worst(@periods().map(period => judge(period, @limits[period[0].part], plain_average))),
+    @worst(@periods().map(period => @rating(period))),
   ]
 
   if @has_window() { steps.push(last) }
@@ -393,7 +401,7 @@ pub fn Case.account_lines(self) -> List<Text> {
     )
   }
 
-  lines
+  lines + @excluded_periods().map(name => "In the {name}, every measured second was excluded.")
 }
 
 pub fn Case.interruption_lines(self) -> List<Text> {

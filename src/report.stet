@@ -53,7 +53,10 @@ pub fn details(compared: ComparedVisit, schedule: Schedule, top: Size) -> Text {
   heading = if visit.complaint.is_blank() { visit.id } else { "{visit.id}: {visit.complaint}" }
   periods = most_energy_first(result)
   sections = [
-    accounts(visit, result) + penalty_note(visit) + interruption_warning(result.assessment),
+    accounts(visit, result)
+      + penalty_note(visit)
+      + interruption_warning(result.assessment)
+      + exclusion_warnings(result.assessment),
     steps_table(result),
     periods_table(result.assessment, periods),
     unmixed_table(periods),
@@ -86,6 +89,13 @@ fn interruption_warning(assessed: Assessment) -> Text {
   mixed = assessed.periods.sum(rated => rated.partly_interrupted_seconds())
   if mixed == 0 { return "" }
   "For {seconds(mixed)} of those rated, the level is from a reading that includes an interruption.\n"
+}
+
+fn exclusion_warnings(assessed: Assessment) -> Text {
+  lines = assessed.excluded_periods.map(
+    period => "In the {period}, every measured second was excluded.\n"
+  )
+  lines.join("")
 }
 
 fn steps_table(result: Comparison) -> Text {

@@ -162,3 +162,20 @@ test "a penalty is stated after the correction, and is in every rating but in no
     "2026-06-12 23:15:00 UTC 900 s 0 s 43.0 43.0 47.5 night of 2026-06-12",
   ]
 }
+
+test "each period that was all excluded is named once, earliest first, after the other notes" {
+  visit = visit_with(
+    [("06:40", 10, 50), ("06:50", 30, 50), ("21:50", 24 * 60, 50)],
+    [("06:40", 25), ("21:50", 24 * 60)],
+  )
+
+  expect lines_with(details_of(Visit { ..visit, penalty: 1 }), "")[3..10] == [
+    "Ratings include a penalty of 1.0 dB.",
+    "For 900 s of those rated, the level is from a reading that includes an interruption.",
+    "In the night of 2026-06-11, every measured second was excluded.",
+    "In the night of 2026-06-12, every measured second was excluded.",
+    "In the day of 2026-06-13, every measured second was excluded.",
+    "",
+    "Step Level Limit Finding",
+  ]
+}

@@ -93,6 +93,11 @@ pub fn Timeline.pieces(self, schedule: Schedule) -> List<Piece> {
 
   // No measured second is lost.
   claim seconds_in(result) == seconds_read(@readings)
+  claim every second: Instant {
+    if @has_measured(second) {
+      any piece in result { piece.span.holds(second) }
+    }
+  }
 
   // Nothing is made up for a gap, and a piece says truly what else its reading has in it.
   claim every piece in result {
@@ -159,7 +164,10 @@ fn use_from(
   rated = Use.rated(schedule.period_at(start))
   boundary = schedule.next_boundary(start)
   interruption = interruptions.get(next) else return (rated, boundary)
-  if interruption.span.start <= start { return (:excluded(next), interruption.span.end) }
+  if interruption.span.start <= start {
+    return (:excluded(next), min(boundary, interruption.span.end))
+  }
+
   (rated, min(boundary, interruption.span.start))
 }
 
@@ -215,11 +223,13 @@ spec fn Piece.is_part_of(
     and @has_day_and_night == not schedule.is_one_part(reading.span.start, reading.span.end)
 }
 
-// An excluded piece is wholly interrupted. A rated one isn't interrupted at all, and each of its
-// seconds is in its period.
+// All of a piece's seconds are in one period. An excluded piece is wholly interrupted, and a rated
+// one isn't interrupted at all.
 spec fn Piece.is_used_rightly(self, interruptions: [Interruption], schedule: Schedule) -> Bool {
   match @use {
-    :excluded(at) => at < interruptions.size and @span.is_inside(interruptions[at].span)
+    :excluded(at) => at < interruptions.size
+      and @span.is_inside(interruptions[at].span)
+      and @span.is_during(schedule.period_at(@span.start), schedule)
     :rated(period) => @span.is_during(period, schedule) and @span.is_clear_of_all(interruptions)
   }
 }

@@ -30,6 +30,11 @@ test "a reading is cut where a period starts" {
     == [(10, 20, :rated(first_night)), (20, 40, :rated(first_day)), (40, 50, :rated(second_night))]
 }
 
+test "an interrupted reading is cut where a period starts too" {
+  expect cuts([reading(10, 50)], [train(0, 60)])
+    == [(10, 20, :excluded(0)), (20, 40, :excluded(0)), (40, 50, :excluded(0))]
+}
+
 test "interruptions may be unsorted, overlap, and reach outside the readings" {
   expect cuts([reading(22, 38)], [train(36, 90), train(26, 30), train(24, 28), train(25, 26)]) == [
     (22, 24, :rated(first_day)),
