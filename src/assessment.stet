@@ -163,7 +163,12 @@ fn all_excluded(pieces: [Piece], rated: Map<Period, Exposure>, schedule: Schedul
   }
 
   var periods = Set<Period>()
-  for piece in pieces {
+  for at, piece in pieces {
+    invariant every period: Period {
+      periods.has(period)
+        == (not rated.has(period) and has_excluded(pieces[..at], period, schedule))
+    }
+
     if piece.use is :rated(_) { continue }
     period = schedule.period_at(piece.span.start)
     if not rated.has(period) { periods.add(period) }
@@ -173,9 +178,13 @@ fn all_excluded(pieces: [Piece], rated: Map<Period, Exposure>, schedule: Schedul
 }
 
 spec fn is_all_excluded(period: Period, pieces: [Piece], schedule: Schedule) -> Bool {
-  (any piece in pieces {
+  has_excluded(pieces, period, schedule) and every piece in pieces { piece.use != :rated(period) }
+}
+
+spec fn has_excluded(pieces: [Piece], period: Period, schedule: Schedule) -> Bool {
+  any piece in pieces {
     piece.use is :excluded(_) and schedule.period_at(piece.span.start) == period
-  }) and every piece in pieces { piece.use != :rated(period) }
+  }
 }
 
 spec fn Assessment.has_every_measured_period(self, visit: Visit, rules: Rules) -> Bool {

@@ -98,19 +98,41 @@ proof fn windows_still_exceed(
       after.periods[same],
       rate_by_windows(high.periods[same], own, raised, correction, rules),
     )
-    prove before.periods[at].period == period and after.periods[same].period == period
-    prove before.periods[at].limit == limit_in(period, rules)
-      and after.periods[same].limit == limit_in(period, rules)
-    if window_in(period, rules) is some(rule) {
-      seconds = seconds_of(own, correction, rules)
-      criteria = criteria_in(period, visit, correction, rules)
-      prove criteria_in(period, raised, correction, rules)
-        == Criteria { ..criteria, penalty: larger }
-      prove (before.periods[at].finding() == :exceeds)
-        == windows.any_exceeds(seconds, rule, criteria)
-      prove (after.periods[same].finding() == :exceeds)
-        == windows.any_exceeds(seconds, rule, criteria_in(period, raised, correction, rules))
-      windows.still_exceeds(seconds, rule, criteria, larger)
+    period_still_exceeds(low.periods[at], high.periods[same], own, visit, larger, correction, rules)
+  }
+}
+
+// `low` and `high` are one whole period with each penalty, and `pieces` are its own.
+proof fn period_still_exceeds(
+  low: RatedPeriod,
+  high: RatedPeriod,
+  pieces: [Piece],
+  visit: Visit,
+  larger: Penalty,
+  correction: Correction,
+  rules: Rules,
+) {
+  require visit.penalty <= larger, timeline.are_apart(pieces), keeps_excess(low, high)
+  require low.limit == limit_in(low.period, rules), high.limit == low.limit
+
+  spec raised = Visit { ..visit, penalty: larger }
+  claim if rate_by_windows(low, pieces, visit, correction, rules) returns before
+      and rate_by_windows(high, pieces, raised, correction, rules) returns after {
+    keeps_excess(before, after)
+  }
+
+  if rate_by_windows(low, pieces, visit, correction, rules) returns before
+      and rate_by_windows(high, pieces, raised, correction, rules) returns after
+      and window_in(low.period, rules) is some(rule) {
+    seconds = seconds_of(pieces, correction, rules)
+    criteria = criteria_in(low.period, visit, correction, rules)
+    stricter = criteria_in(high.period, raised, correction, rules)
+    prove stricter == Criteria { ..criteria, penalty: larger }
+    prove (before.finding() == :exceeds) == windows.any_exceeds(seconds, rule, criteria)
+    prove (after.finding() == :exceeds) == windows.any_exceeds(seconds, rule, stricter)
+    windows.still_exceeds(seconds, rule, criteria, stricter)
+    prove if windows.any_exceeds(seconds, rule, criteria) {
+      windows.any_exceeds(seconds, rule, stricter)
     }
   }
 }

@@ -110,6 +110,10 @@ pub fn Timeline.pieces(self, schedule: Schedule) -> List<Piece> {
   var ended = 0  // The interruptions before this position are over.
   for at, reading in @readings {
     invariant seconds_in(pieces) == seconds_read(@readings[..at])
+    invariant are_apart(pieces)
+    invariant at == @readings.size
+      or every piece in pieces { piece.span.end <= @readings[at].span.start }
+    invariant at == 0 or @is_covered_until(@readings[at - 1].span.end, pieces)
     invariant every piece in pieces {
       any source in @readings { piece.is_part_of(source, @interruptions, schedule) }
     }
@@ -132,6 +136,8 @@ pub fn Timeline.pieces(self, schedule: Schedule) -> List<Piece> {
       invariant every piece in pieces { piece.is_used_rightly(@interruptions, schedule) }
       invariant seconds_in(pieces) == seconds_read(@readings[..at]) + start - reading.span.start
       invariant every piece in pieces { piece.span.end <= start }
+      invariant are_apart(pieces)
+      invariant @is_covered_until(start, pieces)
       invariant every i in 0..ended { @interruptions[i].span.end <= start }
 
       ended = first_unfinished(@interruptions, ended, start)
@@ -173,6 +179,15 @@ fn use_from(
 
 pub spec fn Timeline.has_measured(self, second: Instant) -> Bool {
   any reading in @readings { reading.span.holds(second) }
+}
+
+// Each second that was measured before `end` is in a piece.
+spec fn Timeline.is_covered_until(self, end: Instant, pieces: [Piece]) -> Bool {
+  every second: Instant {
+    if @has_measured(second) and second < end {
+      any piece in pieces { piece.span.holds(second) }
+    }
+  }
 }
 
 pub spec fn seconds_read(readings: [Reading]) -> Int {

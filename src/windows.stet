@@ -1,7 +1,7 @@
 // Rates a period by the worst of its windows.
 
 import ./decibels { Corrected, Decibels, ExactExposure }
-import ./findings { Criteria, Penalty, RatedSeconds, Rating }
+import ./findings { Criteria, RatedSeconds, Rating }
 import ./periods { Instant }
 
 pub type Length = Int where 1 <= it <= 86_400
@@ -294,6 +294,8 @@ spec fn Heard.has_rating(self, rating: Rating, criteria: Criteria) -> Bool {
 }
 
 pub spec fn any_exceeds(seconds: [Second], rule: WindowRule, criteria: Criteria) -> Bool {
+  opaque
+
   any window: Window {
     window.counts(seconds, rule) and any heard: Heard {
       heard.is_sound_of(seconds[window.first..window.end]) and heard.exceeds(criteria)
@@ -334,11 +336,10 @@ pub proof fn still_exceeds(
   seconds: [Second],
   rule: WindowRule,
   criteria: Criteria,
-  larger: Penalty,
+  stricter: Criteria,
 ) {
-  require criteria.penalty <= larger
+  require criteria.penalty <= stricter.penalty
+  require stricter == Criteria { ..criteria, penalty: stricter.penalty }
 
-  claim if any_exceeds(seconds, rule, criteria) {
-    any_exceeds(seconds, rule, Criteria { ..criteria, penalty: larger })
-  }
+  claim if any_exceeds(seconds, rule, criteria) { any_exceeds(seconds, rule, stricter) }
 }

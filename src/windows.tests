@@ -214,7 +214,7 @@ test "a hum that would exceed in a full window is never cleared for being short"
   lengths: [Short; 2],
   hum: Hum,
   lasts: Short,
-  penalty: Penalty,
+  penalty: findings.Penalty,
 ) {
   (rule, criteria) = (rule_of(lengths), Criteria { ..night, penalty })
   if rate(steady(0, rule.seconds, hum), rule, criteria).rating.finding(45) == :exceeds {
