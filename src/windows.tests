@@ -66,6 +66,12 @@ const night = Criteria { limit: 45, background: 30, min_margin: 3 }
 
 fn verdict(seconds: [Second]) -> Verdict { rate(seconds, quarter_hour, night) }
 
+test "a min_rated that equals a window's seconds keeps a sample whole, whatever follows a gap" {
+  seconds = steady(0, 840, 36) + steady(840, 60, 56) + steady(900 + each(200, 300), 900, 36)
+  expect verdict(seconds).rating.finding(45) == :exceeds
+  expect rate(seconds, WindowRule { seconds: 900, min_rated: 900 }, night).rating == :level(44.7)
+}
+
 test "the worst window is found wherever it starts" {
   result = verdict(steady(0, 1037, 36) + steady(1037, 900, 52) + steady(1937, 1000, 36))
   expect result.rating == :level(52) and result.worst?.start == 1037
