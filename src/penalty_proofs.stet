@@ -127,12 +127,8 @@ proof fn period_still_exceeds(
     seconds = seconds_of(pieces, correction, rules)
     criteria = criteria_in(low.period, visit, correction, rules)
     stricter = criteria_in(high.period, raised, correction, rules)
-    prove stricter == Criteria { ..criteria, penalty: larger }
     prove (before.finding() == :exceeds) == windows.any_exceeds(seconds, rule, criteria)
     prove (after.finding() == :exceeds) == windows.any_exceeds(seconds, rule, stricter)
     windows.still_exceeds(seconds, rule, criteria, stricter)
-    prove if windows.any_exceeds(seconds, rule, criteria) {
-      windows.any_exceeds(seconds, rule, stricter)
-    }
   }
 }

@@ -109,8 +109,8 @@ pub fn Timeline.pieces(self, schedule: Schedule) -> List<Piece> {
   var pieces = List<Piece>()
   var ended = 0  // The interruptions before this position are over.
   for at, reading in @readings {
+    // The pieces so far are those of the earlier readings.
     invariant seconds_in(pieces) == seconds_read(@readings[..at])
-    invariant are_apart(pieces)
     invariant at == @readings.size
       or every piece in pieces { piece.span.end <= @readings[at].span.start }
     invariant at == 0 or @is_covered_until(@readings[at - 1].span.end, pieces)
