@@ -6,8 +6,8 @@ None.
 ## Rules that must always hold
 1. Every measured second is either excluded or assigned to exactly one rating period.
 2. A gap is never treated as silence. Only the seconds that were measured are rated.
-3. An interruption is never held against the premises, which only exceed if they would even had they
-   been silent in every reading that was interrupted at all. Nothing but interruptions is excluded.
+3. An interruption is never held against the premises. To exceed, they have to be over the limit even if
+   they were silent in the rest of each partly interrupted reading. Nothing but interruptions is excluded.
 4. When the measured level is too close to the background, the finding is inconclusive. For a period
    that's rated by windows, that's the level of its worst window.
 5. A short loud spell counts for all of its energy, against the limit for the time when it happened,
@@ -38,9 +38,9 @@ None.
   subtracted, and so is the rating before it meets the limit. So the report's own numbers give its
   findings, except under the next rule. With a background of 54.8, a level of 57.949 dB is rated 55.0
   and not 55.1.
-- To exceed, a period or a window also has to be clear of the background and over its limit with just
-  the partly interrupted readings left out, whatever its least rating. The report doesn't show that
-  level. In "separating day and night" it only has to be over the limit.
+- To exceed, a period or a window also has to be clear of the background and over its limit without its
+  mixed readings, and again with just the partly interrupted ones left out, whatever its least rating.
+  The report doesn't show that last level. In "separating day and night" the background doesn't count.
 - A level that's too close to the background is inconclusive even if it's under the limit, as 32 dB is
   against 55.
 - A visit exceeds if any period does, even if another is inconclusive.
@@ -48,6 +48,7 @@ None.
   finding.
 - A window counts if it holds `min_rated` of a period's rated seconds, and no other window holds all of
   those and more. Mixed seconds count toward that too.
+- A window that starts or ends inside a reading takes that reading as steady.
 - A period takes the rating, finding and reason of its worst window. But too little was measured if no
   window counts, or if it would be within and a second above the limit is in no window that counts.
   That second's level is corrected, has the penalty added and no background taken off, and may be from a
