@@ -4,34 +4,31 @@
 None.
 
 ## Rules that must always hold
-1. Every measured second is either excluded or assigned to exactly one rating period.
-2. A gap is never treated as silence. Only the seconds that were measured are rated.
-3. An interruption is never held against the premises. To exceed, they have to be over the limit even if
-   they were silent in the rest of each partly interrupted reading. Nothing but interruptions is excluded.
+1. Every measured second is either excluded or assigned to exactly one rating period. Nothing but
+   interruptions is excluded.
+2. A gap is never treated as silence, and nor is an excluded second. The level of a period, or of one of
+   its windows, comes only from that period's rated seconds, and only those count toward `min_rated`.
+3. An interruption, or any other sound in a mixed reading, is never held against the premises. A period
+   or a window exceeds only if it would be over the limit even with the premises silent in its mixed
+   seconds. That's its least rating, which includes the visit's penalty. An excess is never rated above
+   it, however loud the mixed readings are. A period that's rated by windows goes by its worst window.
 4. When the measured level is too close to the background, the finding is inconclusive. For a period
    that's rated by windows, that's the level of its worst window.
 5. A short loud spell counts for all of its energy, against the limit for the time when it happened,
    as far as the readings show that. In a period that's rated by windows, each window has the part
    that falls inside it. If a second that's above the limit, with any penalty, is in no window that
    counts, the period isn't within.
-6. The old and the new rating start from the same readings, corrected by the city's own module.
-7. An earlier finding is said to have relied on averaging decibels only if changing the average, and
-   nothing else, changes it. Whether a reading is mixed makes no difference to that, or to the earlier
-   finding.
-8. A period or a window exceeds only if its least rating is above the limit. An excess is never rated
-   above its least rating, however loud its mixed readings are. A period that's rated by windows goes by
-   its worst window. Here and in rule 3, the visit's penalty is included.
-9. A period that's rated by windows exceeds just when some window that counts exceeds, however much
+6. A period that's rated by windows exceeds just when some window that counts exceeds, however much
    quiet was measured outside that window.
-10. A window's level comes only from its period's rated seconds. Gaps and excluded seconds are never
-    silence, and never count toward `min_rated`.
-11. Rules with no window give a report with nothing of windows in it. Windows never change "Earlier",
-    "Relied on averaging" or the first five steps.
-12. A penalty never changes "Earlier", "Relied on averaging" or the steps before its own.
-13. A penalty never helps the premises. A visit that exceeds still does with a larger one, and one that
-    isn't within still isn't.
-14. A visit with no penalty, or one of 0, has nothing of penalties in its findings or its working.
-15. A visit is within only if every period in which something was measured is within.
+7. A visit is within only if every period in which something was measured is within.
+8. A penalty never helps the premises. A visit that exceeds still does with a larger one, and one that
+   isn't within still isn't.
+9. The old and the new rating start from the same readings, corrected by the city's own module.
+10. An earlier finding is said to have relied on averaging decibels only if changing the average, and
+    nothing else, changes it.
+11. Mixed readings, windows and penalties never change "Earlier" or "Relied on averaging". Windows and
+    penalties never change the steps before their own, and leave no trace in a report unless the rules
+    have a window, or the visit has a penalty above 0.
 
 ## Other rules
 - A period's measured level is rounded to 0.1 dB before the margin is tested and the background is
