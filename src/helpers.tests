@@ -36,6 +36,8 @@ pub fn minutes_from(start: Str, minutes: Int) -> Span {
   Span { start: at, end: Instant(at + minutes * 60) }
 }
 
+pub const true_meter = Meter { calibrator: 94, check_before: 94, check_after: 94 }
+
 // Returns a visit with a meter that needs no correction. A reading is its start, minutes and level,
 // and an interruption is its start and minutes.
 pub fn visit_with(
@@ -46,7 +48,7 @@ pub fn visit_with(
   Visit {
     id: "V1",
     complaint: "",
-    meter: Meter { calibrator: 94, check_before: 94, check_after: 94 },
+    meter: true_meter,
     background,
     timeline: Timeline(
       readings.map(((start, minutes, level)) => Reading {
@@ -59,4 +61,9 @@ pub fn visit_with(
       }),
     ),
   }
+}
+
+// Returns a report's lines, with single spaces between their columns.
+pub fn squeezed_lines(report: Str) -> List<Text> {
+  report.lines().map(line => line.words().list().join(" "))
 }
