@@ -4,33 +4,31 @@
 part penalty_proofs
 
 import ./decibels { Decibels, Exposure, Level }
-import ./findings { Criteria, Finding, Penalty, RatedSeconds, Rating }
+import ./findings { Criteria, Finding, Penalty, Rating }
 import ./legacy { Correction }
+import ./mixed { Heard }
 import ./periods { Instant, Period, Schedule }
 import ./rules { Rules }
 import ./timeline { Piece }
 import ./visits { Visit }
 import ./windows { RatedWindow, Second, Verdict, WindowRule }
 
-// The exposures and `background` have been corrected.
+// `heard` and `background` have been corrected.
 pub data RatedPeriod {
   period: Period,
-  exposure: Exposure,
-  uninterrupted: Exposure?,  // the part of it from readings that weren't interrupted at all
-  unmixed: Exposure?,  // the part of that from readings that aren't mixed in the other way either
+  heard: Heard,
   background: Decibels?,
   rating: Rating,
-  unmixed_rating: Decibels?,  // what `unmixed` gives by itself, if it's clear of the background
+  // what `heard.unmixed` gives by itself, if it's clear of the background
+  unmixed_rating: Decibels?,
   limit: Level,
   worst_window: RatedWindow? = none,
 }
 
 pub fn RatedPeriod.finding(self) -> Finding { @rating.finding(@limit) }
 
-// Returns how many of its seconds are from readings that were partly interrupted.
-pub fn RatedPeriod.partly_interrupted_seconds(self) -> Int {
-  @exposure.seconds - (@uninterrupted?.seconds else 0)
-}
+// Returns the sound that its finding rests on, which is its worst window's if it has one.
+pub fn RatedPeriod.evidence(self) -> Heard { @worst_window?.heard() else @heard }
 
 // `periods` has those in which a second was rated, and `excluded_periods` the others in which one
 // was measured. Both go from the earliest.
@@ -50,7 +48,7 @@ pub fn in_full(visit: Visit, correction: Correction, rules: Rules) -> Assessment
 
 // Rates each period whole, whether or not the rules give it a window.
 pub fn assess(visit: Visit, correction: Correction, rules: Rules) -> Assessment {
-  claim result.excluded_seconds + result.periods.sum(rated => rated.exposure.seconds)
+  claim result.excluded_seconds + result.periods.sum(rated => rated.heard.all.seconds)
     == timeline.seconds_read(visit.timeline.readings)
 
   // Each period is listed once, and has the seconds that were assigned to it and no others.
@@ -63,7 +61,7 @@ pub fn assess(visit: Visit, correction: Correction, rules: Rules) -> Assessment 
   }
 
   claim every rated in result.periods {
-    rated.exposure.seconds == seconds_assigned(result.pieces, rated.period)
+    rated.heard.all.seconds == seconds_assigned(result.pieces, rated.period)
   }
 
   // A period that was measured is left unrated just when all of its pieces are excluded.
@@ -75,33 +73,26 @@ pub fn assess(visit: Visit, correction: Correction, rules: Rules) -> Assessment 
 
   // A loud spell counts for all of its energy, in the period when it happened.
   claim every rated in result.periods {
-    identical(energy_assigned(result.pieces, rated.period, correction), some(rated.exposure.energy))
+    identical(
+      energy_assigned(result.pieces, rated.period, correction),
+      some(rated.heard.all.energy),
+    )
   }
 
   spec uninterrupted_pieces = result.pieces.filter(piece => not piece.has_interruption)
   claim every rated in result.periods {
-    is_total(rated.uninterrupted, uninterrupted_pieces, rated.period, correction)
+    is_total(rated.heard.uninterrupted, uninterrupted_pieces, rated.period, correction)
   }
 
   spec unmixed_pieces = result.pieces.filter(piece => not is_mixed(piece, rules))
   claim every rated in result.periods {
-    is_total(rated.unmixed, unmixed_pieces, rated.period, correction)
+    is_total(rated.heard.unmixed, unmixed_pieces, rated.period, correction)
   }
 
   claim every rated in result.periods { rated.limit == limit_in(rated.period, rules) }
 
   claim every rated in result.periods {
-    (rated.finding() == :within)
-      == (is_clear_of_background(rated.exposure, rated.period, visit, correction, rules)
-        and not is_over_limit(rated.exposure, rated.period, visit, correction, rules))
-  }
-
-  claim every rated in result.periods {
-    (rated.finding() == :exceeds) == is_shown_to_exceed(rated, visit, correction, rules)
-  }
-
-  claim every rated in result.periods {
-    if rated.finding() == :exceeds { has_lower_rating(rated, visit, correction) }
+    criteria_in(rated.period, visit, correction, rules).gives(rated.rating, rated.heard)
   }
 
   claim (result.finding == :exceeds) == any rated in result.periods { rated.finding() == :exceeds }
@@ -115,13 +106,13 @@ pub fn assess(visit: Visit, correction: Correction, rules: Rules) -> Assessment 
   claim if result.finding == :exceeds {
     any rated in result.periods {
       rated.finding() == :exceeds
-        and is_clear_of_background(rated.exposure, rated.period, visit, correction, rules)
+        and criteria_in(rated.period, visit, correction, rules).is_clear(rated.heard.all)
     }
   }
 
   claim if result.finding == :within {
     every rated in result.periods {
-      is_clear_of_background(rated.exposure, rated.period, visit, correction, rules)
+      criteria_in(rated.period, visit, correction, rules).is_clear(rated.heard.all)
     }
   }
 
@@ -129,16 +120,9 @@ pub fn assess(visit: Visit, correction: Correction, rules: Rules) -> Assessment 
   totals = tally(pieces, correction)
   uninterrupted = tally(pieces.filter(piece => not piece.has_interruption), correction).by_period
   unmixed = tally(pieces.filter(piece => not is_mixed(piece, rules)), correction).by_period
-  periods = totals.by_period.map((period, exposure) => {
-    rate_period(
-      period,
-      exposure,
-      uninterrupted.get(period),
-      unmixed.get(period),
-      visit,
-      correction,
-      rules,
-    )
+  periods = totals.by_period.map((period, all) => {
+    heard = Heard { all, uninterrupted: uninterrupted.get(period), unmixed: unmixed.get(period) }
+    rate_period(period, heard, criteria_in(period, visit, correction, rules))
   })
 
   excluded_periods = all_excluded(pieces, totals.by_period, rules.schedule)
@@ -221,17 +205,6 @@ fn is_mixed(piece: Piece, rules: Rules) -> Bool {
   piece.has_day_and_night and rules.limit(part) < rules.limit(part.other())
 }
 
-pub spec fn is_clear_of_background(
-  heard: Exposure,
-  period: Period,
-  visit: Visit,
-  correction: Correction,
-  rules: Rules,
-) -> Bool {
-  background_in(period, visit) is some(level)
-    and heard.level() >= level + correction + rules.min_margin
-}
-
 // The level that a period's finding rests on is clear of its background.
 pub spec fn is_evidence_clear(
   rated: RatedPeriod,
@@ -240,63 +213,11 @@ pub spec fn is_evidence_clear(
   rules: Rules,
 ) -> Bool {
   if window_in(rated.period, rules) is none {
-    is_clear_of_background(rated.exposure, rated.period, visit, correction, rules)
+    criteria_in(rated.period, visit, correction, rules).is_clear(rated.heard.all)
   } else {
     rated.worst_window is some(worst)
-      and criteria_in(rated.period, visit, correction, rules).is_clear(worst.heard.measured())
+      and criteria_in(rated.period, visit, correction, rules).is_clear(worst.heard().all)
   }
-}
-
-// The sound is clear of the period's background, and is above its limit when that's taken away and
-// the penalty is added.
-spec fn is_over_limit(
-  heard: Exposure,
-  period: Period,
-  visit: Visit,
-  correction: Correction,
-  rules: Rules,
-) -> Bool {
-  is_clear_of_background(heard, period, visit, correction, rules)
-    and background_in(period, visit) is some(level)
-    and decibels.without_background(heard.level(), level + correction) + visit.penalty
-      > limit_in(period, rules)
-}
-
-// The period is over its limit with all of its readings, without those that were partly
-// interrupted, without any that are mixed, and even if the premises were silent during those.
-pub spec fn is_shown_to_exceed(
-  rated: RatedPeriod,
-  visit: Visit,
-  correction: Correction,
-  rules: Rules,
-) -> Bool {
-  is_over_limit(rated.exposure, rated.period, visit, correction, rules)
-    and rated.uninterrupted is some(uninterrupted)
-    and is_over_limit(uninterrupted, rated.period, visit, correction, rules)
-    and rated.unmixed is some(unmixed)
-    and is_over_limit(unmixed, rated.period, visit, correction, rules)
-    and least_rating(rated, visit, correction) is some(least)
-    and least > limit_in(rated.period, rules)
-}
-
-// What the period would be rated if the premises were silent in its mixed seconds.
-spec fn least_rating(rated: RatedPeriod, visit: Visit, correction: Correction) -> Decibels? {
-  unmixed = try rated.unmixed
-  quiet = try background_in(rated.period, visit)
-  decibels.without_background(unmixed.level(), quiet + correction)
-    + visit.penalty
-    - decibels.dilution(unmixed.seconds, rated.exposure.seconds)
-}
-
-// The period's rating is the lower of its least rating and that with all of its readings.
-spec fn has_lower_rating(rated: RatedPeriod, visit: Visit, correction: Correction) -> Bool {
-  background_in(rated.period, visit) is some(quiet)
-    and least_rating(rated, visit, correction) is some(least)
-    and rated.rating is :level(level)
-    and level == min(
-      least,
-      decibels.without_background(rated.exposure.level(), quiet + correction) + visit.penalty,
-    )
 }
 
 spec fn background_in(period: Period, visit: Visit) -> Level? {
@@ -311,39 +232,21 @@ pub spec fn window_in(period: Period, rules: Rules) -> WindowRule? {
   if period.part == :day { rules.day_window } else { rules.night_window }
 }
 
-fn rate_period(
-  period: Period,
-  exposure: Exposure,
-  uninterrupted: Exposure?,
-  unmixed: Exposure?,
-  visit: Visit,
-  correction: Correction,
-  rules: Rules,
-) -> RatedPeriod {
-  claim result.period == period and identical(result.exposure, exposure)
-  claim identical(result.uninterrupted, uninterrupted) and identical(result.unmixed, unmixed)
-  claim result.limit == if period.part == :day { rules.day_limit } else { rules.night_limit }
-  claim (result.finding() == :within)
-    == (is_clear_of_background(exposure, period, visit, correction, rules)
-      and not is_over_limit(exposure, period, visit, correction, rules))
-  claim (result.finding() == :exceeds) == is_shown_to_exceed(result, visit, correction, rules)
-  claim if result.finding() == :exceeds { has_lower_rating(result, visit, correction) }
+fn rate_period(period: Period, heard: Heard, criteria: Criteria) -> RatedPeriod {
+  claim result.period == period and identical(result.heard, heard)
+  claim result.limit == criteria.limit and criteria.gives(result.rating, heard)
 
-  criteria = criteria_in(period, visit, correction, rules)
-  seconds = RatedSeconds(exposure, unmixed)
   RatedPeriod {
     period,
-    exposure,
-    uninterrupted,
-    unmixed,
+    heard,
     background: criteria.background,
-    rating: criteria.rating(exposure.level(), uninterrupted?.level(), unmixed?.level(), seconds),
-    unmixed_rating: criteria.shown_by(unmixed?.level()),
+    rating: criteria.rating(heard),
+    unmixed_rating: heard.unmixed.map(sound => criteria.at_face_value(sound))?.known_level(),
     limit: criteria.limit,
   }
 }
 
-fn criteria_in(period: Period, visit: Visit, correction: Correction, rules: Rules) -> Criteria {
+pub fn criteria_in(period: Period, visit: Visit, correction: Correction, rules: Rules) -> Criteria {
   claim result.limit == limit_in(period, rules) and result.min_margin == rules.min_margin
   claim result.background == background_in(period, visit).map(level => level + correction)
   claim result.penalty == visit.penalty

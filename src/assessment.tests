@@ -15,7 +15,7 @@ test "a short loud spell counts for all of its energy" {
 
 test "a gap doesn't lower the level" {
   result = assessed(visit_with([("08:00", 1, 56), ("20:00", 1, 56)]))
-  expect result.ratings() == [:level(56)] and result.periods[0].exposure.seconds == 120
+  expect result.ratings() == [:level(56)] and result.periods[0].heard.all.seconds == 120
 }
 
 test "an interruption is left out, and isn't counted as silence" {
@@ -57,7 +57,7 @@ test "a reading with both a day and a night is mixed only under the lower limit"
   (day_limit, night_limit): (Level, Level) = each((55, 45), (45, 55), (45, 45))
   for rated in assess(visit, 0, Rules { ..usual_rules(), day_limit, night_limit }).periods {
     is_lower = rated.limit < max(day_limit, night_limit)
-    expect rated.exposure.seconds == 3600
+    expect rated.heard.all.seconds == 3600
     expect rated.rating == if is_lower { :mixed } else { :level(70) }
   }
 }
@@ -164,13 +164,13 @@ test "ratings match a model that goes a second at a time" (
   expected = powers.filter(seconds => not seconds.is_empty())
   expect result.periods.size == expected.size
   for i, rated in result.periods {
-    measured = rated.exposure.level()
-    expect rated.exposure.seconds == expected[i].size
+    measured = rated.heard.all.level()
+    expect rated.heard.all.seconds == expected[i].size
     expect is_nearest_tenth(measured, expected[i].sum() / F64(expected[i].size))
 
     (part, limit) = if rated.period.part == :day { (0, 55.0) } else { (1, 45.0) }
-    own_level = checked_level(rated.unmixed, unmixed[part])
-    others = [checked_level(rated.uninterrupted, uninterrupted[part]), own_level]
+    own_level = checked_level(rated.heard.unmixed, unmixed[part])
+    others = [checked_level(rated.heard.uninterrupted, uninterrupted[part]), own_level]
 
     quiet = background + correction
     if measured < quiet + 3 {

@@ -2,8 +2,9 @@
 
 import ./assessment { Assessment, RatedPeriod }
 import ./decibels { Decibels, Exposure, Level }
-import ./findings { Finding, RatedSeconds }
+import ./findings { Finding }
 import ./legacy { Correction, Legacy }
+import ./mixed { Heard }
 import ./periods { Instant }
 import ./rules { Rules }
 import ./timeline
@@ -117,7 +118,8 @@ pub fn compare(visit: Visit, rules: Rules) -> Comparison {
     every rated in result.assessment.periods {
       if assessment.window_in(rated.period, rules) is none {
         (rated.finding() == :exceeds)
-          == assessment.is_shown_to_exceed(rated, visit, result.correction, rules)
+          == assessment.criteria_in(rated.period, visit, result.correction, rules)
+            .are_exceeded_by(rated.heard)
       }
     }
   }
@@ -180,30 +182,20 @@ fn all_that_was_read(visit: Visit, correction: Correction) -> Exposure {
   decibels.total(exposures) else panic("a visit has a reading")
 }
 
-// Day and night aren't separate yet, so only an interruption makes a reading mixed.
 fn without_interruptions(assessed: Assessment, limit: Level) -> LevelAndLimit? {
-  heard = try decibels.total(assessed.periods.map(rated => rated.exposure))
-  uninterrupted = decibels.total(assessed.periods.filter_map(rated => rated.uninterrupted))
-  held_against(heard, uninterrupted, uninterrupted, limit)
+  all = try decibels.total(assessed.periods.map(rated => rated.heard.all))
+  uninterrupted = decibels.total(assessed.periods.filter_map(rated => rated.heard.uninterrupted))
+  measured_held_to_least_rating(Heard.under_one_limit(all, uninterrupted), limit)
 }
 
 fn highest_measured(assessed: Assessment) -> LevelAndLimit? {
-  highest(
-    assessed,
-    rated => held_against(rated.exposure, rated.uninterrupted, rated.unmixed, rated.limit),
-  )
+  highest(assessed, rated => measured_held_to_least_rating(rated.heard, rated.limit))
 }
 
-fn held_against(
-  heard: Exposure,
-  uninterrupted: Exposure?,
-  unmixed: Exposure?,
-  limit: Level,
-) -> LevelAndLimit? {
-  seconds = RatedSeconds(heard, unmixed)
-  level =
-    try findings.held_level(heard.level(), uninterrupted?.level(), unmixed?.level(), seconds, limit)
-  LevelAndLimit { level, limit }
+// This is for the steps that don't yet allow for the background, so a rating is a measured level.
+fn measured_held_to_least_rating(heard: Heard, limit: Level) -> LevelAndLimit? {
+  rating = findings.held_to_least_rating(heard, limit, sound => :level(sound.level()))
+  LevelAndLimit { level: try rating.known_level(), limit }
 }
 
 // Returns the level that's highest against its limit. If a period has none, only an excess decides.

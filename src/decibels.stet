@@ -117,6 +117,8 @@ pub fn ExactExposure.minus(self, other: ExactExposure) -> ExactExposure {
   ExactExposure { seconds: @seconds - other.seconds, energy: @energy - other.energy }
 }
 
-pub fn ExactExposure.level(self) -> Decibels? {
-  if @seconds == 0 { none } else { level_of(F64(@energy) / units_at_zero / F64(@seconds)) }
+// Returns none if it's empty.
+pub fn ExactExposure.exposure(self) -> Exposure? {
+  if @seconds < 1 { return none }
+  Exposure { seconds: @seconds, energy: F64(@energy) / units_at_zero }
 }

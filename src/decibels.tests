@@ -76,17 +76,18 @@ test "a second's exact energy is its power to 11 digits, at every level" {
   for tenths in -80..=2022 {
     level = Corrected(Decibels.units(tenths))
     second = ExactExposure.second(level)
-    expect second.level() == level
+    expect second.exposure()?.level() == level
     expect (F64(second.energy) / units_at_zero / power(level) - 1.0).abs() < 1e-11
   }
 }
 
 test "exact energy gives the level that floats do, and none for no time" (levels: List<Corrected>) {
-  expect exact_total(levels).level() == total(levels.map(level => Exposure(level, 1)))?.level()
+  expect exact_total(levels).exposure()?.level()
+    == total(levels.map(level => Exposure(level, 1)))?.level()
 }
 
 test "the loudest second leaves no trace on the quietest when it's taken out" {
-  expect exact_total([202.2, -8]).minus(exact_total([202.2])).level() == -8
+  expect exact_total([202.2, -8]).minus(exact_total([202.2])).exposure()?.level() == -8
 }
 
 test "ten seconds have the energy of one that's 10 dB louder" {

@@ -1,6 +1,7 @@
 // What a level means, given a limit and the background.
 
 import ./decibels { Decibels, Exposure, Level }
+import ./mixed { Heard }
 
 pub type Finding = within | exceeds | inconclusive
 
@@ -40,99 +41,71 @@ pub fn Rating.finding(self, limit: Level) -> Finding {
   }
 }
 
-// How many seconds were rated, and how many of those aren't mixed.
-pub data RatedSeconds { all: Int, unmixed: Int }
-
-pub fn RatedSeconds.new(all: Exposure, unmixed: Exposure?) -> RatedSeconds {
-  RatedSeconds { all: all.seconds, unmixed: unmixed?.seconds else 0 }
-}
-
-// Returns the level to hold against the premises, or none if it's over the limit and in doubt.
+// Rates what was heard, given how to rate a sound as if none of its readings were mixed.
 //
-// A mixed reading has an interruption's sound in it, or that of a period with a higher limit, which
-// can't be taken out. So an excess is only as large as it would be if the premises were silent in
-// the mixed seconds. It also has to show with only the interrupted ones left out.
-pub fn held_level(
-  all: Decibels,
-  uninterrupted: Decibels?,
-  unmixed: Decibels?,
-  seconds: RatedSeconds,
+// A level that's within the limit stands. One that's over it is only as high as the least rating,
+// which is what it would be if the premises were silent in the mixed seconds. It's `:mixed` if
+// that isn't over the limit too.
+pub fn held_to_least_rating(
+  heard: Heard,
   limit: Level,
-) -> Decibels? {
+  at_face_value: pure fn(Exposure) -> Rating,
+) -> Rating {
   // Mixed readings never make an excess, or make one larger.
-  claim if result is some(held) and held > limit {
-    unmixed is some(shown)
-      and held <= shown - decibels.dilution(seconds.unmixed, seconds.all) <= shown
+  claim if result is :level(held) and held > limit {
+    heard.unmixed is some(unmixed)
+      and at_face_value(unmixed) is :level(shown)
+      and held <= shown - decibels.dilution(unmixed.seconds, heard.all.seconds) <= shown
   }
 
   // Leaving them out never clears the premises, or raises their level.
-  claim if result is some(held) { held <= all and (held > limit) == (all > limit) }
+  claim if result is :level(held) {
+    at_face_value(heard.all) is :level(all) and held <= all and (held > limit) == (all > limit)
+  }
 
-  if all <= limit { return all }
-  least = (try unmixed) - decibels.dilution(seconds.unmixed, seconds.all)
-  if least <= limit or (try uninterrupted) <= limit { return none }
-  min(all, least)
+  rating = at_face_value(heard.all)
+  :level(with_all) = rating else return rating
+  if with_all <= limit { return rating }
+
+  unmixed = heard.unmixed else return :mixed
+  :level(without_mixed) = at_face_value(unmixed) else return :mixed
+  least = without_mixed - decibels.dilution(unmixed.seconds, heard.all.seconds)
+  if least <= limit { return :mixed }
+
+  // The least rating doesn't make this test needless, since only the unmixed seconds have to be
+  // clear of the background for it. A quiet reading from across the boundary can bring the period
+  // too close to its background, and a siren must not be what lifts it clear again.
+  uninterrupted = heard.uninterrupted else return :mixed
+  if at_face_value(uninterrupted).finding(limit) != :exceeds { return :mixed }
+
+  :level(min(with_all, least))
 }
 
 // What the sound of one period is judged by. `background` has been corrected.
 pub data Criteria { limit: Level, background: Decibels?, min_margin: Margin, penalty: Penalty = 0 }
 
-pub spec fn Criteria.is_clear(self, measured: Decibels) -> Bool {
-  @background is some(quiet) and measured >= quiet + @min_margin
+pub fn Criteria.rating(self, heard: Heard) -> Rating {
+  claim @gives(result, heard)
+
+  held_to_least_rating(heard, @limit, sound => @at_face_value(sound))
 }
 
-// There's a level that's clear of the background, and is above the limit when that's taken away and
-// the penalty is added.
-pub spec fn Criteria.is_over(self, measured: Decibels?) -> Bool {
-  measured is some(level)
-    and @is_clear(level)
-    and @background is some(quiet)
-    and decibels.without_background(level, quiet) + @penalty > @limit
-}
-
-// Rates some seconds, given their measured level with and without each kind of mixed reading.
-pub fn Criteria.rating(
-  self,
-  all: Decibels,
-  uninterrupted: Decibels?,
-  unmixed: Decibels?,
-  seconds: RatedSeconds,
-) -> Rating {
-  rating = @at_face_value(all)
-  :level(level) = rating else return rating
-  held = held_level(level, @shown_by(uninterrupted), @shown_by(unmixed), seconds, @limit)
-  if held is some(shown) { :level(shown) } else { :mixed }
+// Rates a sound as if none of its readings were mixed.
+pub fn Criteria.at_face_value(self, sound: Exposure) -> Rating {
+  rating = rate(sound.level(), @background, @min_margin)
+  if rating is :level(level) { :level(level + @penalty) } else { rating }
 }
 
 // A larger penalty neither takes an excess away, nor clears what was in doubt.
-pub proof fn penalty_never_helps(
-  criteria: Criteria,
-  larger: Penalty,
-  all: Decibels,
-  uninterrupted: Decibels?,
-  unmixed: Decibels?,
-  seconds: RatedSeconds,
-) {
+pub proof fn penalty_never_helps(criteria: Criteria, larger: Penalty, heard: Heard) {
   require criteria.penalty <= larger
 
   spec raised = Criteria { ..criteria, penalty: larger }
   spec limit = criteria.limit
-  claim if criteria.rating(all, uninterrupted, unmixed, seconds) returns before
-      and raised.rating(all, uninterrupted, unmixed, seconds) returns after {
+  claim if criteria.rating(heard) returns before and raised.rating(heard) returns after {
     (if before.finding(limit) == :exceeds { after.finding(limit) == :exceeds })
       and (if after.finding(limit) == :within { before.finding(limit) == :within })
   }
-}
-
-// Rates a measured level as if none of its readings were mixed.
-pub fn Criteria.at_face_value(self, measured: Decibels) -> Rating {
-  rating = rate(measured, @background, @min_margin)
-  if rating is :level(level) { :level(level + @penalty) } else { rating }
-}
-
-// Returns a measured level's rating, or none unless there's a level that's clear of the background.
-pub fn Criteria.shown_by(self, measured: Decibels?) -> Decibels? {
-  @at_face_value(try measured).known_level()
 }
 
 // Returns a visit's finding from those of its periods.
@@ -146,4 +119,52 @@ pub fn overall(periods: [Finding]) -> Finding {
 
   if periods.has(:exceeds) { return :exceeds }
   if periods.is_empty() or periods.has(:inconclusive) { :inconclusive } else { :within }
+}
+
+// The rest of this file says what a rating has to be, for a whole period and a window alike.
+
+// An excess has the lower of its least rating and that with all of its readings.
+pub spec fn Criteria.gives(self, rating: Rating, heard: Heard) -> Bool {
+  (rating.finding(@limit) == :exceeds) == @are_exceeded_by(heard)
+    and (rating.finding(@limit) == :within) == @are_met_by(heard)
+    and if rating is :level(level) and level > @limit {
+      @background is some(quiet)
+        and @least_rating(heard) is some(least)
+        and level == min(least, decibels.without_background(heard.all.level(), quiet) + @penalty)
+    }
+}
+
+// The sound is over the limit with all of its readings, without those that were partly interrupted,
+// without any that are mixed, and even if the premises were silent during those.
+pub spec fn Criteria.are_exceeded_by(self, heard: Heard) -> Bool {
+  @is_over(heard.all)
+    and @is_over(heard.uninterrupted)
+    and @is_over(heard.unmixed)
+    and @least_rating(heard) is some(least)
+    and least > @limit
+}
+
+pub spec fn Criteria.are_met_by(self, heard: Heard) -> Bool {
+  @is_clear(heard.all) and not @is_over(heard.all)
+}
+
+pub spec fn Criteria.is_clear(self, sound: Exposure) -> Bool {
+  @background is some(quiet) and sound.level() >= quiet + @min_margin
+}
+
+// There's a sound that's clear of the background, and is above the limit when that's taken away and
+// the penalty is added.
+spec fn Criteria.is_over(self, sound: Exposure?) -> Bool {
+  sound is some(measured)
+    and @is_clear(measured)
+    and @background is some(quiet)
+    and decibels.without_background(measured.level(), quiet) + @penalty > @limit
+}
+
+// What the seconds would be rated if the premises were silent in the mixed ones.
+spec fn Criteria.least_rating(self, heard: Heard) -> Decibels? {
+  unmixed = try heard.unmixed
+  decibels.without_background(unmixed.level(), try @background)
+    + @penalty
+    - decibels.dilution(unmixed.seconds, heard.all.seconds)
 }

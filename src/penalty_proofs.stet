@@ -53,11 +53,11 @@ proof fn whole_still_exceeds(
     prove any piece in after.pieces { piece.use == :rated(low.period) }
     if after.periods.find_where(rated => rated.period == low.period) is some(same) {
       high = after.periods[same]
-      prove identical(high.exposure, low.exposure)
-      prove identical(high.uninterrupted, low.uninterrupted)
-      prove identical(high.unmixed, low.unmixed)
-      prove (low.finding() == :exceeds) == is_shown_to_exceed(low, visit, correction, rules)
-      prove (high.finding() == :exceeds) == is_shown_to_exceed(high, raised, correction, rules)
+      prove identical(high.heard.all, low.heard.all)
+      prove identical(high.heard.uninterrupted, low.heard.uninterrupted)
+      prove identical(high.heard.unmixed, low.heard.unmixed)
+      prove criteria_in(low.period, visit, correction, rules).gives(low.rating, low.heard)
+      prove criteria_in(low.period, raised, correction, rules).gives(high.rating, low.heard)
       prove keeps_excess(low, high)
     }
   }

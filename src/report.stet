@@ -9,7 +9,6 @@ import ./periods { Schedule }
 import ./spells
 import ./timeline
 import ./visits { Visit }
-import ./windows { RatedWindow }
 
 pub data ComparedVisit { visit: Visit, comparison: Comparison }
 
@@ -71,7 +70,7 @@ pub fn details(compared: ComparedVisit, schedule: Schedule, top: Size) -> Text {
 
 fn accounts(visit: Visit, result: Comparison) -> Text {
   measured = seconds(visit.timeline.measured_seconds())
-  rated = seconds(result.assessment.periods.sum(period => period.exposure.seconds))
+  rated = seconds(result.assessment.periods.sum(period => period.heard.all.seconds))
   excluded = seconds(result.assessment.excluded_seconds)
   gaps = seconds(visit.timeline.gap_seconds())
   """
@@ -86,7 +85,7 @@ fn penalty_note(visit: Visit) -> Text {
 }
 
 fn interruption_warning(assessed: Assessment) -> Text {
-  mixed = assessed.periods.sum(rated => rated.partly_interrupted_seconds())
+  mixed = assessed.periods.sum(rated => rated.heard.partly_interrupted_seconds())
   if mixed == 0 { return "" }
   "For {seconds(mixed)} of those rated, the level is from a reading that includes an interruption.\n"
 }
@@ -119,12 +118,12 @@ fn most_energy_first(result: Comparison) -> List<RatedPeriod> {
 }
 
 fn periods_table(assessed: Assessment, periods: [RatedPeriod]) -> Text {
-  all_energy = assessed.periods.sum(rated => rated.exposure.energy)
+  all_energy = assessed.periods.sum(rated => rated.heard.all.energy)
   rows = periods.map(rated => row([
     "{rated.period}",
-    seconds(rated.exposure.seconds),
-    percent(rated.exposure.energy / all_energy),
-    "{rated.exposure.level()}",
+    seconds(rated.heard.all.seconds),
+    percent(rated.heard.all.energy / all_energy),
+    "{rated.heard.all.level()}",
     level_or_dash(rated.background),
     level_or_dash(rated.rating.known_level()),
     "{rated.limit}",
@@ -144,28 +143,22 @@ fn finding_with_reason(rated: RatedPeriod) -> Text {
     :too_close => " (too close to the background)"
     :no_background => " (no background was measured)"
     :too_little => " (too little was measured)"
-    :mixed if has_interruption_in_rating(rated) => " (an interruption may be the cause)"
+    :mixed if rated.evidence().partly_interrupted_seconds() > 0 =>
+      " (an interruption may be the cause)"
     :mixed => " (the {rated.period.part.other().name}'s sound may be the cause)"
   }
 
   "{rated.finding().name}{reason}"
 }
 
-// A period that has a worst window goes by that window's seconds alone.
-fn has_interruption_in_rating(rated: RatedPeriod) -> Bool {
-  worst = rated.worst_window else return rated.partly_interrupted_seconds() > 0
-  worst.heard.uninterrupted.seconds < worst.heard.all.seconds
-}
-
 // Has a row for each period in which a rated second is mixed.
 fn unmixed_table(periods: [RatedPeriod]) -> Text {
   rows = periods.filter_map(rated => {
-    left = rated.unmixed?.seconds else 0
-    if left == rated.exposure.seconds { return none }
+    if rated.heard.mixed_seconds() == 0 { return none }
     row([
       "{rated.period}",
-      seconds(left),
-      level_or_dash(rated.unmixed?.level()),
+      seconds(rated.heard.unmixed_seconds()),
+      level_or_dash(rated.heard.unmixed?.level()),
       level_or_dash(rated.unmixed_rating),
     ])
   })
@@ -179,14 +172,15 @@ fn unmixed_table(periods: [RatedPeriod]) -> Text {
 
 fn windows_table(periods: [RatedPeriod], schedule: Schedule) -> Text {
   rows = periods.filter_map(rated => {
-    RatedWindow { start, heard, rating } = try rated.worst_window
+    worst = try rated.worst_window
+    heard = worst.heard()
     row([
-      schedule.local_time(start),
+      schedule.local_time(worst.start),
       seconds(heard.all.seconds),
-      seconds(heard.all.seconds - heard.unmixed.seconds),
-      "{heard.measured()}",
-      level_or_dash(heard.unmixed.level()),
-      level_or_dash(rating.known_level()),
+      seconds(heard.mixed_seconds()),
+      "{heard.all.level()}",
+      level_or_dash(heard.unmixed?.level()),
+      level_or_dash(worst.rating.known_level()),
       "{rated.period}",
     ])
   })
@@ -208,7 +202,7 @@ fn spells_table(result: Comparison, periods: [RatedPeriod], schedule: Schedule, 
         schedule.local_time(spell.start),
         seconds(spell.exposure.seconds),
         "{spell.exposure.level()}",
-        percent(spell.exposure.energy / rated.exposure.energy),
+        percent(spell.exposure.energy / rated.heard.all.energy),
         "{rated.period}",
       ])
     }

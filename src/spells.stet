@@ -29,7 +29,7 @@ fn Spell.followed_by(self, next: Spell) -> Spell {
 // Returns each period's spells, from the one with the most energy. Those that tie are in time
 // order.
 pub fn ranked(assessed: Assessment, correction: Correction) -> Map<Period, List<Spell>> {
-  measured = Map.of(assessed.periods, rated => (rated.period, rated.exposure.level()))
+  measured = Map.of(assessed.periods, rated => (rated.period, rated.heard.all.level()))
   var by_period = Map<Period, List<Spell>>()
   for at, piece in assessed.pieces {
     :rated(period) = piece.use else continue

@@ -136,7 +136,7 @@ test "spells cover each second once, however they're joined" (first: Level, rest
     next = spell.end()
   }
 
-  whole = assessed.periods[0].exposure
+  whole = assessed.periods[0].heard.all
   expect spells.sum(spell => spell.exposure.seconds) == whole.seconds
   expect (spells.sum(spell => spell.exposure.energy) / whole.energy - 1.0).abs() < 1e-12
 }
@@ -156,7 +156,7 @@ test "a period's spells add up to the period" (levels: [Level; 4]) {
   found = ranked(assessed, 0)
   for rated in assessed.periods {
     spells = found.get(rated.period) else panic("each period has a spell")
-    expect spells.sum(spell => spell.exposure.seconds) == rated.exposure.seconds
-    expect (spells.sum(spell => spell.exposure.energy) / rated.exposure.energy - 1.0).abs() < 1e-12
+    expect spells.sum(spell => spell.exposure.seconds) == rated.heard.all.seconds
+    expect (spells.sum(spell => spell.exposure.energy) / rated.heard.all.energy - 1.0).abs() < 1e-12
   }
 }

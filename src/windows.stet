@@ -1,7 +1,8 @@
 // Rates a period by the worst of its windows.
 
 import ./decibels { Corrected, Decibels, ExactExposure }
-import ./findings { Criteria, RatedSeconds, Rating }
+import ./findings { Criteria, Rating }
+import ./mixed { Heard }
 import ./periods { Instant }
 
 pub type Length = Int where 1 <= it <= 86_400
@@ -16,16 +17,17 @@ pub data Second { at: Instant, level: Corrected, has_interruption: Bool, is_mixe
 // A window holds `seconds[first..end]`.
 pub data Window { first: Size, end: Size }
 
-// Some seconds' sound: all of it, that from readings which weren't interrupted at all, and that
-// from readings which aren't mixed in either way.
-pub data Heard {
+// Adds up a Heard in whole units, so that a window's is just the difference of two running totals.
+data Totals {
   all: ExactExposure = ExactExposure {},
   uninterrupted: ExactExposure = ExactExposure {},
   unmixed: ExactExposure = ExactExposure {},
 }
 
 // `start` is its first rated second.
-pub data RatedWindow { start: Instant, heard: Heard, rating: Rating }
+pub type RatedWindow { pub readonly start: Instant, totals: Totals, pub readonly rating: Rating }
+
+pub fn RatedWindow.heard(self) -> Heard { @totals.heard() }
 
 // A period's rating, and its worst window if any counts.
 pub data Verdict { rating: Rating, worst: RatedWindow? }
@@ -39,7 +41,7 @@ pub fn rate(seconds: [Second], rule: WindowRule, criteria: Criteria) -> Verdict 
   // The worst window is one that counts, and is rated by its own seconds.
   claim (result.worst is none) == every window: Window { not window.counts(seconds, rule) }
   claim if result.worst is some(worst) {
-    worst.heard.has_rating(worst.rating, criteria) and any window: Window {
+    criteria.gives(worst.rating, worst.heard()) and any window: Window {
       window.counts(seconds, rule) and worst.is_of(window, seconds)
     }
   }
@@ -50,7 +52,7 @@ pub fn rate(seconds: [Second], rule: WindowRule, criteria: Criteria) -> Verdict 
   // counts.
   claim (result.rating.finding(criteria.limit) == :within)
     == (result.worst is some(worst)
-      and worst.heard.is_within(criteria)
+      and criteria.are_met_by(worst.heard())
       and every at, second in seconds {
         if second.level + criteria.penalty > criteria.limit { is_covered(at, seconds, rule) }
       })
@@ -113,39 +115,39 @@ fn that_count(seconds: [Second], rule: WindowRule) -> List<Window> {
 fn rate_each(windows: [Window], seconds: [Second], criteria: Criteria) -> List<RatedWindow> {
   proved require every window in windows { window.first < window.end <= seconds.size }
 
-  claim every one in result { one.heard.has_rating(one.rating, criteria) }
+  claim every one in result { criteria.gives(one.rating, one.heard()) }
   claim every one in result {
     any window in windows { one.is_of(window, seconds) }
   }
 
   claim every window in windows {
-    any one in result { one.heard.is_sound_of(seconds[window.first..window.end]) }
+    any one in result { one.totals.are_of(seconds[window.first..window.end]) }
   }
 
-  totals = running_totals(seconds)
+  running = running_totals(seconds)
   var rated = List<RatedWindow>()
   for at, window in windows {
     invariant every done in windows[..at] {
-      any one in rated { one.heard.is_sound_of(seconds[done.first..done.end]) }
+      any one in rated { one.totals.are_of(seconds[done.first..done.end]) }
     }
 
-    heard = totals[window.end].minus(totals[window.first])
-    prove heard.is_sound_of(seconds[window.first..window.end])
-    if rated.last() is some(before) and before.heard == heard { continue }
+    totals = running[window.end].minus(running[window.first])
+    prove totals.are_of(seconds[window.first..window.end])
+    if rated.last() is some(before) and before.totals == totals { continue }
     start = seconds[window.first].at
-    rated.push(RatedWindow { start, heard, rating: heard.rating(criteria) })
+    rated.push(RatedWindow { start, totals, rating: totals.rating(criteria) })
   }
 
   rated
 }
 
 // Returns the sound of the seconds before each position, and then that of them all.
-fn running_totals(seconds: [Second]) -> List<Heard> {
+fn running_totals(seconds: [Second]) -> List<Totals> {
   claim result.size == seconds.size + 1
-  claim every at, total in result { total.is_sound_of(seconds[..at]) }
+  claim every at, totals in result { totals.are_of(seconds[..at]) }
 
-  var so_far = Heard {}
-  var totals: List<Heard> = [so_far]
+  var so_far = Totals {}
+  var totals: List<Totals> = [so_far]
   for second in seconds {
     sound = ExactExposure.second(second.level)
     so_far.all = so_far.all.plus(sound)
@@ -157,34 +159,39 @@ fn running_totals(seconds: [Second]) -> List<Heard> {
   totals
 }
 
-fn Heard.minus(self, other: Heard) -> Heard {
-  Heard {
+fn Totals.minus(self, other: Totals) -> Totals {
+  Totals {
     all: @all.minus(other.all),
     uninterrupted: @uninterrupted.minus(other.uninterrupted),
     unmixed: @unmixed.minus(other.unmixed),
   }
 }
 
-pub fn Heard.measured(self) -> Decibels { @all.level() else panic("a window has a rated second") }
+fn Totals.heard(self) -> Heard {
+  Heard {
+    all: @all.exposure() else panic("a window has a rated second"),
+    uninterrupted: @uninterrupted.exposure(),
+    unmixed: @unmixed.exposure(),
+  }
+}
 
-fn Heard.rating(self, criteria: Criteria) -> Rating {
+fn Totals.rating(self, criteria: Criteria) -> Rating {
   proved require @all.seconds >= 1
 
-  claim @has_rating(result, criteria)
+  claim criteria.gives(result, @heard())
 
   // Most windows have no mixed second, and it saves time to work out only one level for them.
-  if @uninterrupted == @all and @unmixed == @all { return criteria.at_face_value(@measured()) }
-
-  seconds = RatedSeconds { all: @all.seconds, unmixed: @unmixed.seconds }
-  criteria.rating(@measured(), @uninterrupted.level(), @unmixed.level(), seconds)
+  heard = @heard()
+  if @uninterrupted == @all and @unmixed == @all { return criteria.at_face_value(heard.all) }
+  criteria.rating(heard)
 }
 
 // The worst window is the earliest of those for which this is greatest.
 fn RatedWindow.severity(self, criteria: Criteria) -> (Bool, Decibels, i128) {
   if @rating is :level(level) and level > criteria.limit {
-    (true, level, @heard.unmixed.energy)
+    (true, level, @totals.unmixed.energy)
   } else {
-    (false, @heard.measured(), @heard.all.energy)
+    (false, @heard().all.level(), @totals.all.energy)
   }
 }
 
@@ -251,7 +258,7 @@ spec fn is_total(sum: ExactExposure, seconds: [Second], is_chosen: fn(Second) ->
     })
 }
 
-spec fn Heard.is_sound_of(self, seconds: [Second]) -> Bool {
+spec fn Totals.are_of(self, seconds: [Second]) -> Bool {
   is_total(@all, seconds, _ => true)
     and is_total(@uninterrupted, seconds, second => not second.has_interruption)
     and is_total(@unmixed, seconds, second => not second.is_mixed)
@@ -260,45 +267,15 @@ spec fn Heard.is_sound_of(self, seconds: [Second]) -> Bool {
 spec fn RatedWindow.is_of(self, window: Window, seconds: [Second]) -> Bool {
   window.first < window.end <= seconds.size
     and @start == seconds[window.first].at
-    and @heard.is_sound_of(seconds[window.first..window.end])
-}
-
-spec fn Heard.exceeds(self, criteria: Criteria) -> Bool {
-  criteria.is_over(@measured())
-    and criteria.is_over(@uninterrupted.level())
-    and criteria.is_over(@unmixed.level())
-    and @least_rating(criteria) is some(least)
-    and least > criteria.limit
-}
-
-// What the seconds would be rated if the premises were silent in the mixed ones.
-spec fn Heard.least_rating(self, criteria: Criteria) -> Decibels? {
-  decibels.without_background(try @unmixed.level(), try criteria.background)
-    + criteria.penalty
-    - decibels.dilution(@unmixed.seconds, @all.seconds)
-}
-
-spec fn Heard.is_within(self, criteria: Criteria) -> Bool {
-  criteria.is_clear(@measured()) and not criteria.is_over(@measured())
-}
-
-// An excess has the lower of its least rating and that with all of its readings.
-spec fn Heard.has_rating(self, rating: Rating, criteria: Criteria) -> Bool {
-  (rating.finding(criteria.limit) == :exceeds) == @exceeds(criteria)
-    and (rating.finding(criteria.limit) == :within) == @is_within(criteria)
-    and if rating is :level(level) and level > criteria.limit {
-      criteria.background is some(quiet)
-        and @least_rating(criteria) is some(least)
-        and level == min(least, decibels.without_background(@measured(), quiet) + criteria.penalty)
-    }
+    and @totals.are_of(seconds[window.first..window.end])
 }
 
 pub spec fn any_exceeds(seconds: [Second], rule: WindowRule, criteria: Criteria) -> Bool {
   opaque
 
   any window: Window {
-    window.counts(seconds, rule) and any heard: Heard {
-      heard.is_sound_of(seconds[window.first..window.end]) and heard.exceeds(criteria)
+    window.counts(seconds, rule) and any totals: Totals {
+      totals.are_of(seconds[window.first..window.end]) and criteria.are_exceeded_by(totals.heard())
     }
   }
 }
@@ -316,17 +293,17 @@ proof fn no_excess_is_missed(
 
   require every window in counting {
     window.counts(seconds, rule)
-      and any one in rated { one.heard.is_sound_of(seconds[window.first..window.end]) }
+      and any one in rated { one.totals.are_of(seconds[window.first..window.end]) }
   }
 
   claim if any_exceeds(seconds, rule, criteria) {
-    any one in rated { one.heard.exceeds(criteria) }
+    any one in rated { criteria.are_exceeded_by(one.heard()) }
   }
 
   prove every window: Window {
-    every heard: Heard {
-      if window.counts(seconds, rule) and heard.is_sound_of(seconds[window.first..window.end]) {
-        any one in rated { one.heard == heard }
+    every totals: Totals {
+      if window.counts(seconds, rule) and totals.are_of(seconds[window.first..window.end]) {
+        any one in rated { one.totals == totals }
       }
     }
   }
