@@ -20,7 +20,7 @@ test "a gap doesn't lower the level" {
 
 test "an interruption is left out, and isn't counted as silence" {
   result = assessed(visit_with([("12:00", 10, 50), ("12:10", 2, 90)], [("12:05", 7)]))
-  expect result.ratings() == [:level(50)] and result.excluded_seconds == 420
+  expect result.ratings() == [:level(50)] and result.tally.excluded_seconds == [420]
 }
 
 test "premises that would be within if silent in a mixed reading don't exceed" {
@@ -86,7 +86,8 @@ test "a siren can't put a night over its limit by way of a quiet reading that be
 
 test "a visit that was all interrupted is inconclusive" {
   result = assessed(visit_with([("12:00", 10, 90)], [("11:00", 120)]))
-  expect result is Assessment { periods: [], excluded_seconds: 600, finding: :inconclusive, .. }
+  expect result is Assessment { periods: [], finding: :inconclusive, .. }
+  expect result.tally.excluded_seconds == [600]
 }
 
 test "each period has its own limit and background" {

@@ -6,7 +6,7 @@ import ./findings { Finding }
 import ./legacy { Correction, Legacy }
 import ./mixed { Heard }
 import ./periods { Instant }
-import ./rules { Rules }
+import ./rules { Rules, limit_in, window_in }
 import ./timeline
 import ./visits { Visit }
 
@@ -116,7 +116,7 @@ pub fn compare(visit: Visit, rules: Rules) -> Comparison {
 
   claim if succeeds {
     every rated in result.assessment.periods {
-      if assessment.window_in(rated.period, rules) is none {
+      if window_in(rated.period, rules) is none {
         (rated.finding() == :exceeds)
           == assessment.criteria_in(rated.period, visit, result.correction, rules)
             .are_exceeded_by(rated.heard)
@@ -161,7 +161,7 @@ pub fn compare(visit: Visit, rules: Rules) -> Comparison {
 }
 
 spec fn limit_at_start(visit: Visit, rules: Rules) -> Level {
-  assessment.limit_in(rules.schedule.period_at(visit.timeline.readings[0].span.start), rules)
+  limit_in(rules.schedule.period_at(visit.timeline.readings[0].span.start), rules)
 }
 
 spec fn is_all_that_was_read(all: Exposure, visit: Visit, correction: Correction) -> Bool {
@@ -202,7 +202,7 @@ fn measured_held_to_least_rating(heard: Heard, limit: Level) -> LevelAndLimit? {
 fn highest(assessed: Assessment, level_of: fn(RatedPeriod) -> LevelAndLimit?) -> LevelAndLimit? {
   levels = assessed.periods.map(level_of)
   worst = try levels.filter_map(one => one).max_by(one => one.level - one.limit)
-  is_any_unknown = levels.has(none) or not assessed.excluded_periods.is_empty()
+  is_any_unknown = levels.has(none) or not assessed.tally.excluded_periods.is_empty()
   if is_any_unknown and worst.level <= worst.limit { none } else { worst }
 }
 

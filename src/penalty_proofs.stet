@@ -17,9 +17,7 @@ pub proof fn still_exceeds(visit: Visit, larger: Penalty, correction: Correction
       and in_full(visit, correction, rules) returns before
       and before.periods.find_where(rated => rated.finding() == :exceeds) is some(at) {
     whole_still_exceeds(at, visit, larger, correction, rules)
-    if high.periods.find_where(rated => keeps_excess(low.periods[at], rated)) is some(same) {
-      windows_still_exceed(low, high, at, same, visit, larger, correction, rules)
-    }
+    windows_still_exceed(low, high, at, visit, larger, correction, rules)
   }
 }
 
@@ -42,63 +40,45 @@ proof fn whole_still_exceeds(
   claim if assess(visit, correction, rules) returns before
       and assess(raised, correction, rules) returns after
       and at < before.periods.size {
-    any rated in after.periods { keeps_excess(before.periods[at], rated) }
-  }
-
-  if assess(visit, correction, rules) returns before
-      and assess(raised, correction, rules) returns after
-      and at < before.periods.size {
-    low = before.periods[at]
-    prove seconds_assigned(before.pieces, low.period) > 0
-    prove any piece in after.pieces { piece.use == :rated(low.period) }
-    if after.periods.find_where(rated => rated.period == low.period) is some(same) {
-      high = after.periods[same]
-      prove identical(high.heard.all, low.heard.all)
-      prove identical(high.heard.uninterrupted, low.heard.uninterrupted)
-      prove identical(high.heard.unmixed, low.heard.unmixed)
-      prove criteria_in(low.period, visit, correction, rules).gives(low.rating, low.heard)
-      prove criteria_in(low.period, raised, correction, rules).gives(high.rating, low.heard)
-      prove keeps_excess(low, high)
-    }
+    at < after.periods.size and keeps_excess(before.periods[at], after.periods[at])
   }
 }
 
-// `low` and `high` have the whole periods with each penalty. One of them is at `at` and at `same`.
+// `low` and `high` have the whole periods with each penalty. One of them is at `at`.
 proof fn windows_still_exceed(
   low: Assessment,
   high: Assessment,
   at: Size,
-  same: Size,
   visit: Visit,
   larger: Penalty,
   correction: Correction,
   rules: Rules,
 ) {
-  require visit.penalty <= larger, timeline.are_apart(low.pieces), high.pieces == low.pieces
-  require at < low.periods.size, same < high.periods.size
-  require keeps_excess(low.periods[at], high.periods[same])
+  require visit.penalty <= larger, identical(high.tally, low.tally)
+  require low.periods.size == low.tally.periods.size, high.periods.size == low.periods.size
+  require at < low.periods.size, at < high.periods.size
+  require keeps_excess(low.periods[at], high.periods[at])
   require every rated in low.periods { rated.limit == limit_in(rated.period, rules) }
   require every rated in high.periods { rated.limit == limit_in(rated.period, rules) }
 
   spec raised = Visit { ..visit, penalty: larger }
   claim if with_windows(low, visit, correction, rules) returns before
       and with_windows(high, raised, correction, rules) returns after {
-    keeps_excess(before.periods[at], after.periods[same])
+    keeps_excess(before.periods[at], after.periods[at])
   }
 
-  period = low.periods[at].period
   if with_windows(low, visit, correction, rules) returns before
       and with_windows(high, raised, correction, rules) returns after {
-    own = pieces_in(low.pieces, period)
+    own = low.tally.periods[at].pieces
     prove identical(
       before.periods[at],
       rate_by_windows(low.periods[at], own, visit, correction, rules),
     )
     prove identical(
-      after.periods[same],
-      rate_by_windows(high.periods[same], own, raised, correction, rules),
+      after.periods[at],
+      rate_by_windows(high.periods[at], own, raised, correction, rules),
     )
-    period_still_exceeds(low.periods[at], high.periods[same], own, visit, larger, correction, rules)
+    period_still_exceeds(low.periods[at], high.periods[at], own, visit, larger, correction, rules)
   }
 }
 
@@ -106,13 +86,13 @@ proof fn windows_still_exceed(
 proof fn period_still_exceeds(
   low: RatedPeriod,
   high: RatedPeriod,
-  pieces: [Piece],
+  pieces: [RatedPiece],
   visit: Visit,
   larger: Penalty,
   correction: Correction,
   rules: Rules,
 ) {
-  require visit.penalty <= larger, timeline.are_apart(pieces), keeps_excess(low, high)
+  require visit.penalty <= larger, timeline.are_in_order(pieces), keeps_excess(low, high)
   require low.limit == limit_in(low.period, rules), high.limit == low.limit
 
   spec raised = Visit { ..visit, penalty: larger }
@@ -124,7 +104,7 @@ proof fn period_still_exceeds(
   if rate_by_windows(low, pieces, visit, correction, rules) returns before
       and rate_by_windows(high, pieces, raised, correction, rules) returns after
       and window_in(low.period, rules) is some(rule) {
-    seconds = seconds_of(pieces, correction, rules)
+    seconds = windows.seconds_of(pieces)
     criteria = criteria_in(low.period, visit, correction, rules)
     stricter = criteria_in(high.period, raised, correction, rules)
     prove (before.finding() == :exceeds) == windows.any_exceeds(seconds, rule, criteria)

@@ -7,6 +7,7 @@ import ./comparison { Comparison }
 import ./decibels { Decibels }
 import ./periods { Schedule }
 import ./spells
+import ./tally { Tally }
 import ./timeline
 import ./visits { Visit }
 
@@ -50,18 +51,20 @@ spec fn shows(cells: [Text], one: ComparedVisit) -> Bool {
 pub fn details(compared: ComparedVisit, schedule: Schedule, top: Size) -> Text {
   ComparedVisit { visit, comparison: result } = compared
   heading = if visit.complaint.is_blank() { visit.id } else { "{visit.id}: {visit.complaint}" }
-  periods = most_energy_first(result)
+  tallied = result.assessment.tally
+  order = most_energy_first(tallied)
+  periods = order.map(at => result.assessment.periods[at])
   sections = [
     accounts(visit, result)
       + penalty_note(visit)
-      + interruption_warning(result.assessment)
-      + exclusion_warnings(result.assessment),
+      + interruption_warning(tallied)
+      + exclusion_warnings(tallied),
     steps_table(result),
     periods_table(result.assessment, periods),
     unmixed_table(periods),
     windows_table(periods, schedule),
-    spells_table(result, periods, schedule, top),
-    exclusions_table(visit, result.assessment, schedule),
+    spells_table(tallied, order, schedule, top),
+    exclusions_table(visit, tallied, schedule),
   ]
 
   body = sections.filter(section => not section.is_empty()).map(section => indent(section))
@@ -71,7 +74,7 @@ pub fn details(compared: ComparedVisit, schedule: Schedule, top: Size) -> Text {
 fn accounts(visit: Visit, result: Comparison) -> Text {
   measured = seconds(visit.timeline.measured_seconds())
   rated = seconds(result.assessment.periods.sum(period => period.heard.all.seconds))
-  excluded = seconds(result.assessment.excluded_seconds)
+  excluded = seconds(result.assessment.tally.excluded_seconds.sum())
   gaps = seconds(visit.timeline.gap_seconds())
   """
     Measured {measured}: {rated} rated and {excluded} excluded. Unmeasured gaps: {gaps}.
@@ -84,16 +87,15 @@ fn penalty_note(visit: Visit) -> Text {
   if visit.penalty == 0 { "" } else { "Ratings include a penalty of {visit.penalty} dB.\n" }
 }
 
-fn interruption_warning(assessed: Assessment) -> Text {
-  mixed = assessed.periods.sum(rated => rated.heard.partly_interrupted_seconds())
+fn interruption_warning(tallied: Tally) -> Text {
+  mixed = tallied.periods.sum(one => one.heard.partly_interrupted_seconds())
   if mixed == 0 { return "" }
   "For {seconds(mixed)} of those rated, the level is from a reading that includes an interruption.\n"
 }
 
-fn exclusion_warnings(assessed: Assessment) -> Text {
-  lines = assessed.excluded_periods.map(
-    period => "In the {period}, every measured second was excluded.\n"
-  )
+fn exclusion_warnings(tallied: Tally) -> Text {
+  lines =
+    tallied.excluded_periods.map(period => "In the {period}, every measured second was excluded.\n")
   lines.join("")
 }
 
@@ -108,13 +110,10 @@ fn steps_table(result: Comparison) -> Text {
   titled(["Step", "Level", "Limit", "Finding"], [:left, :right, :right], rows)
 }
 
-// Periods that tie are in time order.
-fn most_energy_first(result: Comparison) -> List<RatedPeriod> {
-  by_use = result.assessment.pieces.group_by(piece => piece.use)
-  result.assessment.periods.sorted_by(rated => {
-    pieces = by_use.get(:rated(rated.period)) else panic("a rated period has a piece")
-    -timeline.exact_energy(pieces, result.correction)
-  })
+// Returns the positions of the periods. Those that tie are in time order.
+fn most_energy_first(tallied: Tally) -> List<Size> {
+  energies = tallied.periods.map(one => timeline.exact_energy(one.pieces))
+  List.filled_by(energies.size, at => Size(at)).sorted_by(at => -energies[at])
 }
 
 fn periods_table(assessed: Assessment, periods: [RatedPeriod]) -> Text {
@@ -192,18 +191,17 @@ fn windows_table(periods: [RatedPeriod], schedule: Schedule) -> Text {
   )
 }
 
-fn spells_table(result: Comparison, periods: [RatedPeriod], schedule: Schedule, top: Size) -> Text {
-  by_period = spells.ranked(result.assessment, result.correction)
+fn spells_table(tallied: Tally, order: [Size], schedule: Schedule, top: Size) -> Text {
   var rows = List<List<Text>>()
-  for rated in periods {
-    ranked = by_period.get(rated.period) else panic("a rated period has a spell")
-    for spell in ranked.first_items(top) {
+  for at in order {
+    one = tallied.periods[at]
+    for spell in spells.ranked(one).first_items(top) {
       rows.push([
         schedule.local_time(spell.start),
         seconds(spell.exposure.seconds),
         "{spell.exposure.level()}",
-        percent(spell.exposure.energy / rated.heard.all.energy),
-        "{rated.period}",
+        percent(spell.exposure.energy / one.heard.all.energy),
+        "{one.period}",
       ])
     }
   }
@@ -216,16 +214,11 @@ fn spells_table(result: Comparison, periods: [RatedPeriod], schedule: Schedule, 
 }
 
 // Lists every interruption, so that one with a wrong time shows up as having excluded nothing.
-fn exclusions_table(visit: Visit, assessed: Assessment, schedule: Schedule) -> Text {
-  var excluded = List.filled(visit.timeline.interruptions.size, 0)
-  for piece in assessed.pieces {
-    if piece.use is :excluded(at) { excluded[at] += piece.span.seconds() }
-  }
-
+fn exclusions_table(visit: Visit, tallied: Tally, schedule: Schedule) -> Text {
   var rows = List<List<Text>>()
   for at, interruption in visit.timeline.interruptions {
     start = schedule.local_time(interruption.span.start)
-    rows.push([start, seconds(excluded[at]), interruption.reason])
+    rows.push([start, seconds(tallied.excluded_seconds[at]), interruption.reason])
   }
 
   titled(["Interruption from", "Excluded", "Reason"], [:left, :right], rows)

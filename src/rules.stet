@@ -5,7 +5,7 @@ import time { TimeOfDay }
 import tzdata
 import ./decibels { Level }
 import ./findings { Margin }
-import ./periods { Hours, Part, Schedule, SecondOfDay }
+import ./periods { Hours, Part, Period, Schedule, SecondOfDay }
 import ./windows { WindowRule }
 
 pub data Rules {
@@ -65,4 +65,12 @@ pub fn parse(source: [u8]) -> Rules {
     day_window: file.day.window,
     night_window: file.night.window,
   }
+}
+
+pub spec fn limit_in(period: Period, rules: Rules) -> Level {
+  if period.part == :day { rules.day_limit } else { rules.night_limit }
+}
+
+pub spec fn window_in(period: Period, rules: Rules) -> WindowRule? {
+  if period.part == :day { rules.day_window } else { rules.night_window }
 }

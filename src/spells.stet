@@ -1,9 +1,8 @@
 // Finds the stretches of time that gave a period most of its energy.
 
-import ./assessment { Assessment }
 import ./decibels { Decibels, Exposure }
-import ./legacy { Correction }
-import ./periods { Instant, Period }
+import ./periods { Instant }
+import ./tally { HeardPeriod }
 import ./timeline
 
 // An unbroken run of rated seconds in one period, which are all louder than the period's measured
@@ -13,7 +12,7 @@ pub data Spell {
   start: Instant,
   exposure: Exposure,
   is_loud: Bool,
-  first_piece: Size,  // its position in the assessment's pieces
+  first_piece: Size,  // its position in the period's pieces
   last_piece: Size,
 }
 
@@ -26,35 +25,27 @@ fn Spell.followed_by(self, next: Spell) -> Spell {
   Spell { ..self, exposure: @exposure.plus(next.exposure), last_piece: next.last_piece }
 }
 
-// Returns each period's spells, from the one with the most energy. Those that tie are in time
-// order.
-pub fn ranked(assessed: Assessment, correction: Correction) -> Map<Period, List<Spell>> {
-  measured = Map.of(assessed.periods, rated => (rated.period, rated.heard.all.level()))
-  var by_period = Map<Period, List<Spell>>()
-  for at, piece in assessed.pieces {
-    :rated(period) = piece.use else continue
-    average = measured.get(period) else panic("a period with a rated piece was assessed")
+// Returns a period's spells, from the one with the most energy. Those that tie are in time order.
+pub fn ranked(period: HeardPeriod) -> List<Spell> {
+  average = period.heard.all.level()
+  var spells = List<Spell>()
+  for at, piece in period.pieces {
     spell = Spell {
       start: piece.span.start,
-      exposure: piece.exposure(correction),
-      is_loud: piece.level + correction > average,
+      exposure: piece.exposure(),
+      is_loud: piece.level > average,
       first_piece: at,
       last_piece: at,
     }
 
-    edit so_far = by_period.get_or_insert(period, [])
-    join_or_push(edit so_far, spell)
-    join_across_lulls(edit so_far, average)
+    join_or_push(edit spells, spell)
+    join_across_lulls(edit spells, average)
   }
 
-  for _, edit spells in by_period {
-    spells.sort_by(spell => {
-      pieces = assessed.pieces[spell.first_piece..=spell.last_piece]
-      -timeline.exact_energy(pieces, correction)
-    })
-  }
-
-  by_period
+  spells.sort_by(
+    spell => -timeline.exact_energy(period.pieces[spell.first_piece..=spell.last_piece])
+  )
+  spells
 }
 
 fn join_or_push(edit spells: List<Spell>, next: Spell) {

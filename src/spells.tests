@@ -1,12 +1,17 @@
 import ./decibels { Decibels, Level }
 import ./helpers { usual_rules, visit_with }
+import ./legacy { Correction }
+import ./tally { Tally }
 import ./timeline { Interruption, Reading, Span, Timeline }
 import ./visits { Visit }
 
+fn periods_of(visit: Visit, correction: Correction = 0) -> List<HeardPeriod> {
+  Tally(visit.timeline, correction, usual_rules()).periods
+}
+
 // Returns each spell's start, minutes and level, a period at a time.
 fn spells_of(visit: Visit, correction: Correction = 0) -> List<Text> {
-  found = ranked(assessment.assess(visit, correction, usual_rules()), correction)
-  found.values().flat_map(spells => spells.map(spell => {
+  periods_of(visit, correction).flat_map(period => ranked(period).map(spell => {
     start = usual_rules().schedule.local_time(spell.start)
     "{start[11..16]} {spell.exposure.seconds / 60} {spell.exposure.level()}"
   }))
@@ -89,16 +94,14 @@ test "a noise that keeps coming back is reported as one spell, from its first bu
     Level(if is_noisy { quiet + rise } else { quiet })
   }))
 
-  spells = ranked(assessment.assess(visit, 0, usual_rules()), 0).values()[0]
+  spells = ranked(periods_of(visit)[0])
   start = visit.timeline.readings[from].span.start
   expect spells.first_items(3)
     .any(spell => spell.start == start and spell.exposure.seconds == lasts)
 }
 
 // Returns the seconds of the spell with the most energy.
-fn top_seconds(visit: Visit) -> Int {
-  ranked(assessment.assess(visit, 0, usual_rules()), 0).values()[0][0].exposure.seconds
-}
+fn top_seconds(visit: Visit) -> Int { ranked(periods_of(visit)[0])[0].exposure.seconds }
 
 // Returns an hour at 45 dB, but for these seconds and their levels.
 fn with_bangs(bangs: [(Int, Level)]) -> Visit {
@@ -128,15 +131,15 @@ test "a lull that's partly interrupted still ends a spell" {
 
 test "spells cover each second once, however they're joined" (first: Level, rest: List<Level>) {
   visit = logged_each_second(rest + [first])
-  assessed = assessment.assess(visit, 0, usual_rules())
-  spells = ranked(assessed, 0).values()[0].sorted_by(spell => spell.start)
+  period = periods_of(visit)[0]
+  spells = ranked(period).sorted_by(spell => spell.start)
   var next: Int = visit.timeline.readings[0].span.start
   for spell in spells {
     expect spell.start == next
     next = spell.end()
   }
 
-  whole = assessed.periods[0].heard.all
+  whole = period.heard.all
   expect spells.sum(spell => spell.exposure.seconds) == whole.seconds
   expect (spells.sum(spell => spell.exposure.energy) / whole.energy - 1.0).abs() < 1e-12
 }
@@ -152,11 +155,10 @@ test "a period's spells add up to the period" (levels: [Level; 4]) {
     [("21:45", 2)],
   )
 
-  assessed = assessment.assess(visit, 0, usual_rules())
-  found = ranked(assessed, 0)
-  for rated in assessed.periods {
-    spells = found.get(rated.period) else panic("each period has a spell")
-    expect spells.sum(spell => spell.exposure.seconds) == rated.heard.all.seconds
-    expect (spells.sum(spell => spell.exposure.energy) / rated.heard.all.energy - 1.0).abs() < 1e-12
+  for period in periods_of(visit) {
+    spells = ranked(period)
+    expect spells.sum(spell => spell.exposure.seconds) == period.heard.all.seconds
+    expect (spells.sum(spell => spell.exposure.energy) / period.heard.all.energy - 1.0).abs()
+      < 1e-12
   }
 }

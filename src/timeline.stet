@@ -1,7 +1,7 @@
 // Decides what each measured second counts toward.
 
 import math
-import ./decibels { Decibels, Exposure, Level }
+import ./decibels { Corrected, Exposure, Level }
 import ./periods { Instant, Period, Schedule }
 
 // The seconds from `start` up to, but not including, `end`.
@@ -70,17 +70,18 @@ pub data Piece {
   use: Use,
 }
 
-pub fn Piece.exposure(self, correction: Decibels) -> Exposure {
-  Exposure(@level + correction, @span.seconds())
-}
+// A piece that counts toward a period, once its level has been corrected.
+pub data RatedPiece { span: Span, level: Corrected, has_interruption: Bool, is_mixed: Bool }
+
+pub fn RatedPiece.exposure(self) -> Exposure { Exposure(@level, @span.seconds()) }
 
 // Returns the energy to rank by. An Exposure's is rounded at each addition, but this is rounded
 // once, so the same levels for the same seconds tie however they were ordered or split into
 // readings.
-pub fn exact_energy(pieces: [Piece], correction: Decibels) -> F64 {
+pub fn exact_energy(pieces: [RatedPiece]) -> F64 {
   var sum = math.ExactSum.new()
   for piece in pieces {
-    sum.add_product(decibels.power(piece.level + correction), F64(piece.span.seconds()))
+    sum.add_product(decibels.power(piece.level), F64(piece.span.seconds()))
   }
 
   sum.value()
@@ -198,6 +199,10 @@ pub spec fn seconds_in(pieces: [Piece]) -> Int {
   pieces.sum(piece => piece.span.end - piece.span.start)
 }
 
+pub spec fn seconds_rated(pieces: [RatedPiece]) -> Int {
+  pieces.sum(piece => piece.span.end - piece.span.start)
+}
+
 spec fn share_no_second(readings: [Reading]) -> Bool {
   every j in 0..readings.size {
     every i in 0..j { readings[i].span.is_clear_of(readings[j].span) }
@@ -205,6 +210,12 @@ spec fn share_no_second(readings: [Reading]) -> Bool {
 }
 
 pub spec fn are_apart(pieces: [Piece]) -> Bool {
+  every j in 0..pieces.size {
+    every i in 0..j { pieces[i].span.end <= pieces[j].span.start }
+  }
+}
+
+pub spec fn are_in_order(pieces: [RatedPiece]) -> Bool {
   every j in 0..pieces.size {
     every i in 0..j { pieces[i].span.end <= pieces[j].span.start }
   }

@@ -4,6 +4,7 @@ import ./decibels { Corrected, Decibels, ExactExposure }
 import ./findings { Criteria, Rating }
 import ./mixed { Heard }
 import ./periods { Instant }
+import ./timeline { RatedPiece }
 
 pub type Length = Int where 1 <= it <= 86_400
 
@@ -31,6 +32,30 @@ pub fn RatedWindow.heard(self) -> Heard { @totals.heard() }
 
 // A period's rating, and its worst window if any counts.
 pub data Verdict { rating: Rating, worst: RatedWindow? }
+
+// `pieces` are all of one period's.
+pub fn seconds_of(pieces: [RatedPiece]) -> List<Second> {
+  proved require timeline.are_in_order(pieces)
+
+  // Each second of the pieces is there once, and nothing is made up for the time between them.
+  claim are_in_order(result)
+  claim result.size == timeline.seconds_rated(pieces)
+  claim every second in result {
+    any piece in pieces { second.is_of(piece) }
+  }
+
+  var seconds = List<Second>()
+  for done, piece in pieces {
+    invariant done == pieces.size or every second in seconds { second.at < pieces[done].span.start }
+
+    RatedPiece { span, level, has_interruption, is_mixed } = piece
+    for at in span.start..span.end {
+      seconds.push(Second { at, level, has_interruption, is_mixed })
+    }
+  }
+
+  seconds
+}
 
 pub fn rate(seconds: [Second], rule: WindowRule, criteria: Criteria) -> Verdict {
   proved require are_in_order(seconds)
@@ -215,6 +240,13 @@ fn misses_a_loud_second(windows: [Window], seconds: [Second], criteria: Criteria
   }
 
   false
+}
+
+spec fn Second.is_of(self, piece: RatedPiece) -> Bool {
+  piece.span.start <= @at < piece.span.end
+    and @level == piece.level
+    and @has_interruption == piece.has_interruption
+    and @is_mixed == piece.is_mixed
 }
 
 pub spec fn are_in_order(seconds: [Second]) -> Bool {
