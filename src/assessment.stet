@@ -1,231 +1,120 @@
-// The new rating of a visit: time-weighted energy for each period, less the background, and with
-// the visit's penalty.
+// Rates each period of a visit, whole and by any windows, and gives the visit its new finding.
 
 part penalty_proofs
 
-import ./decibels { Decibels, Exposure, Level }
+import ./decibels { Decibels }
 import ./findings { Criteria, Finding, Penalty, Rating }
 import ./legacy { Correction }
 import ./mixed { Heard }
 import ./periods { Period }
-import ./rules { Rules, limit_in, window_in }
-import ./tally { Tally }
-import ./timeline { RatedPiece }
+import ./rules { Rules }
+import ./tally { HeardPeriod, Tally }
+import ./terms { PartTerms, Terms }
 import ./visits { Visit }
 import ./windows { RatedWindow, Verdict }
 
-// `heard` and `background` have been corrected.
 pub data RatedPeriod {
   period: Period,
   heard: Heard,
-  background: Decibels?,
-  rating: Rating,
-  // what `heard.unmixed` gives by itself, if it's clear of the background
-  unmixed_rating: Decibels?,
-  limit: Level,
-  worst_window: RatedWindow? = none,
+  criteria: Criteria,
+  whole_rating: Rating,
+  by_windows: Verdict?,  // none if the rules give it no window
 }
 
-pub fn RatedPeriod.finding(self) -> Finding { @rating.finding(@limit) }
+// Returns the rating that its finding goes by.
+pub fn RatedPeriod.rating(self) -> Rating { @by_windows?.rating else @whole_rating }
 
-// Returns the sound that its finding rests on, which is its worst window's if it has one.
-pub fn RatedPeriod.evidence(self) -> Heard { @worst_window?.heard() else @heard }
+pub fn RatedPeriod.finding(self) -> Finding { @rating().finding(@criteria.limit) }
 
-// `periods` has the tally's, in the same order.
-pub data Assessment { tally: Tally, periods: List<RatedPeriod>, finding: Finding }
+pub fn RatedPeriod.worst_window(self) -> RatedWindow? { (try @by_windows).worst }
 
-// Rates each period by its windows if the rules give it any, and otherwise whole.
-pub fn in_full(visit: Visit, correction: Correction, rules: Rules) -> Assessment {
-  whole = assess(visit, correction, rules)
-  if rules.has_window() { with_windows(whole, visit, correction, rules) } else { whole }
+// Returns the sound that its rating is of, which is its worst window's if it has one.
+pub fn RatedPeriod.evidence(self) -> Heard { @worst_window()?.heard() else @heard }
+
+// Returns what the whole period's unmixed seconds give by themselves, if they're clear of the
+// background. It isn't the least rating, since nothing is taken off for the mixed seconds.
+pub fn RatedPeriod.whole_unmixed_rating(self) -> Decibels? {
+  @criteria.at_face_value(try @heard.unmixed).known_level()
 }
 
-// Rates each period whole, whether or not the rules give it a window.
-pub fn assess(visit: Visit, correction: Correction, rules: Rules) -> Assessment {
-  claim identical(result.tally, Tally(visit.timeline, correction, rules))
-  claim result.periods.size == result.tally.periods.size
-  claim every at, one in result.tally.periods {
-    result.periods[at].period == one.period and identical(result.periods[at].heard, one.heard)
+pub data Assessment {
+  periods: List<RatedPeriod>,  // the tally's, in the same order
+  whole_finding: Finding,      // the finding that there'd be with no windows
+  finding: Finding,
+}
+
+pub fn assess(tallied: Tally, terms: Terms) -> Assessment {
+  claim result.periods.size == tallied.periods.size
+  claim every at, one in tallied.periods {
+    result.periods[at].is_rated_from(one, terms.during(one.period))
   }
 
-  claim every rated in result.periods { rated.limit == limit_in(rated.period, rules) }
+  claim (result.finding == :exceeds) == any rated in result.periods { rated.finding() == :exceeds }
+  claim (result.finding == :within)
+    == (result.periods.size > 0
+      and tallied.excluded_periods.is_empty()
+      and every rated in result.periods { rated.finding() == :within })
 
+  claim if terms.day.window is none and terms.night.window is none {
+    result.whole_finding == result.finding
+  }
+
+  // A period only exceeds, or is cleared, on evidence that's clear of its background.
   claim every rated in result.periods {
-    criteria_in(rated.period, visit, correction, rules).gives(rated.rating, rated.heard)
+    rated.finding() == :inconclusive or rated.is_evidence_clear()
   }
 
-  claim (result.finding == :exceeds) == any rated in result.periods { rated.finding() == :exceeds }
-  claim (result.finding == :within)
-    == (result.periods.size > 0
-      and result.tally.excluded_periods.is_empty()
-      and every rated in result.periods { rated.finding() == :within })
-
-  // A visit is only found to exceed on the evidence of a period that's clear of its background,
-  // and is only cleared if every period is.
-  claim if result.finding == :exceeds {
-    any rated in result.periods {
-      rated.finding() == :exceeds
-        and criteria_in(rated.period, visit, correction, rules).is_clear(rated.heard.all)
-    }
-  }
-
-  claim if result.finding == :within {
-    every rated in result.periods {
-      criteria_in(rated.period, visit, correction, rules).is_clear(rated.heard.all)
-    }
-  }
-
-  tallied = Tally(visit.timeline, correction, rules)
-  periods = tallied.periods.map(one => {
-    rate_period(one.period, one.heard, criteria_in(one.period, visit, correction, rules))
-  })
-
-  finding = overall_finding(periods, tallied.excluded_periods)
-  Assessment { tally: tallied, periods, finding }
+  periods = tallied.periods.map(one => rate_period(one, terms.during(one.period)))
+  whole_findings = periods.map(rated => rated.whole_rating.finding(rated.criteria.limit))
+  whole_finding = overall_finding(whole_findings, tallied)
+  finding = overall_finding(periods.map(rated => rated.finding()), tallied)
+  Assessment { periods, whole_finding, finding }
 }
 
-fn overall_finding(periods: [RatedPeriod], excluded_periods: [Period]) -> Finding {
-  claim (result == :exceeds) == any rated in periods { rated.finding() == :exceeds }
-  claim (result == :within)
-    == (periods.size > 0
-      and excluded_periods.is_empty()
-      and every rated in periods { rated.finding() == :within })
+fn rate_period(one: HeardPeriod, terms: PartTerms) -> RatedPeriod {
+  claim result.is_rated_from(one, terms)
+  claim result.finding() == :inconclusive or result.is_evidence_clear()
 
-  findings.overall(
-    periods.map(rated => rated.finding()) + excluded_periods.map(_ => Finding.inconclusive)
-  )
-}
-
-// The level that a period's finding rests on is clear of its background.
-pub spec fn is_evidence_clear(
-  rated: RatedPeriod,
-  visit: Visit,
-  correction: Correction,
-  rules: Rules,
-) -> Bool {
-  if window_in(rated.period, rules) is none {
-    criteria_in(rated.period, visit, correction, rules).is_clear(rated.heard.all)
-  } else {
-    rated.worst_window is some(worst)
-      and criteria_in(rated.period, visit, correction, rules).is_clear(worst.heard().all)
-  }
-}
-
-spec fn background_in(period: Period, visit: Visit) -> Level? {
-  if period.part == :day { visit.background.day } else { visit.background.night }
-}
-
-fn rate_period(period: Period, heard: Heard, criteria: Criteria) -> RatedPeriod {
-  claim result.period == period and identical(result.heard, heard)
-  claim result.limit == criteria.limit and criteria.gives(result.rating, heard)
-
+  PartTerms { criteria, window } = terms
   RatedPeriod {
-    period,
-    heard,
-    background: criteria.background,
-    rating: criteria.rating(heard),
-    unmixed_rating: heard.unmixed.map(sound => criteria.at_face_value(sound))?.known_level(),
-    limit: criteria.limit,
+    period: one.period,
+    heard: one.heard,
+    criteria,
+    whole_rating: criteria.rating(one.heard),
+    by_windows: window.map(rule => windows.rate(windows.seconds_of(one.pieces), rule, criteria)),
   }
 }
 
-pub fn criteria_in(period: Period, visit: Visit, correction: Correction, rules: Rules) -> Criteria {
-  claim result.limit == limit_in(period, rules) and result.min_margin == rules.min_margin
-  claim result.background == background_in(period, visit).map(level => level + correction)
-  claim result.penalty == visit.penalty
+// A period that was all excluded is inconclusive.
+fn overall_finding(rated: [Finding], tallied: Tally) -> Finding {
+  claim (result == :exceeds) == any finding in rated { finding == :exceeds }
+  claim (result == :within)
+    == (rated.size > 0
+      and tallied.excluded_periods.is_empty()
+      and every finding in rated { finding == :within })
 
-  Criteria {
-    limit: rules.limit(period.part),
-    background: visit.background.during(period.part).map(level => level + correction),
-    min_margin: rules.min_margin,
-    penalty: visit.penalty,
-  }
+  findings.overall(rated + tallied.excluded_periods.map(_ => Finding.inconclusive))
 }
 
-// Gives each period that has a window the rating of its worst one, and the visit a new finding.
-pub fn with_windows(
-  take assessed: Assessment,
-  visit: Visit,
-  correction: Correction,
-  rules: Rules,
-) -> Assessment {
-  proved require assessed.periods.size == assessed.tally.periods.size
-  proved require every rated in assessed.periods { rated.limit == limit_in(rated.period, rules) }
-
-  // Each period is rated from its own pieces, and no second is moved.
-  spec before = old assessed
-  claim identical(result.tally, before.tally)
-  claim result.periods.size == before.periods.size
-  claim every at, whole in before.periods { result.periods[at].period == whole.period }
-  claim every at, rated in result.periods {
-    if window_in(rated.period, rules) is none {
-      identical(rated, before.periods[at])
+// It's rated from its own sound and its own pieces, and by windows just if its terms have one.
+spec fn RatedPeriod.is_rated_from(self, one: HeardPeriod, terms: PartTerms) -> Bool {
+  @period == one.period
+    and identical(@heard, one.heard)
+    and @criteria == terms.criteria
+    and terms.criteria.gives(@whole_rating, one.heard)
+    and if terms.window is some(rule) {
+      windows.rate(windows.seconds_of(one.pieces), rule, terms.criteria) returns _
+        and @by_windows == windows.rate(windows.seconds_of(one.pieces), rule, terms.criteria)
     } else {
-      rated.finding() == :inconclusive or is_evidence_clear(rated, visit, correction, rules)
+      @by_windows is none
     }
-  }
-
-  claim every at, whole in before.periods {
-    own = before.tally.periods[at].pieces
-    rate_by_windows(whole, own, visit, correction, rules) returns _
-  }
-
-  claim every at, whole in before.periods {
-    identical(
-      result.periods[at],
-      rate_by_windows(whole, before.tally.periods[at].pieces, visit, correction, rules),
-    )
-  }
-
-  claim (result.finding == :exceeds) == any rated in result.periods { rated.finding() == :exceeds }
-  claim (result.finding == :within)
-    == (result.periods.size > 0
-      and result.tally.excluded_periods.is_empty()
-      and every rated in result.periods { rated.finding() == :within })
-
-  for at, edit rated in assessed.periods {
-    own = assessed.tally.periods[at].pieces
-    rated = rate_by_windows(rated, own, visit, correction, rules)
-  }
-
-  assessed.finding = overall_finding(assessed.periods, assessed.tally.excluded_periods)
-  assessed
 }
 
-// `pieces` are the period's own.
-fn rate_by_windows(
-  whole: RatedPeriod,
-  pieces: [RatedPiece],
-  visit: Visit,
-  correction: Correction,
-  rules: Rules,
-) -> RatedPeriod {
-  proved require timeline.are_in_order(pieces)
-  proved require whole.limit == limit_in(whole.period, rules)
-
-  // Only the rating changes, and only if the rules give the period a window.
-  claim identical(result, RatedPeriod {
-    ..whole,
-    rating: result.rating,
-    worst_window: result.worst_window,
-  })
-
-  claim if window_in(whole.period, rules) is some(given) {
-    Verdict { rating: result.rating, worst: result.worst_window } == windows.rate(
-      windows.seconds_of(pieces),
-      given,
-      criteria_in(whole.period, visit, correction, rules),
-    )
+// The sound that its finding rests on is clear of its background.
+pub spec fn RatedPeriod.is_evidence_clear(self) -> Bool {
+  if @by_windows is some(verdict) {
+    verdict.worst is some(worst) and @criteria.is_clear(worst.heard().all)
   } else {
-    identical(result, whole)
+    @criteria.is_clear(@heard.all)
   }
-
-  claim if window_in(whole.period, rules) is not none and result.finding() != :inconclusive {
-    is_evidence_clear(result, visit, correction, rules)
-  }
-
-  rule = rules.window(whole.period.part) else return whole
-  criteria = criteria_in(whole.period, visit, correction, rules)
-  verdict = windows.rate(windows.seconds_of(pieces), rule, criteria)
-  RatedPeriod { ..whole, rating: verdict.rating, worst_window: verdict.worst }
 }

@@ -1,12 +1,21 @@
+import ./decibels { Exposure, Level }
 import ./helpers { usual_rules, visit_with }
 import ./timeline { Interruption, Reading, Span, Timeline }
 import ./visits { Background }
 
 fn assessed(visit: Visit, correction: Correction = 0) -> Assessment {
-  assess(visit, correction, usual_rules())
+  assessed_under(usual_rules(), visit, correction)
 }
 
-fn Assessment.ratings(self) -> List<Rating> { @periods.map(rated => rated.rating) }
+fn assessed_under(rules: Rules, visit: Visit, correction: Correction = 0) -> Assessment {
+  assess(Tally(visit.timeline, correction, rules), Terms(visit, correction, rules))
+}
+
+fn excluded_seconds(visit: Visit) -> List<Int> {
+  Tally(visit.timeline, 0, usual_rules()).excluded_seconds
+}
+
+fn Assessment.ratings(self) -> List<Rating> { @periods.map(rated => rated.rating()) }
 
 test "a short loud spell counts for all of its energy" {
   result = assessed(visit_with([("12:00", 59, 40), ("12:59", 1, 80)]))
@@ -19,8 +28,8 @@ test "a gap doesn't lower the level" {
 }
 
 test "an interruption is left out, and isn't counted as silence" {
-  result = assessed(visit_with([("12:00", 10, 50), ("12:10", 2, 90)], [("12:05", 7)]))
-  expect result.ratings() == [:level(50)] and result.tally.excluded_seconds == [420]
+  visit = visit_with([("12:00", 10, 50), ("12:10", 2, 90)], [("12:05", 7)])
+  expect assessed(visit).ratings() == [:level(50)] and excluded_seconds(visit) == [420]
 }
 
 test "premises that would be within if silent in a mixed reading don't exceed" {
@@ -55,10 +64,10 @@ test "an interruption that only touches a reading's ends doesn't make it mixed" 
 test "a reading with both a day and a night is mixed only under the lower limit" {
   visit = visit_with([(each("21:00", "06:00"), 120, 70)])
   (day_limit, night_limit): (Level, Level) = each((55, 45), (45, 55), (45, 45))
-  for rated in assess(visit, 0, Rules { ..usual_rules(), day_limit, night_limit }).periods {
-    is_lower = rated.limit < max(day_limit, night_limit)
+  for rated in assessed_under(Rules { ..usual_rules(), day_limit, night_limit }, visit).periods {
+    is_lower = rated.criteria.limit < max(day_limit, night_limit)
     expect rated.heard.all.seconds == 3600
-    expect rated.rating == if is_lower { :mixed } else { :level(70) }
+    expect rated.rating() == if is_lower { :mixed } else { :level(70) }
   }
 }
 
@@ -85,9 +94,9 @@ test "a siren can't put a night over its limit by way of a quiet reading that be
 }
 
 test "a visit that was all interrupted is inconclusive" {
-  result = assessed(visit_with([("12:00", 10, 90)], [("11:00", 120)]))
-  expect result is Assessment { periods: [], finding: :inconclusive, .. }
-  expect result.tally.excluded_seconds == [600]
+  visit = visit_with([("12:00", 10, 90)], [("11:00", 120)])
+  expect assessed(visit) is Assessment { periods: [], finding: :inconclusive, .. }
+  expect excluded_seconds(visit) == [600]
 }
 
 test "each period has its own limit and background" {
@@ -175,15 +184,15 @@ test "ratings match a model that goes a second at a time" (
 
     quiet = background + correction
     if measured < quiet + 3 {
-      expect rated.rating == :too_close
+      expect rated.rating() == :too_close
     } else if not exceeds(measured, quiet, limit) {
-      expect rated.rating == :level(less(measured, quiet))
+      expect rated.rating() == :level(less(measured, quiet))
     } else if others.all(level => exceeds(level, quiet, limit)) and own_level is some(own) {
       least = less(own, quiet) - model_level(F64(powers[part].size) / F64(unmixed[part].size))
       lower = min(least, less(measured, quiet))
-      expect rated.rating == if F64(least) > limit { :level(lower) } else { :mixed }
+      expect rated.rating() == if F64(least) > limit { :level(lower) } else { :mixed }
     } else {
-      expect rated.rating == :mixed
+      expect rated.rating() == :mixed
     }
   }
 }

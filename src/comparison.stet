@@ -2,11 +2,13 @@
 
 import ./assessment { Assessment, RatedPeriod }
 import ./decibels { Decibels, Exposure, Level }
-import ./findings { Finding }
+import ./findings { Finding, Rating }
 import ./legacy { Correction, Legacy }
 import ./mixed { Heard }
 import ./periods { Instant }
 import ./rules { Rules, limit_in, window_in }
+import ./tally { Tally }
+import ./terms { Terms }
 import ./timeline
 import ./visits { Visit }
 
@@ -30,7 +32,12 @@ pub data Outcome { step: Step, finding: Finding, deciding: LevelAndLimit? }
 // `penalty` if the visit has one.
 pub type Outcomes = List<Outcome> where 5 <= it.size <= 7
 
-pub data Comparison { correction: Correction, assessment: Assessment, outcomes: Outcomes }
+pub data Comparison {
+  correction: Correction,
+  tally: Tally,
+  assessment: Assessment,
+  outcomes: Outcomes,
+}
 
 pub fn compare(visit: Visit, rules: Rules) -> Comparison {
   // The city's module gets this visit's meter and all of its readings, and its answers are used.
@@ -62,18 +69,26 @@ pub fn compare(visit: Visit, rules: Rules) -> Comparison {
 
   claim fails == (Legacy.rate failed _ or Legacy.correction failed _)
 
+  // The new finding is that of all the visit's seconds, with that correction and with its penalty.
   claim if succeeds {
-    whole = assessment.assess(visit, result.correction, rules)
-    if rules.day_window is none and rules.night_window is none {
-      identical(result.assessment, whole) and result.outcomes.size == 5 + Int(visit.penalty > 0)
-    } else {
-      identical(result.assessment, assessment.with_windows(whole, visit, result.correction, rules))
-    }
+    identical(result.tally, Tally(visit.timeline, result.correction, rules))
+  }
+
+  claim if succeeds {
+    identical(
+      result.assessment,
+      assessment.assess(result.tally, Terms(visit, result.correction, rules)),
+    )
   }
 
   claim if succeeds { result.now() == result.assessment.finding }
 
   // The steps are in order, and a penalty's is the last.
+  spec has_window = rules.day_window is not none or rules.night_window is not none
+  claim if succeeds {
+    result.outcomes.size == 5 + Int(has_window) + Int(visit.penalty > 0)
+  }
+
   claim if succeeds {
     every at, outcome in result.outcomes {
       if visit.penalty > 0 and at == result.outcomes.size - 1 {
@@ -86,8 +101,9 @@ pub fn compare(visit: Visit, rules: Rules) -> Comparison {
 
   // The step before it has the finding that there'd be with no penalty.
   claim if succeeds and visit.penalty > 0 {
+    unpenalized = Terms(Visit { ..visit, penalty: 0 }, result.correction, rules)
     result.outcomes[result.outcomes.size - 2].finding
-      == assessment.in_full(Visit { ..visit, penalty: 0 }, result.correction, rules).finding
+      == assessment.assess(result.tally, unpenalized).finding
   }
 
   // Nobody is cleared unless every period in which something was measured is within.
@@ -103,9 +119,7 @@ pub fn compare(visit: Visit, rules: Rules) -> Comparison {
 
   // Nobody is cleared while a period, or its worst window, is too close to its background.
   claim if succeeds and result.now() == :within {
-    every rated in result.assessment.periods {
-      assessment.is_evidence_clear(rated, visit, result.correction, rules)
-    }
+    every rated in result.assessment.periods { rated.is_evidence_clear() }
   }
 
   // A period that's shown to exceed is never hidden by one that's quiet or inconclusive.
@@ -118,7 +132,8 @@ pub fn compare(visit: Visit, rules: Rules) -> Comparison {
     every rated in result.assessment.periods {
       if window_in(rated.period, rules) is none {
         (rated.finding() == :exceeds)
-          == assessment.criteria_in(rated.period, visit, result.correction, rules)
+          == Terms(visit, result.correction, rules)
+            .during(rated.period).criteria
             .are_exceeded_by(rated.heard)
       }
     }
@@ -130,8 +145,9 @@ pub fn compare(visit: Visit, rules: Rules) -> Comparison {
   earlier = Legacy.rate(visit.meter, readings.map(reading => reading.level), limit)
 
   correction = Legacy.correction(visit.meter)
-  plain = if visit.penalty == 0 { visit } else { visit.without_penalty() }
-  var assessed = assessment.assess(plain, correction, rules)
+  tallied = Tally(visit.timeline, correction, rules)
+  terms = Terms(visit, correction, rules)
+  var assessed = assessment.assess(tallied, terms.without_penalty())
   everything = all_that_was_read(visit, correction)
   var outcomes: List<Outcome> = [
     Outcome {
@@ -140,24 +156,25 @@ pub fn compare(visit: Visit, rules: Rules) -> Comparison {
       deciding: LevelAndLimit { level: earlier.average, limit },
     },
     judge(:energy, LevelAndLimit { level: everything.level(), limit }),
-    judge(:interruptions, without_interruptions(assessed, limit)),
-    judge(:periods, highest_measured(assessed)),
-    outcome_of_ratings(:background, assessed),
+    judge(:interruptions, without_interruptions(tallied, limit)),
+    judge(:periods, highest_measured(tallied, terms)),
+    Outcome {
+      step: :background,
+      finding: assessed.whole_finding,
+      deciding: highest_rating(assessed, tallied, rated => rated.whole_rating),
+    },
   ]
 
-  if rules.has_window() {
-    assessed = assessment.with_windows(assessed, plain, correction, rules)
-    outcomes.push(outcome_of_ratings(:windows, assessed))
-  }
+  if rules.has_window() { outcomes.push(outcome_of(:windows, assessed, tallied)) }
 
   // The penalty can't just be added to those ratings. Whether mixed readings matter, and which
   // window is the worst, depend on what's over the limit.
   if visit.penalty > 0 {
-    assessed = assessment.in_full(visit, correction, rules)
-    outcomes.push(outcome_of_ratings(:penalty, assessed))
+    assessed = assessment.assess(tallied, terms)
+    outcomes.push(outcome_of(:penalty, assessed, tallied))
   }
 
-  Comparison { correction, assessment: assessed, outcomes }
+  Comparison { correction, tally: tallied, assessment: assessed, outcomes }
 }
 
 spec fn limit_at_start(visit: Visit, rules: Rules) -> Level {
@@ -182,14 +199,18 @@ fn all_that_was_read(visit: Visit, correction: Correction) -> Exposure {
   decibels.total(exposures) else panic("a visit has a reading")
 }
 
-fn without_interruptions(assessed: Assessment, limit: Level) -> LevelAndLimit? {
-  all = try decibels.total(assessed.periods.map(rated => rated.heard.all))
-  uninterrupted = decibels.total(assessed.periods.filter_map(rated => rated.heard.uninterrupted))
+fn without_interruptions(tallied: Tally, limit: Level) -> LevelAndLimit? {
+  all = try decibels.total(tallied.periods.map(one => one.heard.all))
+  uninterrupted = decibels.total(tallied.periods.filter_map(one => one.heard.uninterrupted))
   measured_held_to_least_rating(Heard.under_one_limit(all, uninterrupted), limit)
 }
 
-fn highest_measured(assessed: Assessment) -> LevelAndLimit? {
-  highest(assessed, rated => measured_held_to_least_rating(rated.heard, rated.limit))
+fn highest_measured(tallied: Tally, terms: Terms) -> LevelAndLimit? {
+  levels = tallied.periods.map(one => {
+    measured_held_to_least_rating(one.heard, terms.during(one.period).criteria.limit)
+  })
+
+  highest(levels, tallied)
 }
 
 // This is for the steps that don't yet allow for the background, so a rating is a measured level.
@@ -198,11 +219,24 @@ fn measured_held_to_least_rating(heard: Heard, limit: Level) -> LevelAndLimit? {
   LevelAndLimit { level: try rating.known_level(), limit }
 }
 
-// Returns the level that's highest against its limit. If a period has none, only an excess decides.
-fn highest(assessed: Assessment, level_of: fn(RatedPeriod) -> LevelAndLimit?) -> LevelAndLimit? {
-  levels = assessed.periods.map(level_of)
+fn highest_rating(
+  assessed: Assessment,
+  tallied: Tally,
+  rating_of: fn(RatedPeriod) -> Rating,
+) -> LevelAndLimit? {
+  levels = assessed.periods.map(rated => {
+    :level(level) = rating_of(rated) else return none
+    LevelAndLimit { level, limit: rated.criteria.limit }
+  })
+
+  highest(levels, tallied)
+}
+
+// Returns the level that's highest against its limit, given each rated period's. If a period has
+// none, or was all excluded, only an excess decides.
+fn highest(levels: [LevelAndLimit?], tallied: Tally) -> LevelAndLimit? {
   worst = try levels.filter_map(one => one).max_by(one => one.level - one.limit)
-  is_any_unknown = levels.has(none) or not assessed.tally.excluded_periods.is_empty()
+  is_any_unknown = levels.has(none) or not tallied.excluded_periods.is_empty()
   if is_any_unknown and worst.level <= worst.limit { none } else { worst }
 }
 
@@ -211,12 +245,8 @@ fn judge(step: Step, deciding: LevelAndLimit?) -> Outcome {
   Outcome { step, finding, deciding }
 }
 
-fn outcome_of_ratings(step: Step, assessed: Assessment) -> Outcome {
-  deciding = highest(assessed, rated => {
-    :level(level) = rated.rating else return none
-    LevelAndLimit { level, limit: rated.limit }
-  })
-
+fn outcome_of(step: Step, assessed: Assessment, tallied: Tally) -> Outcome {
+  deciding = highest_rating(assessed, tallied, rated => rated.rating())
   Outcome { step, finding: assessed.finding, deciding }
 }
 

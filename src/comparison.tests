@@ -101,7 +101,7 @@ test "the rating of a night that exceeds isn't the siren's" {
   visit =
     visit_with([("23:00", 15, 68), ("23:15", 15, 49)], [("23:05", 1)], Background { night: 30 })
   result = compare(visit, usual_rules())
-  expect result.now() == :exceeds and result.assessment.periods[0].rating == :level(46)
+  expect result.now() == :exceeds and result.assessment.periods[0].rating() == :level(46)
   expect result.levels() == [58.5, 65, 46.1, 46.1, 46]
 }
 
@@ -221,7 +221,7 @@ test "a level that exceeds is never above the premises' own, whatever else the m
   premises = List.filled_by(60, minute => Level(if minute < 30 { by_day } else { by_night }))
   result = compare(logged(premises, sirens, logged_every), usual_rules())
   for rated in result.assessment.periods {
-    if rated.period.part == :night and rated.rating is :level(level) { expect level <= by_night }
+    if rated.period.part == :night and rated.rating() is :level(level) { expect level <= by_night }
   }
 
   // A day takes a reading that runs into the night as steady, so it may have the night's sound.
@@ -251,7 +251,7 @@ test "a window doesn't count the day's seconds, or excluded ones" {
   )
   result = compare(visit, rules_with_night_window())
   expect result.after(:background) == :exceeds and result.now() == :inconclusive
-  expect result.assessment.periods.last()?.rating == :too_little
+  expect result.assessment.periods.last()?.rating() == :too_little
 }
 
 test "windows never change the first five steps" (
@@ -327,7 +327,7 @@ test "a larger penalty never helps a period" (evening: Evening, one: Penalty, ot
   for at, rated in evening.compared(max(one, other)).assessment.periods {
     if smaller[at].finding() == :exceeds { expect rated.finding() == :exceeds }
     if rated.finding() == :within { expect smaller[at].finding() == :within }
-    if rated.rating is :level(level) and smaller[at].rating is :level(before) {
+    if rated.rating() is :level(level) and smaller[at].rating() is :level(before) {
       expect level >= before
     }
   }
@@ -381,9 +381,9 @@ test "no excess is above what the premises really gave, however their level vari
 
   // A day takes a reading that runs into the night as steady, so it may have the night's sound.
   night = result.assessment.periods.first_where(one => one.period.part == :night) else return
-  :level(level) = night.rating else return
+  :level(level) = night.rating() else return
   if level <= 45 { return }
-  worst = night.worst_window else return expect_deserved(level - penalty, powers, by_night)
+  worst = night.worst_window() else return expect_deserved(level - penalty, powers, by_night)
 
   // A window may start or end inside a reading, which it then takes as steady.
   as_read = powers.chunks(logged_every).map(minutes => minutes.sum() / F64(minutes.size))

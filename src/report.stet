@@ -51,7 +51,7 @@ spec fn shows(cells: [Text], one: ComparedVisit) -> Bool {
 pub fn details(compared: ComparedVisit, schedule: Schedule, top: Size) -> Text {
   ComparedVisit { visit, comparison: result } = compared
   heading = if visit.complaint.is_blank() { visit.id } else { "{visit.id}: {visit.complaint}" }
-  tallied = result.assessment.tally
+  tallied = result.tally
   order = most_energy_first(tallied)
   periods = order.map(at => result.assessment.periods[at])
   sections = [
@@ -73,8 +73,8 @@ pub fn details(compared: ComparedVisit, schedule: Schedule, top: Size) -> Text {
 
 fn accounts(visit: Visit, result: Comparison) -> Text {
   measured = seconds(visit.timeline.measured_seconds())
-  rated = seconds(result.assessment.periods.sum(period => period.heard.all.seconds))
-  excluded = seconds(result.assessment.tally.excluded_seconds.sum())
+  rated = seconds(result.tally.periods.sum(one => one.heard.all.seconds))
+  excluded = seconds(result.tally.excluded_seconds.sum())
   gaps = seconds(visit.timeline.gap_seconds())
   """
     Measured {measured}: {rated} rated and {excluded} excluded. Unmeasured gaps: {gaps}.
@@ -123,9 +123,9 @@ fn periods_table(assessed: Assessment, periods: [RatedPeriod]) -> Text {
     seconds(rated.heard.all.seconds),
     percent(rated.heard.all.energy / all_energy),
     "{rated.heard.all.level()}",
-    level_or_dash(rated.background),
-    level_or_dash(rated.rating.known_level()),
-    "{rated.limit}",
+    level_or_dash(rated.criteria.background),
+    level_or_dash(rated.rating().known_level()),
+    "{rated.criteria.limit}",
     finding_with_reason(rated),
   ]))
 
@@ -137,7 +137,7 @@ fn periods_table(assessed: Assessment, periods: [RatedPeriod]) -> Text {
 }
 
 fn finding_with_reason(rated: RatedPeriod) -> Text {
-  reason = match rated.rating {
+  reason = match rated.rating() {
     :level(_) => ""
     :too_close => " (too close to the background)"
     :no_background => " (no background was measured)"
@@ -158,7 +158,7 @@ fn unmixed_table(periods: [RatedPeriod]) -> Text {
       "{rated.period}",
       seconds(rated.heard.unmixed_seconds()),
       level_or_dash(rated.heard.unmixed?.level()),
-      level_or_dash(rated.unmixed_rating),
+      level_or_dash(rated.whole_unmixed_rating()),
     ])
   })
 
@@ -171,7 +171,7 @@ fn unmixed_table(periods: [RatedPeriod]) -> Text {
 
 fn windows_table(periods: [RatedPeriod], schedule: Schedule) -> Text {
   rows = periods.filter_map(rated => {
-    worst = try rated.worst_window
+    worst = try rated.worst_window()
     heard = worst.heard()
     row([
       schedule.local_time(worst.start),

@@ -27,8 +27,6 @@ pub data Visit {
   penalty: Penalty = 0,
 }
 
-pub fn Visit.without_penalty(self) -> Visit { Visit { ..self, penalty: 0 } }
-
 pub data InvalidVisit { id: Text, problem: Problem }
 pub type Problem = repeated_id | readings(InvalidReadings)
 
