@@ -3,14 +3,11 @@
 part penalty_proofs
 
 import ./decibels { Decibels }
-import ./findings { Criteria, Finding, Penalty, Rating }
-import ./legacy { Correction }
+import ./findings { Criteria, Finding, Rating }
 import ./mixed { Heard }
 import ./periods { Period }
-import ./rules { Rules }
 import ./tally { HeardPeriod, Tally }
 import ./terms { PartTerms, Terms }
-import ./visits { Visit }
 import ./windows { RatedWindow, Verdict }
 
 pub data RatedPeriod {

@@ -96,18 +96,6 @@ pub fn Criteria.at_face_value(self, sound: Exposure) -> Rating {
   if rating is :level(level) { :level(level + @penalty) } else { rating }
 }
 
-// A larger penalty neither takes an excess away, nor clears what was in doubt.
-pub proof fn penalty_never_helps(criteria: Criteria, larger: Penalty, heard: Heard) {
-  require criteria.penalty <= larger
-
-  spec raised = Criteria { ..criteria, penalty: larger }
-  spec limit = criteria.limit
-  claim if criteria.rating(heard) returns before and raised.rating(heard) returns after {
-    (if before.finding(limit) == :exceeds { after.finding(limit) == :exceeds })
-      and (if after.finding(limit) == :within { before.finding(limit) == :within })
-  }
-}
-
 // Returns a visit's finding from those of its periods.
 pub fn overall(periods: [Finding]) -> Finding {
   // A quiet period never makes up for a loud one.

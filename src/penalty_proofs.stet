@@ -1,6 +1,13 @@
-// Proves that a visit which exceeds still does with a larger penalty.
+// All of the proofs that a penalty never helps the premises. They go from a visit down to one of
+// its periods, and then to that period's windows or its whole sound.
 
 part of assessment
+
+import ./findings { Penalty }
+import ./legacy { Correction }
+import ./rules { Rules }
+import ./visits { Visit }
+import ./windows { Second, WindowRule }
 
 pub proof fn visit_still_exceeds(
   tallied: Tally,
@@ -48,6 +55,32 @@ proof fn period_still_exceeds(
   claim if before.finding() == :exceeds { after.finding() == :exceeds }
 
   if terms.window is some(rule) {
-    windows.still_exceeds(windows.seconds_of(one.pieces), rule, terms.criteria, stricter.criteria)
+    a_window_still_exceeds(windows.seconds_of(one.pieces), rule, terms.criteria, stricter.criteria)
+  }
+}
+
+proof fn a_window_still_exceeds(
+  seconds: [Second],
+  rule: WindowRule,
+  criteria: Criteria,
+  stricter: Criteria,
+) {
+  require criteria.penalty <= stricter.penalty
+  require stricter == Criteria { ..criteria, penalty: stricter.penalty }
+
+  claim if windows.any_exceeds(seconds, rule, criteria) {
+    windows.any_exceeds(seconds, rule, stricter)
+  }
+}
+
+// A larger penalty neither takes an excess away, nor clears what was in doubt.
+pub proof fn whole_rating_is_never_helped(criteria: Criteria, larger: Penalty, heard: Heard) {
+  require criteria.penalty <= larger
+
+  spec raised = Criteria { ..criteria, penalty: larger }
+  spec limit = criteria.limit
+  claim if criteria.rating(heard) returns before and raised.rating(heard) returns after {
+    (if before.finding(limit) == :exceeds { after.finding(limit) == :exceeds })
+      and (if after.finding(limit) == :within { before.finding(limit) == :within })
   }
 }

@@ -303,8 +303,6 @@ spec fn RatedWindow.is_of(self, window: Window, seconds: [Second]) -> Bool {
 }
 
 pub spec fn any_exceeds(seconds: [Second], rule: WindowRule, criteria: Criteria) -> Bool {
-  opaque
-
   any window: Window {
     window.counts(seconds, rule) and any totals: Totals {
       totals.are_of(seconds[window.first..window.end]) and criteria.are_exceeded_by(totals.heard())
@@ -339,16 +337,4 @@ proof fn no_excess_is_missed(
       }
     }
   }
-}
-
-pub proof fn still_exceeds(
-  seconds: [Second],
-  rule: WindowRule,
-  criteria: Criteria,
-  stricter: Criteria,
-) {
-  require criteria.penalty <= stricter.penalty
-  require stricter == Criteria { ..criteria, penalty: stricter.penalty }
-
-  claim if any_exceeds(seconds, rule, criteria) { any_exceeds(seconds, rule, stricter) }
 }
