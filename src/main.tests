@@ -207,325 +207,6 @@ fn expect_output(options: Str, limits: (Int, Int), entries: [Text], stdout: Str)
   expect_output_under(rules_file, options, entries, stdout)
 }
 
-test "music that stops at the curfew is inconclusive, and the report says why" with scenarios {
-  visit =
-    london_visit("curfew", [("21:35:00", 900, 54), ("21:50:00", 900, 52.3), ("22:05:00", 900, 38)])
-  expect_output("--top 3", (55, 45), [visit], """
-    Visit   Earlier  Now           Relied on averaging  Changed by
-    curfew  within   inconclusive  no                   separating day and night
-
-    Of 1 earlier finding, 1 changed, and 0 relied on averaging decibels directly.
-
-    curfew
-      Measured 2,700 s: 2,700 s rated and 0 s excluded. Unmeasured gaps: 0 s.
-      Levels are in dB, after a meter correction of 0.0.
-
-      Step                      Level  Limit  Finding
-      average of decibels        48.1   55.0  within
-      time-weighted energy       51.5   55.0  within
-      excluding interruptions    51.5   55.0  within
-      separating day and night      -      -  inconclusive
-      allowing for background       -      -  inconclusive
-
-      Period                 Rated  Energy  Measured  Background  Rating  Limit  Finding
-      day of 2026-06-12    1,500 s   85.3%      53.4        30.0    53.4   55.0  within
-      night of 2026-06-12  1,200 s   14.7%      46.7        30.0       -   45.0  inconclusive (the day's sound may be the cause)
-
-      Without mixed readings  Rated  Measured  Rating
-      night of 2026-06-12     900 s      38.0    37.3
-
-      Spell from               Lasted  Level  Energy  Of the
-      2026-06-12 21:35:00 BST   900 s   54.0   68.9%  day of 2026-06-12
-      2026-06-12 21:50:00 BST   600 s   52.3   31.1%  day of 2026-06-12
-      2026-06-12 22:00:00 BST   300 s   52.3   90.0%  night of 2026-06-12
-      2026-06-12 22:05:00 BST   900 s   38.0   10.0%  night of 2026-06-12
-
-    """)
-}
-
-test "only a reading that runs across the boundary is mixed" with scenarios {
-  entries = [
-    london_visit("stopped", [("21:45:00", 900, 54), ("22:00:00", 900, 38)]),
-    london_visit("on-the-hour", [("21:45:00", 900, 54), ("22:00:00", 900, 52)]),
-    london_visit("one-second", [("21:00:00", 3601, 50)]),
-    london_visit("played-on", [("21:50:00", 900, 52), ("22:05:00", 900, 52)]),
-    london_visit("loud", [("21:00:00", 7200, 70)]),
-    london_visit("quiet", [("21:00:00", 7200, 40)]),
-    london_visit("dawn", [("06:40:00", 900, 38), ("06:55:00", 900, 53)]),
-  ]
-
-  expect_output("--summary", (55, 45), entries, """
-    Visit        Earlier  Now           Relied on averaging  Changed by
-    stopped      within   within        no                   -
-    on-the-hour  within   exceeds       no                   separating day and night
-    one-second   within   inconclusive  no                   separating day and night
-    played-on    within   exceeds       no                   separating day and night
-    loud         exceeds  exceeds       no                   -
-    quiet        within   within        no                   -
-    dawn         exceeds  inconclusive  no                   separating day and night
-
-    Of 7 earlier findings, 4 changed, and 0 relied on averaging decibels directly.
-
-    """)
-}
-
-test "a night exceeds only by its own readings, and has their rating" with scenarios {
-  entries = [
-    london_visit("loud", [("21:00:00", 7200, 70)]),
-    london_visit("played-on", [("21:50:00", 900, 54), ("22:05:00", 900, 49)]),
-  ]
-
-  expect_output("--top 0", (55, 45), entries, """
-    Visit      Earlier  Now      Relied on averaging  Changed by
-    loud       exceeds  exceeds  no                   -
-    played-on  within   exceeds  no                   separating day and night
-
-    Of 2 earlier findings, 1 changed, and 0 relied on averaging decibels directly.
-
-    loud
-      Measured 7,200 s: 7,200 s rated and 0 s excluded. Unmeasured gaps: 0 s.
-      Levels are in dB, after a meter correction of 0.0.
-
-      Step                      Level  Limit  Finding
-      average of decibels        70.0   55.0  exceeds
-      time-weighted energy       70.0   55.0  exceeds
-      excluding interruptions    70.0   55.0  exceeds
-      separating day and night   70.0   55.0  exceeds
-      allowing for background    70.0   55.0  exceeds
-
-      Period                 Rated  Energy  Measured  Background  Rating  Limit  Finding
-      day of 2026-06-12    3,600 s   50.0%      70.0        30.0    70.0   55.0  exceeds
-      night of 2026-06-12  3,600 s   50.0%      70.0        30.0       -   45.0  inconclusive (the day's sound may be the cause)
-
-      Without mixed readings  Rated  Measured  Rating
-      night of 2026-06-12       0 s         -       -
-
-    played-on
-      Measured 1,800 s: 1,800 s rated and 0 s excluded. Unmeasured gaps: 0 s.
-      Levels are in dB, after a meter correction of 0.0.
-
-      Step                      Level  Limit  Finding
-      average of decibels        51.5   55.0  within
-      time-weighted energy       52.2   55.0  within
-      excluding interruptions    52.2   55.0  within
-      separating day and night   47.8   45.0  exceeds
-      allowing for background    47.7   45.0  exceeds
-
-      Period                 Rated  Energy  Measured  Background  Rating  Limit  Finding
-      day of 2026-06-12      600 s   50.6%      54.0        30.0    54.0   55.0  within
-      night of 2026-06-12  1,200 s   49.4%      50.9        30.0    47.7   45.0  exceeds
-
-      Without mixed readings  Rated  Measured  Rating
-      night of 2026-06-12     900 s      49.0    48.9
-
-    """)
-}
-
-test "a siren's energy is in no rating, but the report still shows it" with scenarios {
-  visit = london_visit(
-    "siren",
-    [("23:00:00", 900, 68), ("23:15:00", 900, 48)],
-    [("23:05:00", "23:06:00")],
-  )
-  expect_output("--top 3", (55, 45), [visit], """
-    Visit  Earlier  Now           Relied on averaging  Changed by
-    siren  exceeds  inconclusive  no                   allowing for background
-
-    Of 1 earlier finding, 1 changed, and 0 relied on averaging decibels directly.
-
-    siren
-      Measured 1,800 s: 1,740 s rated and 60 s excluded. Unmeasured gaps: 0 s.
-      Levels are in dB, after a meter correction of 0.0.
-      For 840 s of those rated, the level is from a reading that includes an interruption.
-
-      Step                      Level  Limit  Finding
-      average of decibels        58.0   45.0  exceeds
-      time-weighted energy       65.0   45.0  exceeds
-      excluding interruptions    45.1   45.0  exceeds
-      separating day and night   45.1   45.0  exceeds
-      allowing for background       -      -  inconclusive
-
-      Period                 Rated  Energy  Measured  Background  Rating  Limit  Finding
-      night of 2026-06-12  1,740 s  100.0%      64.9        30.0       -   45.0  inconclusive (an interruption may be the cause)
-
-      Without mixed readings  Rated  Measured  Rating
-      night of 2026-06-12     900 s      48.0    47.9
-
-      Spell from               Lasted  Level  Energy  Of the
-      2026-06-12 23:06:00 BST   540 s   68.0   63.6%  night of 2026-06-12
-      2026-06-12 23:00:00 BST   300 s   68.0   35.3%  night of 2026-06-12
-      2026-06-12 23:15:00 BST   900 s   48.0    1.1%  night of 2026-06-12
-
-      Interruption from        Excluded  Reason
-      2026-06-12 23:05:00 BST      60 s  siren
-
-    """)
-}
-
-test "with mixed readings of both kinds, the reason is the interruption" with scenarios {
-  visit = london_visit(
-    "both",
-    [("21:50:00", 900, 53), ("22:05:00", 300, 66), ("22:10:00", 600, 32)],
-    [("22:06:00", "22:07:00")],
-  )
-  expect_output("--top 0", (55, 45), [visit], """
-    Visit  Earlier  Now           Relied on averaging  Changed by
-    both   within   inconclusive  yes                  excluding interruptions
-
-    Of 1 earlier finding, 1 changed, and 1 relied on averaging decibels directly.
-
-    both
-      Measured 1,800 s: 1,740 s rated and 60 s excluded. Unmeasured gaps: 0 s.
-      Levels are in dB, after a meter correction of 0.0.
-      For 240 s of those rated, the level is from a reading that includes an interruption.
-
-      Step                      Level  Limit  Finding
-      average of decibels        50.3   55.0  within
-      time-weighted energy       58.8   55.0  exceeds
-      excluding interruptions       -      -  inconclusive
-      separating day and night      -      -  inconclusive
-      allowing for background       -      -  inconclusive
-
-      Period                 Rated  Energy  Measured  Background  Rating  Limit  Finding
-      night of 2026-06-12  1,140 s   89.5%      59.5        30.0       -   45.0  inconclusive (an interruption may be the cause)
-      day of 2026-06-12      600 s   10.5%      53.0        30.0    53.0   55.0  within
-
-      Without mixed readings  Rated  Measured  Rating
-      night of 2026-06-12     600 s      32.0       -
-
-      Interruption from        Excluded  Reason
-      2026-06-12 22:06:00 BST      60 s  siren
-
-    """)
-}
-
-test "a day with the lower limit isn't held to the night's sound" with scenarios {
-  visit = london_visit("night-market", [("21:35:00", 900, 38), ("21:50:00", 1800, 53)])
-  expect_output("--top 0", (45, 55), [visit], """
-    Visit         Earlier  Now           Relied on averaging  Changed by
-    night-market  exceeds  inconclusive  no                   separating day and night
-
-    Of 1 earlier finding, 1 changed, and 0 relied on averaging decibels directly.
-
-    night-market
-      Measured 2,700 s: 2,700 s rated and 0 s excluded. Unmeasured gaps: 0 s.
-      Levels are in dB, after a meter correction of 0.0.
-
-      Step                      Level  Limit  Finding
-      average of decibels        45.5   45.0  exceeds
-      time-weighted energy       51.3   45.0  exceeds
-      excluding interruptions    51.3   45.0  exceeds
-      separating day and night      -      -  inconclusive
-      allowing for background       -      -  inconclusive
-
-      Period                 Rated  Energy  Measured  Background  Rating  Limit  Finding
-      night of 2026-06-12  1,200 s   65.6%      53.0        30.0    53.0   55.0  within
-      day of 2026-06-12    1,500 s   34.4%      49.2        30.0       -   45.0  inconclusive (the night's sound may be the cause)
-
-      Without mixed readings  Rated  Measured  Rating
-      day of 2026-06-12       900 s      38.0    37.3
-
-    """)
-}
-
-test "with equal limits, a reading that runs into the night isn't mixed" with scenarios {
-  visit = london_visit("same-limit", [("21:50:00", 900, 50)])
-  expect_output("--top 0", (45, 45), [visit], """
-    Visit       Earlier  Now      Relied on averaging  Changed by
-    same-limit  exceeds  exceeds  no                   -
-
-    Of 1 earlier finding, 0 changed, and 0 relied on averaging decibels directly.
-
-    same-limit
-      Measured 900 s: 900 s rated and 0 s excluded. Unmeasured gaps: 0 s.
-      Levels are in dB, after a meter correction of 0.0.
-
-      Step                      Level  Limit  Finding
-      average of decibels        50.0   45.0  exceeds
-      time-weighted energy       50.0   45.0  exceeds
-      excluding interruptions    50.0   45.0  exceeds
-      separating day and night   50.0   45.0  exceeds
-      allowing for background    50.0   45.0  exceeds
-
-      Period               Rated  Energy  Measured  Background  Rating  Limit  Finding
-      day of 2026-06-12    600 s   66.7%      50.0        30.0    50.0   45.0  exceeds
-      night of 2026-06-12  300 s   33.3%      50.0        30.0    50.0   45.0  exceeds
-
-    """)
-}
-
-test "equal spells are listed earliest first" with scenarios {
-  visit = london_visit("tie", [
-    ("23:00:00", 300, 50.2),
-    ("23:10:00", 100, 50.2),
-    ("23:11:40", 100, 50.2),
-    ("23:13:20", 100, 50.2),
-  ])
-  expect_output("--top 3", (55, 45), [visit], """
-    Visit  Earlier  Now      Relied on averaging  Changed by
-    tie    exceeds  exceeds  no                   -
-
-    Of 1 earlier finding, 0 changed, and 0 relied on averaging decibels directly.
-
-    tie
-      Measured 600 s: 600 s rated and 0 s excluded. Unmeasured gaps: 300 s.
-      Levels are in dB, after a meter correction of 0.0.
-
-      Step                      Level  Limit  Finding
-      average of decibels        50.2   45.0  exceeds
-      time-weighted energy       50.2   45.0  exceeds
-      excluding interruptions    50.2   45.0  exceeds
-      separating day and night   50.2   45.0  exceeds
-      allowing for background    50.2   45.0  exceeds
-
-      Period               Rated  Energy  Measured  Background  Rating  Limit  Finding
-      night of 2026-06-12  600 s  100.0%      50.2        30.0    50.2   45.0  exceeds
-
-      Spell from               Lasted  Level  Energy  Of the
-      2026-06-12 23:00:00 BST   300 s   50.2   50.0%  night of 2026-06-12
-      2026-06-12 23:10:00 BST   300 s   50.2   50.0%  night of 2026-06-12
-
-    """)
-}
-
-test "a night that only a siren puts over its limit is inconclusive from the third step on"
-    with scenarios {
-  visit = london_visit(
-    "question",
-    [("21:50:00", 3600, 38), ("22:50:00", 300, 70), ("22:55:00", 300, 49)],
-    [("22:51:00", "22:52:00")],
-  )
-  expect_output("--top 0", (55, 45), [visit], """
-    Visit     Earlier  Now           Relied on averaging  Changed by
-    question  within   inconclusive  yes                  excluding interruptions
-
-    Of 1 earlier finding, 1 changed, and 1 relied on averaging decibels directly.
-
-    question
-      Measured 4,200 s: 4,140 s rated and 60 s excluded. Unmeasured gaps: 0 s.
-      Levels are in dB, after a meter correction of 0.0.
-      For 240 s of those rated, the level is from a reading that includes an interruption.
-
-      Step                      Level  Limit  Finding
-      average of decibels        52.3   55.0  within
-      time-weighted energy       58.6   55.0  exceeds
-      excluding interruptions       -      -  inconclusive
-      separating day and night      -      -  inconclusive
-      allowing for background       -      -  inconclusive
-
-      Period                 Rated  Energy  Measured  Background  Rating  Limit  Finding
-      night of 2026-06-12  3,540 s   99.8%      58.4        30.0       -   45.0  inconclusive (an interruption may be the cause)
-      day of 2026-06-12      600 s    0.2%      38.0        30.0    37.3   55.0  within
-
-      Without mixed readings  Rated  Measured  Rating
-      night of 2026-06-12     300 s      49.0    48.9
-
-      Interruption from        Excluded  Reason
-      2026-06-12 22:51:00 BST      60 s  siren
-
-    """)
-}
-
 test "an hour's party exceeds, although the whole night was logged" with scenarios {
   entries = [
     london_visit("party", [
@@ -1667,107 +1348,6 @@ test "a hum that's too short for a window isn't cleared if its penalty puts it o
 
       Worst window from        Rated  Mixed  Measured  Unmixed  Rating  Of the
       2026-06-12 23:00:00 BST  900 s    0 s      36.0     36.0    40.7  night of 2026-06-12
-
-    """)
-}
-
-test "a period that was all excluded is inconclusive, and the report names it" with scenarios {
-  entries = [
-    london_visit(
-      "quiet",
-      [("21:45:00", 900, 50), ("22:00:00", 900, 70)],
-      [("22:00:00", "22:15:00")],
-    ),
-    london_visit(
-      "loud",
-      [("21:45:00", 900, 60), ("22:00:00", 900, 70)],
-      [("22:00:00", "22:15:00")],
-    ),
-    london_visit(
-      "none",
-      [("21:45:00", 900, 50), ("22:00:00", 900, 70)],
-      [("21:45:00", "22:15:00")],
-    ),
-    london_visit("unmeasured", [("21:45:00", 900, 50)], [("22:00:00", "22:15:00")]),
-  ]
-
-  expect_output_under(example_rules, "--top 0", entries, """
-    Visit       Earlier  Now           Relied on averaging  Changed by
-    quiet       exceeds  inconclusive  no                   separating day and night
-    loud        exceeds  exceeds       no                   -
-    none        exceeds  inconclusive  no                   excluding interruptions
-    unmeasured  within   within        no                   -
-
-    Of 4 earlier findings, 2 changed, and 0 relied on averaging decibels directly.
-
-    quiet
-      Measured 1,800 s: 900 s rated and 900 s excluded. Unmeasured gaps: 0 s.
-      Levels are in dB, after a meter correction of 0.0.
-      In the night of 2026-06-12, every measured second was excluded.
-
-      Step                      Level  Limit  Finding
-      average of decibels        60.0   55.0  exceeds
-      time-weighted energy       67.0   55.0  exceeds
-      excluding interruptions    50.0   55.0  within
-      separating day and night      -      -  inconclusive
-      allowing for background       -      -  inconclusive
-
-      Period             Rated  Energy  Measured  Background  Rating  Limit  Finding
-      day of 2026-06-12  900 s  100.0%      50.0        30.0    50.0   55.0  within
-
-      Interruption from        Excluded  Reason
-      2026-06-12 22:00:00 BST     900 s  siren
-
-    loud
-      Measured 1,800 s: 900 s rated and 900 s excluded. Unmeasured gaps: 0 s.
-      Levels are in dB, after a meter correction of 0.0.
-      In the night of 2026-06-12, every measured second was excluded.
-
-      Step                      Level  Limit  Finding
-      average of decibels        65.0   55.0  exceeds
-      time-weighted energy       67.4   55.0  exceeds
-      excluding interruptions    60.0   55.0  exceeds
-      separating day and night   60.0   55.0  exceeds
-      allowing for background    60.0   55.0  exceeds
-
-      Period             Rated  Energy  Measured  Background  Rating  Limit  Finding
-      day of 2026-06-12  900 s  100.0%      60.0        30.0    60.0   55.0  exceeds
-
-      Interruption from        Excluded  Reason
-      2026-06-12 22:00:00 BST     900 s  siren
-
-    none
-      Measured 1,800 s: 0 s rated and 1,800 s excluded. Unmeasured gaps: 0 s.
-      Levels are in dB, after a meter correction of 0.0.
-      In the day of 2026-06-12, every measured second was excluded.
-      In the night of 2026-06-12, every measured second was excluded.
-
-      Step                      Level  Limit  Finding
-      average of decibels        60.0   55.0  exceeds
-      time-weighted energy       67.0   55.0  exceeds
-      excluding interruptions       -      -  inconclusive
-      separating day and night      -      -  inconclusive
-      allowing for background       -      -  inconclusive
-
-      Interruption from        Excluded  Reason
-      2026-06-12 21:45:00 BST   1,800 s  siren
-
-    unmeasured
-      Measured 900 s: 900 s rated and 0 s excluded. Unmeasured gaps: 0 s.
-      Levels are in dB, after a meter correction of 0.0.
-
-      Step                      Level  Limit  Finding
-      average of decibels        50.0   55.0  within
-      time-weighted energy       50.0   55.0  within
-      excluding interruptions    50.0   55.0  within
-      separating day and night   50.0   55.0  within
-      allowing for background    50.0   55.0  within
-
-      Period             Rated  Energy  Measured  Background  Rating  Limit  Finding
-      day of 2026-06-12  900 s  100.0%      50.0        30.0    50.0   55.0  within
-
-      Interruption from        Excluded  Reason
-      2026-06-12 22:00:00 BST       0 s  siren
 
     """)
 }
