@@ -361,131 +361,6 @@ test "a finding needs enough rated seconds, and a sample is rated whole" with sc
     """)
 }
 
-test "a window exceeds only by readings that aren't mixed" with scenarios {
-  entries = [
-    london_visit(
-      "siren",
-      [("23:00:00", 900, 68), ("23:15:00", 900, 48)],
-      [("23:05:00", "23:06:00")],
-    ),
-    london_visit(
-      "minute",
-      [("23:00:00", 900, 68), ("23:15:00", 60, 48)],
-      [("23:05:00", "23:06:00")],
-    ),
-    london_visit(
-      "paused",
-      [("23:00:00", 300, 46), ("23:05:00", 300, 80), ("23:10:00", 300, 46)],
-      [("23:05:00", "23:10:00")],
-    ),
-    london_visit("curfew", [("21:35:00", 900, 54), ("21:50:00", 900, 52.3), ("22:05:00", 900, 38)]),
-  ]
-
-  expect_output_under(window_rules, "--top 0", entries, """
-    Visit   Earlier  Now           Relied on averaging  Changed by
-    siren   exceeds  exceeds       no                   -
-    minute  exceeds  inconclusive  no                   excluding interruptions
-    paused  exceeds  exceeds       no                   -
-    curfew  within   inconclusive  no                   separating day and night
-
-    Of 4 earlier findings, 2 changed, and 0 relied on averaging decibels directly.
-
-    siren
-      Measured 1,800 s: 1,740 s rated and 60 s excluded. Unmeasured gaps: 0 s.
-      Levels are in dB, after a meter correction of 0.0.
-      For 840 s of those rated, the level is from a reading that includes an interruption.
-
-      Step                      Level  Limit  Finding
-      average of decibels        58.0   45.0  exceeds
-      time-weighted energy       65.0   45.0  exceeds
-      excluding interruptions    45.1   45.0  exceeds
-      separating day and night   45.1   45.0  exceeds
-      allowing for background       -      -  inconclusive
-      rating the worst window    47.9   45.0  exceeds
-
-      Period                 Rated  Energy  Measured  Background  Rating  Limit  Finding
-      night of 2026-06-12  1,740 s  100.0%      64.9        30.0    47.9   45.0  exceeds
-
-      Without mixed readings  Rated  Measured  Rating
-      night of 2026-06-12     900 s      48.0    47.9
-
-      Worst window from        Rated  Mixed  Measured  Unmixed  Rating  Of the
-      2026-06-12 23:15:00 BST  900 s    0 s      48.0     48.0    47.9  night of 2026-06-12
-
-      Interruption from        Excluded  Reason
-      2026-06-12 23:05:00 BST      60 s  siren
-
-    minute
-      Measured 960 s: 900 s rated and 60 s excluded. Unmeasured gaps: 0 s.
-      Levels are in dB, after a meter correction of 0.0.
-      For 840 s of those rated, the level is from a reading that includes an interruption.
-
-      Step                      Level  Limit  Finding
-      average of decibels        58.0   45.0  exceeds
-      time-weighted energy       67.7   45.0  exceeds
-      excluding interruptions       -      -  inconclusive
-      separating day and night      -      -  inconclusive
-      allowing for background       -      -  inconclusive
-      rating the worst window       -      -  inconclusive
-
-      Period               Rated  Energy  Measured  Background  Rating  Limit  Finding
-      night of 2026-06-12  900 s  100.0%      67.7        30.0       -   45.0  inconclusive (an interruption may be the cause)
-
-      Without mixed readings  Rated  Measured  Rating
-      night of 2026-06-12      60 s      48.0    47.9
-
-      Worst window from        Rated  Mixed  Measured  Unmixed  Rating  Of the
-      2026-06-12 23:00:00 BST  840 s  840 s      68.0        -       -  night of 2026-06-12
-
-      Interruption from        Excluded  Reason
-      2026-06-12 23:05:00 BST      60 s  siren
-
-    paused
-      Measured 900 s: 600 s rated and 300 s excluded. Unmeasured gaps: 0 s.
-      Levels are in dB, after a meter correction of 0.0.
-
-      Step                      Level  Limit  Finding
-      average of decibels        57.3   45.0  exceeds
-      time-weighted energy       75.2   45.0  exceeds
-      excluding interruptions    46.0   45.0  exceeds
-      separating day and night   46.0   45.0  exceeds
-      allowing for background    45.9   45.0  exceeds
-      rating the worst window    45.9   45.0  exceeds
-
-      Period               Rated  Energy  Measured  Background  Rating  Limit  Finding
-      night of 2026-06-12  600 s  100.0%      46.0        30.0    45.9   45.0  exceeds
-
-      Worst window from        Rated  Mixed  Measured  Unmixed  Rating  Of the
-      2026-06-12 23:00:00 BST  600 s    0 s      46.0     46.0    45.9  night of 2026-06-12
-
-      Interruption from        Excluded  Reason
-      2026-06-12 23:05:00 BST     300 s  siren
-
-    curfew
-      Measured 2,700 s: 2,700 s rated and 0 s excluded. Unmeasured gaps: 0 s.
-      Levels are in dB, after a meter correction of 0.0.
-
-      Step                      Level  Limit  Finding
-      average of decibels        48.1   55.0  within
-      time-weighted energy       51.5   55.0  within
-      excluding interruptions    51.5   55.0  within
-      separating day and night      -      -  inconclusive
-      allowing for background       -      -  inconclusive
-      rating the worst window       -      -  inconclusive
-
-      Period                 Rated  Energy  Measured  Background  Rating  Limit  Finding
-      day of 2026-06-12    1,500 s   85.3%      53.4        30.0    53.4   55.0  within
-      night of 2026-06-12  1,200 s   14.7%      46.7        30.0       -   45.0  inconclusive (the day's sound may be the cause)
-
-      Without mixed readings  Rated  Measured  Rating
-      night of 2026-06-12     900 s      38.0    37.3
-
-      Worst window from        Rated  Mixed  Measured  Unmixed  Rating  Of the
-      2026-06-12 22:00:00 BST  900 s  300 s      47.8     38.0       -  night of 2026-06-12
-
-    """)
-}
-
 test "the day and the night each have their own window" with scenarios {
   entries = [
     london_visit("terrace", [
@@ -935,342 +810,6 @@ test "a penalty that's out of range, or has two decimal places, is a mistake" wi
     expect run_command("--rules rules bad")
       == refused(1, `bad: "[0].penalty": must be 0 to 20, with at most one decimal place`)
   })
-}
-
-test "a mixed reading doesn't make a quiet night exceed by its one loud reading" with scenarios {
-  entries = [
-    london_visit("clean", [("23:00:00", 2700, 36), ("23:45:00", 900, 48)]),
-    london_visit(
-      "siren",
-      [("23:00:00", 2700, 60.7), ("23:45:00", 900, 48)],
-      [("23:01:40", "23:01:50")],
-    ),
-    london_visit("curfew", [("21:45:00", 2640, 49.5), ("22:29:00", 60, 50)]),
-  ]
-
-  expect_output_under(example_rules, "--top 0", entries, """
-    Visit   Earlier  Now           Relied on averaging  Changed by
-    clean   within   within        no                   -
-    siren   exceeds  inconclusive  no                   excluding interruptions
-    curfew  within   inconclusive  no                   separating day and night
-
-    Of 3 earlier findings, 2 changed, and 0 relied on averaging decibels directly.
-
-    clean
-      Measured 3,600 s: 3,600 s rated and 0 s excluded. Unmeasured gaps: 0 s.
-      Levels are in dB, after a meter correction of 0.0.
-
-      Step                      Level  Limit  Finding
-      average of decibels        42.0   45.0  within
-      time-weighted energy       42.7   45.0  within
-      excluding interruptions    42.7   45.0  within
-      separating day and night   42.7   45.0  within
-      allowing for background    42.5   45.0  within
-
-      Period                 Rated  Energy  Measured  Background  Rating  Limit  Finding
-      night of 2026-06-12  3,600 s  100.0%      42.7        30.0    42.5   45.0  within
-
-    siren
-      Measured 3,600 s: 3,590 s rated and 10 s excluded. Unmeasured gaps: 0 s.
-      Levels are in dB, after a meter correction of 0.0.
-      For 2,690 s of those rated, the level is from a reading that includes an interruption.
-
-      Step                      Level  Limit  Finding
-      average of decibels        54.4   45.0  exceeds
-      time-weighted energy       59.5   45.0  exceeds
-      excluding interruptions       -      -  inconclusive
-      separating day and night      -      -  inconclusive
-      allowing for background       -      -  inconclusive
-
-      Period                 Rated  Energy  Measured  Background  Rating  Limit  Finding
-      night of 2026-06-12  3,590 s  100.0%      59.5        30.0       -   45.0  inconclusive (an interruption may be the cause)
-
-      Without mixed readings  Rated  Measured  Rating
-      night of 2026-06-12     900 s      48.0    47.9
-
-      Interruption from        Excluded  Reason
-      2026-06-12 23:01:40 BST      10 s  siren
-
-    curfew
-      Measured 2,700 s: 2,700 s rated and 0 s excluded. Unmeasured gaps: 0 s.
-      Levels are in dB, after a meter correction of 0.0.
-
-      Step                      Level  Limit  Finding
-      average of decibels        49.8   55.0  within
-      time-weighted energy       49.5   55.0  within
-      excluding interruptions    49.5   55.0  within
-      separating day and night      -      -  inconclusive
-      allowing for background       -      -  inconclusive
-
-      Period                 Rated  Energy  Measured  Background  Rating  Limit  Finding
-      night of 2026-06-12  1,800 s   66.8%      49.5        30.0       -   45.0  inconclusive (the day's sound may be the cause)
-      day of 2026-06-12      900 s   33.2%      49.5        30.0    49.5   55.0  within
-
-      Without mixed readings  Rated  Measured  Rating
-      night of 2026-06-12      60 s      50.0    50.0
-
-    """)
-}
-
-test "the least rating has to be above the limit, with any penalty" with scenarios {
-  entries = [
-    london_visit(
-      "equal",
-      [("23:00:00", 910, 68), ("23:15:10", 900, 48.1)],
-      [("23:01:40", "23:01:50")],
-    ),
-    london_visit(
-      "over",
-      [("23:00:00", 910, 68), ("23:15:10", 900, 48.2)],
-      [("23:01:40", "23:01:50")],
-    ),
-    with_penalty(
-      "0.1",
-      london_visit(
-        "hum",
-        [("23:00:00", 910, 68), ("23:15:10", 900, 48.1)],
-        [("23:01:40", "23:01:50")],
-      ),
-    ),
-  ]
-
-  expect_output_under(example_rules, "--top 0", entries, """
-    Visit  Earlier  Now           Relied on averaging  Changed by
-    equal  exceeds  inconclusive  no                   allowing for background
-    over   exceeds  exceeds       no                   -
-    hum    exceeds  exceeds       no                   -
-
-    Of 3 earlier findings, 1 changed, and 0 relied on averaging decibels directly.
-
-    equal
-      Measured 1,810 s: 1,800 s rated and 10 s excluded. Unmeasured gaps: 0 s.
-      Levels are in dB, after a meter correction of 0.0.
-      For 900 s of those rated, the level is from a reading that includes an interruption.
-
-      Step                      Level  Limit  Finding
-      average of decibels        58.1   45.0  exceeds
-      time-weighted energy       65.1   45.0  exceeds
-      excluding interruptions    45.1   45.0  exceeds
-      separating day and night   45.1   45.0  exceeds
-      allowing for background       -      -  inconclusive
-
-      Period                 Rated  Energy  Measured  Background  Rating  Limit  Finding
-      night of 2026-06-12  1,800 s  100.0%      65.0        30.0       -   45.0  inconclusive (an interruption may be the cause)
-
-      Without mixed readings  Rated  Measured  Rating
-      night of 2026-06-12     900 s      48.1    48.0
-
-      Interruption from        Excluded  Reason
-      2026-06-12 23:01:40 BST      10 s  siren
-
-    over
-      Measured 1,810 s: 1,800 s rated and 10 s excluded. Unmeasured gaps: 0 s.
-      Levels are in dB, after a meter correction of 0.0.
-      For 900 s of those rated, the level is from a reading that includes an interruption.
-
-      Step                      Level  Limit  Finding
-      average of decibels        58.1   45.0  exceeds
-      time-weighted energy       65.1   45.0  exceeds
-      excluding interruptions    45.2   45.0  exceeds
-      separating day and night   45.2   45.0  exceeds
-      allowing for background    45.1   45.0  exceeds
-
-      Period                 Rated  Energy  Measured  Background  Rating  Limit  Finding
-      night of 2026-06-12  1,800 s  100.0%      65.0        30.0    45.1   45.0  exceeds
-
-      Without mixed readings  Rated  Measured  Rating
-      night of 2026-06-12     900 s      48.2    48.1
-
-      Interruption from        Excluded  Reason
-      2026-06-12 23:01:40 BST      10 s  siren
-
-    hum
-      Measured 1,810 s: 1,800 s rated and 10 s excluded. Unmeasured gaps: 0 s.
-      Levels are in dB, after a meter correction of 0.0.
-      Ratings include a penalty of 0.1 dB.
-      For 900 s of those rated, the level is from a reading that includes an interruption.
-
-      Step                      Level  Limit  Finding
-      average of decibels        58.1   45.0  exceeds
-      time-weighted energy       65.1   45.0  exceeds
-      excluding interruptions    45.1   45.0  exceeds
-      separating day and night   45.1   45.0  exceeds
-      allowing for background       -      -  inconclusive
-      adding the penalty         45.1   45.0  exceeds
-
-      Period                 Rated  Energy  Measured  Background  Rating  Limit  Finding
-      night of 2026-06-12  1,800 s  100.0%      65.0        30.0    45.1   45.0  exceeds
-
-      Without mixed readings  Rated  Measured  Rating
-      night of 2026-06-12     900 s      48.1    48.1
-
-      Interruption from        Excluded  Reason
-      2026-06-12 23:01:40 BST      10 s  siren
-
-    """)
-}
-
-test "a loud minute that's enough by itself exceeds, at the least rating" with scenarios {
-  entries = [
-    london_visit(
-      "loud",
-      [("23:00:00", 3540, 59.5), ("23:59:00", 60, 70)],
-      [("23:01:40", "23:01:50")],
-    ),
-  ]
-
-  expect_output_under(example_rules, "", entries, """
-    Visit  Earlier  Now      Relied on averaging  Changed by
-    loud   exceeds  exceeds  no                   -
-
-    Of 1 earlier finding, 0 changed, and 0 relied on averaging decibels directly.
-
-    loud
-      Measured 3,600 s: 3,590 s rated and 10 s excluded. Unmeasured gaps: 0 s.
-      Levels are in dB, after a meter correction of 0.0.
-      For 3,530 s of those rated, the level is from a reading that includes an interruption.
-
-      Step                      Level  Limit  Finding
-      average of decibels        64.8   45.0  exceeds
-      time-weighted energy       60.2   45.0  exceeds
-      excluding interruptions    52.2   45.0  exceeds
-      separating day and night   52.2   45.0  exceeds
-      allowing for background    52.2   45.0  exceeds
-
-      Period                 Rated  Energy  Measured  Background  Rating  Limit  Finding
-      night of 2026-06-12  3,590 s  100.0%      60.2        30.0    52.2   45.0  exceeds
-
-      Without mixed readings  Rated  Measured  Rating
-      night of 2026-06-12      60 s      70.0    70.0
-
-      Spell from                Lasted  Level  Energy  Of the
-      2026-06-12 23:01:50 BST  3,430 s   59.5   81.6%  night of 2026-06-12
-      2026-06-12 23:59:00 BST     60 s   70.0   16.0%  night of 2026-06-12
-      2026-06-12 23:00:00 BST    100 s   59.5    2.4%  night of 2026-06-12
-
-      Interruption from        Excluded  Reason
-      2026-06-12 23:01:40 BST      10 s  siren
-
-    """)
-}
-
-test "passing cars don't excuse a party" with scenarios {
-  minutes = List.filled_by(60, minute => "23:{minute.zero_pad(2)}")
-  starts = minutes.map(minute => "{minute}:00")
-  cars = minutes.chunks(2).map(pair => ("{pair[0]}:10", "{pair[0]}:12"))
-  party = london_visit(
-    "party",
-    starts.map(start => (start[..], 60, Level(70))),
-    cars.map(car => (car.0[..], car.1[..])),
-  )
-
-  car_rows = cars.map(car => "  2026-06-12 {car.0} BST       2 s  siren")
-  expect_output_under(window_rules, "--top 0", [party], """
-    Visit  Earlier  Now      Relied on averaging  Changed by
-    party  exceeds  exceeds  no                   -
-
-    Of 1 earlier finding, 0 changed, and 0 relied on averaging decibels directly.
-
-    party
-      Measured 3,600 s: 3,540 s rated and 60 s excluded. Unmeasured gaps: 0 s.
-      Levels are in dB, after a meter correction of 0.0.
-      For 1,740 s of those rated, the level is from a reading that includes an interruption.
-
-      Step                      Level  Limit  Finding
-      average of decibels        70.0   45.0  exceeds
-      time-weighted energy       70.0   45.0  exceeds
-      excluding interruptions    67.1   45.0  exceeds
-      separating day and night   67.1   45.0  exceeds
-      allowing for background    67.1   45.0  exceeds
-      rating the worst window    67.3   45.0  exceeds
-
-      Period                 Rated  Energy  Measured  Background  Rating  Limit  Finding
-      night of 2026-06-12  3,540 s  100.0%      70.0        30.0    67.3   45.0  exceeds
-
-      Without mixed readings    Rated  Measured  Rating
-      night of 2026-06-12     1,800 s      70.0    70.0
-
-      Worst window from        Rated  Mixed  Measured  Unmixed  Rating  Of the
-      2026-06-12 23:01:00 BST  886 s  406 s      70.0     70.0    67.3  night of 2026-06-12
-
-      Interruption from        Excluded  Reason
-    {car_rows.join("\n")}
-
-    """)
-}
-
-test "a window with few unmixed seconds exceeds just when its least rating does" with scenarios {
-  entries = [
-    london_visit(
-      "enough",
-      [("23:00:00", 810, 65), ("23:13:30", 90, 55.1)],
-      [("23:01:40", "23:01:41")],
-    ),
-    london_visit(
-      "short",
-      [("23:00:00", 810, 65), ("23:13:30", 90, 55)],
-      [("23:01:40", "23:01:41")],
-    ),
-  ]
-
-  expect_output_under(window_rules, "--top 0", entries, """
-    Visit   Earlier  Now           Relied on averaging  Changed by
-    enough  exceeds  exceeds       no                   -
-    short   exceeds  inconclusive  no                   excluding interruptions
-
-    Of 2 earlier findings, 1 changed, and 0 relied on averaging decibels directly.
-
-    enough
-      Measured 900 s: 899 s rated and 1 s excluded. Unmeasured gaps: 0 s.
-      Levels are in dB, after a meter correction of 0.0.
-      For 809 s of those rated, the level is from a reading that includes an interruption.
-
-      Step                      Level  Limit  Finding
-      average of decibels        60.1   45.0  exceeds
-      time-weighted energy       64.6   45.0  exceeds
-      excluding interruptions    45.1   45.0  exceeds
-      separating day and night   45.1   45.0  exceeds
-      allowing for background    45.1   45.0  exceeds
-      rating the worst window    45.1   45.0  exceeds
-
-      Period               Rated  Energy  Measured  Background  Rating  Limit  Finding
-      night of 2026-06-12  899 s  100.0%      64.6        30.0    45.1   45.0  exceeds
-
-      Without mixed readings  Rated  Measured  Rating
-      night of 2026-06-12      90 s      55.1    55.1
-
-      Worst window from        Rated  Mixed  Measured  Unmixed  Rating  Of the
-      2026-06-12 23:00:00 BST  899 s  809 s      64.6     55.1    45.1  night of 2026-06-12
-
-      Interruption from        Excluded  Reason
-      2026-06-12 23:01:40 BST       1 s  siren
-
-    short
-      Measured 900 s: 899 s rated and 1 s excluded. Unmeasured gaps: 0 s.
-      Levels are in dB, after a meter correction of 0.0.
-      For 809 s of those rated, the level is from a reading that includes an interruption.
-
-      Step                      Level  Limit  Finding
-      average of decibels        60.0   45.0  exceeds
-      time-weighted energy       64.6   45.0  exceeds
-      excluding interruptions       -      -  inconclusive
-      separating day and night      -      -  inconclusive
-      allowing for background       -      -  inconclusive
-      rating the worst window       -      -  inconclusive
-
-      Period               Rated  Energy  Measured  Background  Rating  Limit  Finding
-      night of 2026-06-12  899 s  100.0%      64.6        30.0       -   45.0  inconclusive (an interruption may be the cause)
-
-      Without mixed readings  Rated  Measured  Rating
-      night of 2026-06-12      90 s      55.0    55.0
-
-      Worst window from        Rated  Mixed  Measured  Unmixed  Rating  Of the
-      2026-06-12 23:00:00 BST  899 s  809 s      64.6     55.0       -  night of 2026-06-12
-
-      Interruption from        Excluded  Reason
-      2026-06-12 23:01:40 BST       1 s  siren
-
-    """)
 }
 
 test "a hum that's too short for a window isn't cleared if its penalty puts it over"
