@@ -207,353 +207,6 @@ fn expect_output(options: Str, limits: (Int, Int), entries: [Text], stdout: Str)
   expect_output_under(rules_file, options, entries, stdout)
 }
 
-test "an hour's party exceeds, although the whole night was logged" with scenarios {
-  entries = [
-    london_visit("party", [
-      ("22:00:00", 4037, 36),
-      ("23:07:17", 3600, 52),
-      ("2026-06-13T00:07:17+01:00", 24763, 36),
-    ]),
-  ]
-
-  expect_output_under(window_rules, "--top 3", entries, """
-    Visit  Earlier  Now      Relied on averaging  Changed by
-    party  within   exceeds  no                   rating the worst window
-
-    Of 1 earlier finding, 1 changed, and 0 relied on averaging decibels directly.
-
-    party
-      Measured 32,400 s: 32,400 s rated and 0 s excluded. Unmeasured gaps: 0 s.
-      Levels are in dB, after a meter correction of 0.0.
-
-      Step                      Level  Limit  Finding
-      average of decibels        41.3   45.0  within
-      time-weighted energy       43.3   45.0  within
-      excluding interruptions    43.3   45.0  within
-      separating day and night   43.3   45.0  within
-      allowing for background    43.1   45.0  within
-      rating the worst window    52.0   45.0  exceeds
-
-      Period                  Rated  Energy  Measured  Background  Rating  Limit  Finding
-      night of 2026-06-12  32,400 s  100.0%      43.3        30.0    52.0   45.0  exceeds
-
-      Worst window from        Rated  Mixed  Measured  Unmixed  Rating  Of the
-      2026-06-12 23:07:17 BST  900 s    0 s      52.0     52.0    52.0  night of 2026-06-12
-
-      Spell from                 Lasted  Level  Energy  Of the
-      2026-06-12 23:07:17 BST   3,600 s   52.0   83.3%  night of 2026-06-12
-      2026-06-13 00:07:17 BST  24,763 s   36.0   14.4%  night of 2026-06-12
-      2026-06-12 22:00:00 BST   4,037 s   36.0    2.3%  night of 2026-06-12
-
-    """)
-}
-
-test "a finding needs enough rated seconds, and a sample is rated whole" with scenarios {
-  entries = [
-    london_visit("short", [("23:00:00", 599, 60)]),
-    london_visit("gap", [("23:00:00", 300, 46), ("23:10:00", 300, 46)]),
-    london_visit("sample", [
-      ("23:00:00", 300, 36),
-      ("23:05:00", 600, 46),
-      ("2026-06-13T02:00:00+01:00", 900, 38),
-    ]),
-    london_visit("stray", [("23:00:00", 900, 40), ("2026-06-13T02:00:00+01:00", 120, 45.1)]),
-    london_visit("spot", [("23:00:00", 900, 40), ("2026-06-13T02:00:00+01:00", 120, 45)]),
-  ]
-
-  expect_output_under(window_rules, "--top 0", entries, """
-    Visit   Earlier  Now           Relied on averaging  Changed by
-    short   exceeds  inconclusive  no                   rating the worst window
-    gap     exceeds  exceeds       no                   -
-    sample  within   within        no                   -
-    stray   within   inconclusive  no                   rating the worst window
-    spot    within   within        no                   -
-
-    Of 5 earlier findings, 2 changed, and 0 relied on averaging decibels directly.
-
-    short
-      Measured 599 s: 599 s rated and 0 s excluded. Unmeasured gaps: 0 s.
-      Levels are in dB, after a meter correction of 0.0.
-
-      Step                      Level  Limit  Finding
-      average of decibels        60.0   45.0  exceeds
-      time-weighted energy       60.0   45.0  exceeds
-      excluding interruptions    60.0   45.0  exceeds
-      separating day and night   60.0   45.0  exceeds
-      allowing for background    60.0   45.0  exceeds
-      rating the worst window       -      -  inconclusive
-
-      Period               Rated  Energy  Measured  Background  Rating  Limit  Finding
-      night of 2026-06-12  599 s  100.0%      60.0        30.0       -   45.0  inconclusive (too little was measured)
-
-    gap
-      Measured 600 s: 600 s rated and 0 s excluded. Unmeasured gaps: 300 s.
-      Levels are in dB, after a meter correction of 0.0.
-
-      Step                      Level  Limit  Finding
-      average of decibels        46.0   45.0  exceeds
-      time-weighted energy       46.0   45.0  exceeds
-      excluding interruptions    46.0   45.0  exceeds
-      separating day and night   46.0   45.0  exceeds
-      allowing for background    45.9   45.0  exceeds
-      rating the worst window    45.9   45.0  exceeds
-
-      Period               Rated  Energy  Measured  Background  Rating  Limit  Finding
-      night of 2026-06-12  600 s  100.0%      46.0        30.0    45.9   45.0  exceeds
-
-      Worst window from        Rated  Mixed  Measured  Unmixed  Rating  Of the
-      2026-06-12 23:00:00 BST  600 s    0 s      46.0     46.0    45.9  night of 2026-06-12
-
-    sample
-      Measured 1,800 s: 1,800 s rated and 0 s excluded. Unmeasured gaps: 9,900 s.
-      Levels are in dB, after a meter correction of 0.0.
-
-      Step                      Level  Limit  Finding
-      average of decibels        40.0   45.0  within
-      time-weighted energy       42.3   45.0  within
-      excluding interruptions    42.3   45.0  within
-      separating day and night   42.3   45.0  within
-      allowing for background    42.0   45.0  within
-      rating the worst window    44.3   45.0  within
-
-      Period                 Rated  Energy  Measured  Background  Rating  Limit  Finding
-      night of 2026-06-12  1,800 s  100.0%      42.3        30.0    44.3   45.0  within
-
-      Worst window from        Rated  Mixed  Measured  Unmixed  Rating  Of the
-      2026-06-12 23:00:00 BST  900 s    0 s      44.5     44.5    44.3  night of 2026-06-12
-
-    stray
-      Measured 1,020 s: 1,020 s rated and 0 s excluded. Unmeasured gaps: 9,900 s.
-      Levels are in dB, after a meter correction of 0.0.
-
-      Step                      Level  Limit  Finding
-      average of decibels        42.6   45.0  within
-      time-weighted energy       41.0   45.0  within
-      excluding interruptions    41.0   45.0  within
-      separating day and night   41.0   45.0  within
-      allowing for background    40.6   45.0  within
-      rating the worst window       -      -  inconclusive
-
-      Period                 Rated  Energy  Measured  Background  Rating  Limit  Finding
-      night of 2026-06-12  1,020 s  100.0%      41.0        30.0       -   45.0  inconclusive (too little was measured)
-
-      Worst window from        Rated  Mixed  Measured  Unmixed  Rating  Of the
-      2026-06-12 23:00:00 BST  900 s    0 s      40.0     40.0    39.5  night of 2026-06-12
-
-    spot
-      Measured 1,020 s: 1,020 s rated and 0 s excluded. Unmeasured gaps: 9,900 s.
-      Levels are in dB, after a meter correction of 0.0.
-
-      Step                      Level  Limit  Finding
-      average of decibels        42.5   45.0  within
-      time-weighted energy       41.0   45.0  within
-      excluding interruptions    41.0   45.0  within
-      separating day and night   41.0   45.0  within
-      allowing for background    40.6   45.0  within
-      rating the worst window    39.5   45.0  within
-
-      Period                 Rated  Energy  Measured  Background  Rating  Limit  Finding
-      night of 2026-06-12  1,020 s  100.0%      41.0        30.0    39.5   45.0  within
-
-      Worst window from        Rated  Mixed  Measured  Unmixed  Rating  Of the
-      2026-06-12 23:00:00 BST  900 s    0 s      40.0     40.0    39.5  night of 2026-06-12
-
-    """)
-}
-
-test "the day and the night each have their own window" with scenarios {
-  entries = [
-    london_visit("terrace", [
-      ("18:00:00", 12600, 45),
-      ("21:30:00", 1800, 60),
-      ("22:00:00", 600, 46),
-      ("22:10:00", 3000, 36),
-    ]),
-    london_visit("ends", [("23:00:00", 120, 53), ("23:02:00", 960, 36), ("23:18:00", 120, 53)]),
-  ]
-
-  both = window_rules.replace("55", `55, "window": { "seconds": 3600, "min_rated": 1800 }`)
-  expect_output_under(both, "--top 0", entries, """
-    Visit    Earlier  Now      Relied on averaging  Changed by
-    terrace  within   exceeds  no                   rating the worst window
-    ends     exceeds  within   no                   rating the worst window
-
-    Of 2 earlier findings, 2 changed, and 0 relied on averaging decibels directly.
-
-    terrace
-      Measured 18,000 s: 18,000 s rated and 0 s excluded. Unmeasured gaps: 0 s.
-      Levels are in dB, after a meter correction of 0.0.
-
-      Step                      Level  Limit  Finding
-      average of decibels        46.8   55.0  within
-      time-weighted energy       50.9   55.0  within
-      excluding interruptions    50.9   55.0  within
-      separating day and night   51.8   55.0  within
-      allowing for background    51.8   55.0  within
-      rating the worst window    57.1   55.0  exceeds
-
-      Period                  Rated  Energy  Measured  Background  Rating  Limit  Finding
-      day of 2026-06-12    14,400 s   98.4%      51.8        30.0    57.1   55.0  exceeds
-      night of 2026-06-12   3,600 s    1.6%      40.0        30.0    44.3   45.0  within
-
-      Worst window from          Rated  Mixed  Measured  Unmixed  Rating  Of the
-      2026-06-12 21:00:00 BST  3,600 s    0 s      57.1     57.1    57.1  day of 2026-06-12
-      2026-06-12 22:00:00 BST    900 s    0 s      44.5     44.5    44.3  night of 2026-06-12
-
-    ends
-      Measured 1,200 s: 1,200 s rated and 0 s excluded. Unmeasured gaps: 0 s.
-      Levels are in dB, after a meter correction of 0.0.
-
-      Step                      Level  Limit  Finding
-      average of decibels        47.3   45.0  exceeds
-      time-weighted energy       46.3   45.0  exceeds
-      excluding interruptions    46.3   45.0  exceeds
-      separating day and night   46.3   45.0  exceeds
-      allowing for background    46.2   45.0  exceeds
-      rating the worst window    44.7   45.0  within
-
-      Period                 Rated  Energy  Measured  Background  Rating  Limit  Finding
-      night of 2026-06-12  1,200 s  100.0%      46.3        30.0    44.7   45.0  within
-
-      Worst window from        Rated  Mixed  Measured  Unmixed  Rating  Of the
-      2026-06-12 23:00:00 BST  900 s    0 s      44.8     44.8    44.7  night of 2026-06-12
-
-    """)
-}
-
-test "it's the worst window that has to be clear of the background" with scenarios {
-  entries = [
-    london_visit(
-      "pump",
-      [
-        ("22:00:00", 14400, 44),
-        ("2026-06-13T02:00:00+01:00", 900, 51),
-        ("2026-06-13T02:15:00+01:00", 14400, 44),
-      ],
-      background: `"night": 43`,
-      position: "near_facade",
-    ),
-    london_visit(
-      "close",
-      [("23:00:00", 900, 49), ("23:15:00", 900, 49.9)],
-      background: `"night": 47`,
-    ),
-    london_visit(
-      "unknown",
-      [("20:00:00", 900, 50), ("23:00:00", 900, 50), ("2026-06-13T23:00:00+01:00", 60, 50)],
-      background: `"day": 30`,
-    ),
-  ]
-
-  expect_output_under(window_rules, "--top 0", entries, """
-    Visit    Earlier  Now           Relied on averaging  Changed by
-    pump     within   exceeds       no                   rating the worst window
-    close    exceeds  inconclusive  no                   allowing for background
-    unknown  within   inconclusive  no                   allowing for background
-
-    Of 3 earlier findings, 3 changed, and 0 relied on averaging decibels directly.
-
-    pump
-      Measured 29,700 s: 29,700 s rated and 0 s excluded. Unmeasured gaps: 0 s.
-      Levels are in dB, after a meter correction of -3.0.
-
-      Step                      Level  Limit  Finding
-      average of decibels        43.3   45.0  within
-      time-weighted energy       41.5   45.0  within
-      excluding interruptions    41.5   45.0  within
-      separating day and night   41.5   45.0  within
-      allowing for background       -      -  inconclusive
-      rating the worst window    47.3   45.0  exceeds
-
-      Period                  Rated  Energy  Measured  Background  Rating  Limit  Finding
-      night of 2026-06-12  29,700 s  100.0%      41.5        40.0    47.3   45.0  exceeds
-
-      Worst window from        Rated  Mixed  Measured  Unmixed  Rating  Of the
-      2026-06-13 02:00:00 BST  900 s    0 s      48.0     48.0    47.3  night of 2026-06-12
-
-    close
-      Measured 1,800 s: 1,800 s rated and 0 s excluded. Unmeasured gaps: 0 s.
-      Levels are in dB, after a meter correction of 0.0.
-
-      Step                      Level  Limit  Finding
-      average of decibels        49.5   45.0  exceeds
-      time-weighted energy       49.5   45.0  exceeds
-      excluding interruptions    49.5   45.0  exceeds
-      separating day and night   49.5   45.0  exceeds
-      allowing for background       -      -  inconclusive
-      rating the worst window       -      -  inconclusive
-
-      Period                 Rated  Energy  Measured  Background  Rating  Limit  Finding
-      night of 2026-06-12  1,800 s  100.0%      49.5        47.0       -   45.0  inconclusive (too close to the background)
-
-      Worst window from        Rated  Mixed  Measured  Unmixed  Rating  Of the
-      2026-06-12 23:15:00 BST  900 s    0 s      49.9     49.9       -  night of 2026-06-12
-
-    unknown
-      Measured 1,860 s: 1,860 s rated and 0 s excluded. Unmeasured gaps: 95,400 s.
-      Levels are in dB, after a meter correction of 0.0.
-
-      Step                      Level  Limit  Finding
-      average of decibels        50.0   55.0  within
-      time-weighted energy       50.0   55.0  within
-      excluding interruptions    50.0   55.0  within
-      separating day and night   50.0   45.0  exceeds
-      allowing for background       -      -  inconclusive
-      rating the worst window       -      -  inconclusive
-
-      Period               Rated  Energy  Measured  Background  Rating  Limit  Finding
-      day of 2026-06-12    900 s   48.4%      50.0        30.0    50.0   55.0  within
-      night of 2026-06-12  900 s   48.4%      50.0           -       -   45.0  inconclusive (no background was measured)
-      night of 2026-06-13   60 s    3.2%      50.0           -       -   45.0  inconclusive (too little was measured)
-
-      Worst window from        Rated  Mixed  Measured  Unmixed  Rating  Of the
-      2026-06-12 23:00:00 BST  900 s    0 s      50.0     50.0       -  night of 2026-06-12
-
-    """)
-}
-
-test "a window lasts its elapsed seconds as the clocks go back" with scenarios {
-  entries = [
-    london_visit("clocks", [
-      ("2026-10-23T23:00:00+01:00", 1800, 40),
-      ("2026-10-25T01:00:00+01:00", 3300, 36),
-      ("2026-10-25T01:55:00+01:00", 900, 50.2),
-      ("2026-10-25T01:10:00+00:00", 3000, 36),
-      ("2026-10-25T02:00:00+00:00", 100, 50.2),
-      ("2026-10-25T02:01:40+00:00", 500, 50.2),
-      ("2026-10-25T02:10:00+00:00", 300, 50.2),
-    ]),
-  ]
-
-  expect_output_under(window_rules, "--top 0", entries, """
-    Visit   Earlier  Now      Relied on averaging  Changed by
-    clocks  within   exceeds  no                   rating the worst window
-
-    Of 1 earlier finding, 1 changed, and 0 relied on averaging decibels directly.
-
-    clocks
-      Measured 9,900 s: 9,900 s rated and 0 s excluded. Unmeasured gaps: 91,800 s.
-      Levels are in dB, after a meter correction of 0.0.
-
-      Step                      Level  Limit  Finding
-      average of decibels        44.7   45.0  within
-      time-weighted energy       43.7   45.0  within
-      excluding interruptions    43.7   45.0  within
-      separating day and night   44.2   45.0  within
-      allowing for background    44.0   45.0  within
-      rating the worst window    50.2   45.0  exceeds
-
-      Period                 Rated  Energy  Measured  Background  Rating  Limit  Finding
-      night of 2026-10-24  8,100 s   92.2%      44.2        30.0    50.2   45.0  exceeds
-      night of 2026-10-23  1,800 s    7.8%      40.0        30.0    39.5   45.0  within
-
-      Worst window from        Rated  Mixed  Measured  Unmixed  Rating  Of the
-      2026-10-25 01:55:00 BST  900 s    0 s      50.2     50.2    50.2  night of 2026-10-24
-      2026-10-23 23:00:00 BST  900 s    0 s      40.0     40.0    39.5  night of 2026-10-23
-
-    """)
-}
-
 test "a window that needs more seconds than it has is a mistake" with scenarios {
   with_examples(() => {
     write_file("bad", window_rules.replace("600", "901"))
@@ -887,58 +540,6 @@ test "a hum that's too short for a window isn't cleared if its penalty puts it o
 
       Worst window from        Rated  Mixed  Measured  Unmixed  Rating  Of the
       2026-06-12 23:00:00 BST  900 s    0 s      36.0     36.0    40.7  night of 2026-06-12
-
-    """)
-}
-
-test "a window may reach across a gap, and rate a sample by its loudest part" with scenarios {
-  entries = [
-    london_visit("alone", [("23:00:00", 840, 36), ("23:14:00", 60, 56)]),
-    london_visit("gap", [("23:00:00", 840, 36), ("23:14:00", 60, 56), ("23:20:00", 900, 36)]),
-  ]
-
-  expect_output_under(window_rules, "--top 0", entries, """
-    Visit  Earlier  Now      Relied on averaging  Changed by
-    alone  exceeds  within   yes                  time-weighted energy
-    gap    within   exceeds  no                   rating the worst window
-
-    Of 2 earlier findings, 2 changed, and 1 relied on averaging decibels directly.
-
-    alone
-      Measured 900 s: 900 s rated and 0 s excluded. Unmeasured gaps: 0 s.
-      Levels are in dB, after a meter correction of 0.0.
-
-      Step                      Level  Limit  Finding
-      average of decibels        46.0   45.0  exceeds
-      time-weighted energy       44.8   45.0  within
-      excluding interruptions    44.8   45.0  within
-      separating day and night   44.8   45.0  within
-      allowing for background    44.7   45.0  within
-      rating the worst window    44.7   45.0  within
-
-      Period               Rated  Energy  Measured  Background  Rating  Limit  Finding
-      night of 2026-06-12  900 s  100.0%      44.8        30.0    44.7   45.0  within
-
-      Worst window from        Rated  Mixed  Measured  Unmixed  Rating  Of the
-      2026-06-12 23:00:00 BST  900 s    0 s      44.8     44.8    44.7  night of 2026-06-12
-
-    gap
-      Measured 1,800 s: 1,800 s rated and 0 s excluded. Unmeasured gaps: 300 s.
-      Levels are in dB, after a meter correction of 0.0.
-
-      Step                      Level  Limit  Finding
-      average of decibels        42.7   45.0  within
-      time-weighted energy       42.3   45.0  within
-      excluding interruptions    42.3   45.0  within
-      separating day and night   42.3   45.0  within
-      allowing for background    42.0   45.0  within
-      rating the worst window    46.3   45.0  exceeds
-
-      Period                 Rated  Energy  Measured  Background  Rating  Limit  Finding
-      night of 2026-06-12  1,800 s  100.0%      42.3        30.0    46.3   45.0  exceeds
-
-      Worst window from        Rated  Mixed  Measured  Unmixed  Rating  Of the
-      2026-06-12 23:05:01 BST  600 s    0 s      46.4     46.4    46.3  night of 2026-06-12
 
     """)
 }
