@@ -84,13 +84,13 @@ const highest: Decibels = 202.2
 // Like an Exposure, but its energy is a whole number of small units. So a loud second can be taken
 // out again without a trace, and the same seconds have the same energy in any order. It may be
 // empty, and then has no level.
-pub data ExactExposure { seconds: Int = 0, energy: i128 = 0 }
+pub data UnitExposure { seconds: Int = 0, energy: i128 = 0 }
 
 // This many units are a second at 0 dB. An i128 then holds 11 days at the highest level.
 const units_at_zero = 1e12
 
 // Returns the units in one second, which are exactly ten times those of a level 10 dB quieter.
-fn exact_power(level: Decibels) -> i128 {
+fn units_in_a_second(level: Decibels) -> i128 {
   tens = level.units.floor_div(100) + 1
   below_zero = Decibels.units(level.units - tens * 100)
   units = (power(below_zero) * units_at_zero).round().to_int() else panic("that power is under 1")
@@ -100,25 +100,25 @@ fn exact_power(level: Decibels) -> i128 {
 }
 
 // This has every corrected level, by tenths from the lowest.
-const exact_powers = List.filled_by(
+const units_by_level = List.filled_by(
   highest.units - lowest.units + 1,
-  tenths => exact_power(lowest + Decibels.units(tenths)),
+  tenths => units_in_a_second(lowest + Decibels.units(tenths)),
 )
 
-pub fn ExactExposure.second(level: Corrected) -> ExactExposure {
-  ExactExposure { seconds: 1, energy: exact_powers[level.units - lowest.units] }
+pub fn UnitExposure.second(level: Corrected) -> UnitExposure {
+  UnitExposure { seconds: 1, energy: units_by_level[level.units - lowest.units] }
 }
 
-pub fn ExactExposure.plus(self, other: ExactExposure) -> ExactExposure {
-  ExactExposure { seconds: @seconds + other.seconds, energy: @energy + other.energy }
+pub fn UnitExposure.plus(self, other: UnitExposure) -> UnitExposure {
+  UnitExposure { seconds: @seconds + other.seconds, energy: @energy + other.energy }
 }
 
-pub fn ExactExposure.minus(self, other: ExactExposure) -> ExactExposure {
-  ExactExposure { seconds: @seconds - other.seconds, energy: @energy - other.energy }
+pub fn UnitExposure.minus(self, other: UnitExposure) -> UnitExposure {
+  UnitExposure { seconds: @seconds - other.seconds, energy: @energy - other.energy }
 }
 
 // Returns none if it's empty.
-pub fn ExactExposure.exposure(self) -> Exposure? {
+pub fn UnitExposure.exposure(self) -> Exposure? {
   if @seconds < 1 { return none }
   Exposure { seconds: @seconds, energy: F64(@energy) / units_at_zero }
 }

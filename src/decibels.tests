@@ -66,30 +66,30 @@ test "a dilution is the nearest tenth" (seconds: Seconds, silent: Seconds) {
   expect (F64(dilution(seconds, seconds + silent)) - exact).abs() <= 0.050001
 }
 
-fn exact_total(levels: [Corrected]) -> ExactExposure {
-  var sum = ExactExposure {}
-  for level in levels { sum = sum.plus(ExactExposure.second(level)) }
+fn unit_total(levels: [Corrected]) -> UnitExposure {
+  var sum = UnitExposure {}
+  for level in levels { sum = sum.plus(UnitExposure.second(level)) }
   sum
 }
 
-test "a second's exact energy is its power to 11 digits, at every level" {
+test "a second's energy in whole units is its power to 11 digits, at every level" {
   for tenths in -80..=2022 {
     level = Corrected(Decibels.units(tenths))
-    second = ExactExposure.second(level)
+    second = UnitExposure.second(level)
     expect second.exposure()?.level() == level
     expect (F64(second.energy) / units_at_zero / power(level) - 1.0).abs() < 1e-11
   }
 }
 
-test "exact energy gives the level that floats do, and none for no time" (levels: List<Corrected>) {
-  expect exact_total(levels).exposure()?.level()
+test "whole units give the level that floats do, and none for no time" (levels: List<Corrected>) {
+  expect unit_total(levels).exposure()?.level()
     == total(levels.map(level => Exposure(level, 1)))?.level()
 }
 
 test "the loudest second leaves no trace on the quietest when it's taken out" {
-  expect exact_total([202.2, -8]).minus(exact_total([202.2])).exposure()?.level() == -8
+  expect unit_total([202.2, -8]).minus(unit_total([202.2])).exposure()?.level() == -8
 }
 
 test "ten seconds have the energy of one that's 10 dB louder" {
-  expect exact_total([40.1; 10]).energy == exact_total([50.1]).energy
+  expect unit_total([40.1; 10]).energy == unit_total([50.1]).energy
 }

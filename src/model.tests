@@ -394,10 +394,10 @@ pub fn Case.account_lines(self) -> List<Text> {
     lines.push("Ratings include a penalty of {db(@added())} dB.")
   }
 
-  mixed = @rated().count(heard => heard.has_siren)
-  if mixed > 0 {
+  with_siren = @rated().count(heard => heard.has_siren)
+  if with_siren > 0 {
     lines.push(
-      "For {@seconds(mixed)} of those rated, the level is from a reading that includes an interruption."
+      "For {@seconds(with_siren)} of those rated, the level is from a reading that includes an interruption."
     )
   }
 

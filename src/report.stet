@@ -57,14 +57,14 @@ pub fn details(compared: ComparedVisit, schedule: Schedule, top: Size) -> Text {
   sections = [
     accounts(visit, result)
       + penalty_note(visit)
-      + interruption_warning(tallied)
-      + exclusion_warnings(tallied),
+      + partly_interrupted_note(tallied)
+      + excluded_period_notes(tallied),
     steps_table(result),
     periods_table(result.assessment, periods),
     unmixed_table(periods),
     windows_table(periods, schedule),
     spells_table(tallied, order, schedule, top),
-    exclusions_table(visit, tallied, schedule),
+    interruptions_table(visit, tallied, schedule),
   ]
 
   body = sections.filter(section => not section.is_empty()).map(section => indent(section))
@@ -87,13 +87,14 @@ fn penalty_note(visit: Visit) -> Text {
   if visit.penalty == 0 { "" } else { "Ratings include a penalty of {visit.penalty} dB.\n" }
 }
 
-fn interruption_warning(tallied: Tally) -> Text {
-  mixed = tallied.periods.sum(one => one.heard.partly_interrupted_seconds())
-  if mixed == 0 { return "" }
-  "For {seconds(mixed)} of those rated, the level is from a reading that includes an interruption.\n"
+fn partly_interrupted_note(tallied: Tally) -> Text {
+  partly_interrupted = tallied.periods.sum(one => one.heard.partly_interrupted_seconds())
+  if partly_interrupted == 0 { return "" }
+  lasted = seconds(partly_interrupted)
+  "For {lasted} of those rated, the level is from a reading that includes an interruption.\n"
 }
 
-fn exclusion_warnings(tallied: Tally) -> Text {
+fn excluded_period_notes(tallied: Tally) -> Text {
   lines =
     tallied.excluded_periods.map(period => "In the {period}, every measured second was excluded.\n")
   lines.join("")
@@ -112,7 +113,7 @@ fn steps_table(result: Comparison) -> Text {
 
 // Returns the positions of the periods. Those that tie are in time order.
 fn most_energy_first(tallied: Tally) -> List<Size> {
-  energies = tallied.periods.map(one => timeline.exact_energy(one.pieces))
+  energies = tallied.periods.map(one => timeline.ranking_energy(one.pieces))
   List.filled_by(energies.size, at => Size(at)).sorted_by(at => -energies[at])
 }
 
@@ -214,7 +215,7 @@ fn spells_table(tallied: Tally, order: [Size], schedule: Schedule, top: Size) ->
 }
 
 // Lists every interruption, so that one with a wrong time shows up as having excluded nothing.
-fn exclusions_table(visit: Visit, tallied: Tally, schedule: Schedule) -> Text {
+fn interruptions_table(visit: Visit, tallied: Tally, schedule: Schedule) -> Text {
   var rows = List<List<Text>>()
   for at, interruption in visit.timeline.interruptions {
     start = schedule.local_time(interruption.span.start)

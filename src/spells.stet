@@ -43,7 +43,7 @@ pub fn ranked(period: HeardPeriod) -> List<Spell> {
   }
 
   spells.sort_by(
-    spell => -timeline.exact_energy(period.pieces[spell.first_piece..=spell.last_piece])
+    spell => -timeline.ranking_energy(period.pieces[spell.first_piece..=spell.last_piece])
   )
   spells
 }

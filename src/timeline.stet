@@ -78,7 +78,7 @@ pub fn RatedPiece.exposure(self) -> Exposure { Exposure(@level, @span.seconds())
 // Returns the energy to rank by. An Exposure's is rounded at each addition, but this is rounded
 // once, so the same levels for the same seconds tie however they were ordered or split into
 // readings.
-pub fn exact_energy(pieces: [RatedPiece]) -> F64 {
+pub fn ranking_energy(pieces: [RatedPiece]) -> F64 {
   var sum = math.ExactSum.new()
   for piece in pieces {
     sum.add_product(decibels.power(piece.level), F64(piece.span.seconds()))

@@ -1,6 +1,6 @@
 // Rates a period by the worst of its windows.
 
-import ./decibels { Corrected, Decibels, ExactExposure }
+import ./decibels { Corrected, Decibels, UnitExposure }
 import ./findings { Criteria, Rating }
 import ./mixed { Heard }
 import ./periods { Instant }
@@ -20,9 +20,9 @@ pub data Window { first: Size, end: Size }
 
 // Adds up a Heard in whole units, so that a window's is just the difference of two running totals.
 data Totals {
-  all: ExactExposure = ExactExposure {},
-  uninterrupted: ExactExposure = ExactExposure {},
-  unmixed: ExactExposure = ExactExposure {},
+  all: UnitExposure = UnitExposure {},
+  uninterrupted: UnitExposure = UnitExposure {},
+  unmixed: UnitExposure = UnitExposure {},
 }
 
 // `start` is its first rated second.
@@ -174,7 +174,7 @@ fn running_totals(seconds: [Second]) -> List<Totals> {
   var so_far = Totals {}
   var totals: List<Totals> = [so_far]
   for second in seconds {
-    sound = ExactExposure.second(second.level)
+    sound = UnitExposure.second(second.level)
     so_far.all = so_far.all.plus(sound)
     if not second.has_interruption { so_far.uninterrupted = so_far.uninterrupted.plus(sound) }
     if not second.is_mixed { so_far.unmixed = so_far.unmixed.plus(sound) }
@@ -281,10 +281,10 @@ spec fn is_covered(at: Int, seconds: [Second], rule: WindowRule) -> Bool {
 }
 
 // `sum` has the number and the energy of the seconds that are chosen, and nothing else.
-spec fn is_total(sum: ExactExposure, seconds: [Second], is_chosen: fn(Second) -> Bool) -> Bool {
+spec fn is_total(sum: UnitExposure, seconds: [Second], is_chosen: fn(Second) -> Bool) -> Bool {
   sum.seconds == seconds.count(second => is_chosen(second))
     and sum.energy == seconds.sum(second => if is_chosen(second) {
-      ExactExposure.second(second.level).energy
+      UnitExposure.second(second.level).energy
     } else {
       0
     })

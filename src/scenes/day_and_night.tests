@@ -37,7 +37,8 @@ test "only a reading that runs across the boundary is mixed" with scenarios {
   ])
 }
 
-test "a night exceeds only by its own readings, and has their rating" with scenarios {
+test "a night exceeds only by its unmixed readings, and is held to its least rating"
+    with scenarios {
   visits = [
     VisitEntry { id: "loud", readings: [("21:00:00", 7200, 70)] },
     VisitEntry { id: "played-on", readings: [("21:50:00", 900, 54), ("22:05:00", 900, 49)] },
