@@ -1,6 +1,6 @@
 import ./decibels { Exposure, Level }
-import ./helpers { usual_rules, visit_with }
-import ./timeline { Interruption, Reading, Span, Timeline }
+import ./helpers { on_12_june, reading_from, siren_from, usual_rules, visit_of, visit_with }
+import ./timeline { Reading }
 import ./visits { Background }
 
 fn assessed(visit: Visit, correction: Correction = 0) -> Assessment {
@@ -128,11 +128,11 @@ test "ratings match a model that goes a second at a time" (
   background: Level,
   correction: Correction,
 ) {
-  origin = helpers.instant("2026-06-12T21:59:00Z")
+  origin = on_12_june("21:59")
   var heard: List<Level?> = [first]
   var has_siren: List<Bool> = [sirens.any(((start, _)) => start == 0)]
   var began_by_day: List<Bool> = [true]
-  var readings: List<Reading> = [Reading { span: span_from(origin, 1), level: first }]
+  var readings: List<Reading> = [reading_from(origin, 1, first)]
   for (gap, length, level) in steps {
     heard.grow_by(gap, none)
     has_siren.grow_by(gap, false)
@@ -142,7 +142,7 @@ test "ratings match a model that goes a second at a time" (
       length,
       sirens.any(((start, lasts)) => start < from + length and from < start + lasts),
     )
-    readings.push(Reading { span: span_from(origin + from, length), level })
+    readings.push(reading_from(origin + from, length, level))
     heard.grow_by(length, level)
   }
 
@@ -160,16 +160,8 @@ test "ratings match a model that goes a second at a time" (
     if part == 0 or not began_by_day[second] { unmixed[part].push(power) }
   }
 
-  interruptions = sirens.map(((start, length)) => Interruption {
-    span: span_from(origin + start, length),
-    reason: "",
-  })
-
-  visit = Visit {
-    ..visit_with([("12:00", 1, 0)], background: Background { day: background, night: background }),
-    timeline: Timeline(readings, interruptions),
-  }
-
+  interruptions = sirens.map(((start, length)) => siren_from(origin + start, length))
+  visit = visit_of(readings, interruptions, Background { day: background, night: background })
   result = assessed(visit, correction)
   expected = powers.filter(seconds => not seconds.is_empty())
   expect result.periods.size == expected.size
@@ -203,10 +195,6 @@ fn checked_level(heard: Exposure?, powers: [F64]) -> Decibels? {
   level = (try heard).level()
   expect is_nearest_tenth(level, powers.sum() / F64(powers.size))
   level
-}
-
-fn span_from(start: Int, seconds: Int) -> Span {
-  Span { start: periods.Instant(start), end: periods.Instant(start + seconds) }
 }
 
 fn model_power(level: F64) -> F64 { (level * F64(10).ln() / 10.0).exp() }

@@ -143,7 +143,11 @@ type Other = Level where 30 <= it <= 110
 
 // Returns what a meter would log from 21:30, given the premises' level in each minute and the
 // sirens, which are marked as interruptions.
-fn logged(premises: [Level], sirens: [(Minute, Minutes, Other)], logged_every: Minutes) -> Visit {
+fn as_metered(
+  premises: [Level],
+  sirens: [(Minute, Minutes, Other)],
+  logged_every: Minutes,
+) -> Visit {
   var readings = List<(Text, Int, Level)>()
   for from in 0..premises.size by logged_every {
     minutes = min(logged_every, premises.size - from)
@@ -157,17 +161,17 @@ fn logged(premises: [Level], sirens: [(Minute, Minutes, Other)], logged_every: M
 
     level = 10.0 * (heard.sum(sound => sound.energy) / F64(minutes)).log10()
     shown = Decibels.from_float(level, :half_up) else panic("that's finite")
-    readings.push((clock_face(from), minutes, Level(shown)))
+    readings.push((time_after_2130(from), minutes, Level(shown)))
   }
 
-  marked = sirens.map(((start, length, _)) => (clock_face(start), Int(length)))
+  marked = sirens.map(((start, length, _)) => (time_after_2130(start), Int(length)))
   visit_with(
     readings.map(reading => (reading.0[..], reading.1, reading.2)),
     marked.map(siren => (siren.0[..], siren.1)),
   )
 }
 
-fn clock_face(minute: Int) -> Text {
+fn time_after_2130(minute: Int) -> Text {
   "{21 + (30 + minute) / 60}:{((30 + minute) % 60).zero_pad(2)}"
 }
 
@@ -177,7 +181,7 @@ test "interruptions never make quiet premises exceed, however the meter's readin
   sirens: List<(Minute, Minutes, Other)>,
   logged_every: Minutes,
 ) {
-  result = compare(logged(premises.map(own => Level(own)), sirens, logged_every), usual_rules())
+  result = compare(as_metered(premises.map(own => Level(own)), sirens, logged_every), usual_rules())
   for step in [Step.interruptions, :periods, :background] { expect result.after(step) != :exceeds }
 }
 
@@ -205,7 +209,7 @@ test "premises that keep to the limit of each minute never exceed, however the r
     Level((if is_day { day_limit } else { night_limit }) - leeway[minute])
   })
 
-  result = compare(logged(premises, sirens, logged_every), rules)
+  result = compare(as_metered(premises, sirens, logged_every), rules)
   for step in [Step.periods, :background] { expect result.after(step) != :exceeds }
 }
 
@@ -219,7 +223,7 @@ test "a level that exceeds is never above the premises' own, whatever else the m
   logged_every: Minutes,
 ) {
   premises = List.filled_by(60, minute => Level(if minute < 30 { by_day } else { by_night }))
-  result = compare(logged(premises, sirens, logged_every), usual_rules())
+  result = compare(as_metered(premises, sirens, logged_every), usual_rules())
   for rated in result.assessment.periods {
     if rated.period.part == :night and rated.rating() is :level(level) { expect level <= by_night }
   }
@@ -261,7 +265,7 @@ test "windows never change the first five steps" (
   day_window: WindowRule?,
   night_window: WindowRule?,
 ) {
-  visit = logged(premises.map(own => Level(own)), sirens, logged_every)
+  visit = as_metered(premises.map(own => Level(own)), sirens, logged_every)
   result = compare(visit, Rules { ..usual_rules(), day_window, night_window })
   expect result.outcomes[..5] == compare(visit, usual_rules()).outcomes
 }
@@ -305,7 +309,7 @@ data Evening {
 
 fn Evening.compared(self, penalty: Penalty) -> Comparison {
   premises = List.filled_by(60, minute => Level(@premises[minute / 10]))
-  visit = logged(premises, [@siren].filter_map(one => one), @logged_every)
+  visit = as_metered(premises, [@siren].filter_map(one => one), @logged_every)
   [day_window, night_window] = @windows.map(lengths => {
     (one, other) = lengths else return none
     WindowRule { seconds: max(one, other) * 60, min_rated: min(one, other) * 60 }
@@ -344,7 +348,7 @@ test "sirens never make premises exceed that keep to their limits with their pen
     Level(limit - penalty - leeway[minute])
   })
 
-  visit = Visit { ..logged(premises, sirens, logged_every), penalty }
+  visit = Visit { ..as_metered(premises, sirens, logged_every), penalty }
   expect compare(visit, each(usual_rules(), rules_with_night_window())).now() != :exceeds
 }
 
@@ -363,7 +367,7 @@ test "no excess is above what the premises really gave, however their level vari
   penalty: Penalty,
 ) {
   premises = List.filled_by(60, minute => Level(spells[minute / 5]))
-  visit = Visit { ..logged(premises, sirens, logged_every), penalty }
+  visit = Visit { ..as_metered(premises, sirens, logged_every), penalty }
   result = compare(visit, each(usual_rules(), rules_with_night_window()))
   rated = List.filled_by(3600, second => Int(second)).filter(second => {
     not sirens.any(((start, length, _)) => start <= second / 60 < start + length)
@@ -405,7 +409,7 @@ test "quiet premises are cleared just when each period that was measured has a r
   siren: [Minute; 2],
 ) {
   (measured, excluded) = (minutes_between(reading), minutes_between(siren))
-  (start, siren_start) = (clock_face(measured[0]), clock_face(excluded[0]))
+  (start, siren_start) = (time_after_2130(measured[0]), time_after_2130(excluded[0]))
   visit = visit_with([(start, measured.size, 40)], [(siren_start, excluded.size)])
   night_window: WindowRule? = each(none, WindowRule { seconds: 60, min_rated: 60 })
   result = compare(Visit { ..visit, penalty: each(0, 5) }, Rules { ..usual_rules(), night_window })

@@ -30,38 +30,48 @@ pub fn rules_with_night_window() -> Rules {
   Rules { ..usual_rules(), night_window: WindowRule { seconds: 900, min_rated: 600 } }
 }
 
-// Returns the span that starts at this time of day on 12 June 2026.
-pub fn minutes_from(start: Str, minutes: Int) -> Span {
-  at = instant("2026-06-12T{start}:00Z")
-  Span { start: at, end: Instant(at + minutes * 60) }
+fn span_from(start: Int, seconds: Int) -> Span {
+  Span { start: Instant(start), end: Instant(start + seconds) }
+}
+
+pub fn reading_from(start: Int, seconds: Int, level: Level) -> Reading {
+  Reading { span: span_from(start, seconds), level }
+}
+
+pub fn siren_from(start: Int, seconds: Int) -> Interruption {
+  Interruption { span: span_from(start, seconds), reason: "siren" }
 }
 
 pub const true_meter = Meter { calibrator: 94, check_before: 94, check_after: 94 }
 
-// Returns a visit with a meter that needs no correction. A reading is its start, minutes and level,
-// and an interruption is its start and minutes.
+const faint_background = Background { day: 10, night: 10 }
+
+// Returns a visit with a meter that needs no correction.
+pub fn visit_of(
+  take readings: List<Reading>,
+  take interruptions: List<Interruption> = [],
+  background: Background = faint_background,
+) -> Visit {
+  timeline = Timeline(readings, interruptions)
+  Visit { id: "V1", complaint: "", meter: true_meter, background, timeline }
+}
+
+// The same, in whole minutes on 12 June 2026. A reading is its time of day, minutes and level, and
+// an interruption is its time of day and minutes.
 pub fn visit_with(
   readings: [(Str, Int, Level)],
   interruptions: [(Str, Int)] = [],
-  background: Background = Background { day: 10, night: 10 },
+  background: Background = faint_background,
 ) -> Visit {
-  Visit {
-    id: "V1",
-    complaint: "",
-    meter: true_meter,
+  visit_of(
+    readings.map(((start, minutes, level)) => reading_from(on_12_june(start), minutes * 60, level)),
+    interruptions.map(((start, minutes)) => siren_from(on_12_june(start), minutes * 60)),
     background,
-    timeline: Timeline(
-      readings.map(((start, minutes, level)) => Reading {
-        span: minutes_from(start, minutes),
-        level,
-      }),
-      interruptions.map(((start, minutes)) => Interruption {
-        span: minutes_from(start, minutes),
-        reason: "siren",
-      }),
-    ),
-  }
+  )
 }
+
+// Takes a time of day in UTC, such as "22:30".
+pub fn on_12_june(time_of_day: Str) -> Instant { instant("2026-06-12T{time_of_day}:00Z") }
 
 // Returns a report's lines, with single spaces between their columns.
 pub fn squeezed_lines(report: Str) -> List<Text> {

@@ -1,6 +1,6 @@
 // These tests call the real C module.
 
-const true_meter = Meter { calibrator: 94, check_before: 94, check_after: 94 }
+import ./helpers { true_meter }
 
 test "a meter that reads true in the open isn't corrected" {
   expect Legacy.correction(true_meter) == 0

@@ -1,8 +1,10 @@
 import ./decibels { Level }
-import ./helpers { rules_with_night_window, usual_rules, visit_with }
+import ./helpers {
+  reading_from, rules_with_night_window, squeezed_lines, usual_rules, visit_of, visit_with,
+}
 import ./periods { Instant }
 import ./rules { Rules }
-import ./timeline { Interruption, Reading, Span, Timeline }
+import ./timeline { Interruption, Reading, Timeline }
 import ./visits { Background }
 
 fn details_of(take visit: Visit) -> Text { details_under(usual_rules(), visit) }
@@ -14,7 +16,7 @@ fn details_under(rules: Rules, take visit: Visit) -> Text {
 
 // Returns the lines that have this part, with single spaces between their columns.
 fn lines_with(text: Str, part: Str) -> List<Text> {
-  text.lines().map(line => line.words().list().join(" ")).filter(line => line.contains(part))
+  squeezed_lines(text).filter(line => line.contains(part))
 }
 
 test "the period with the most energy comes first, and an inconclusive one says why" {
@@ -68,7 +70,7 @@ test "each period with a mixed second is shown without them, in the order of the
   )
 
   (_, below) = details_of(visit).cut_text("Without mixed readings")
-  expect lines_with(below else "", "").first_items(4) == [
+  expect squeezed_lines(below else "").first_items(4) == [
     "Rated Measured Rating",
     "night of 2026-06-12 300 s 58.0 -",
     "day of 2026-06-12 600 s 40.0 39.5",
@@ -87,7 +89,7 @@ type Sounds = List<(Loud, Half, Half)> where 1 <= it.size <= 8
 
 // Returns a reading for each sound, from `start`. If they're split, there's one for each half of a
 // sound, in another order.
-fn logged(start: Instant, sounds: Sounds, is_split: Bool) -> List<Reading> {
+fn readings_of(start: Instant, sounds: Sounds, is_split: Bool) -> List<Reading> {
   parts = if is_split {
     sounds.reversed().map(sound => (sound.0, Int(sound.1)))
       + sounds.map(sound => (sound.0, Int(sound.2)))
@@ -95,11 +97,10 @@ fn logged(start: Instant, sounds: Sounds, is_split: Bool) -> List<Reading> {
     sounds.map(sound => (sound.0, Int(sound.1) + sound.2))
   }
 
-  var readings = List<Reading>(), at = start
+  var readings = List<Reading>(), at: Int = start
   for (level, lasts) in parts {
-    end = Instant(at + lasts)
-    readings.push(Reading { span: Span { start: at, end }, level })
-    at = end
+    readings.push(reading_from(at, lasts, level))
+    at += lasts
   }
 
   readings
@@ -114,14 +115,11 @@ test "periods and spells with the same sounds are listed earliest first, however
   var readings = List<Reading>()
   for at, start in starts {
     from = helpers.instant("2026-06-{start.replace(" ", "T")}Z")
-    readings.append(logged(from, sounds, is_split[at]))
-    if start.ends_with("09:00:00") {
-      span = Span { start: Instant(from + 3600), end: Instant(from + 13 * 3600) }
-      readings.push(Reading { span, level: 30 })
-    }
+    readings.append(readings_of(from, sounds, is_split[at]))
+    if start.ends_with("09:00:00") { readings.push(reading_from(from + 3600, 12 * 3600, 30)) }
   }
 
-  text = details_of(Visit { ..visit_with([("12:00", 1, 50)]), timeline: Timeline(readings, []) })
+  text = details_of(visit_of(readings))
   expect lines_with(text, "% ").first_items(2).map(line => copy line[..17])
     == ["day of 2026-06-12", "day of 2026-06-13"]
 
@@ -132,7 +130,7 @@ test "periods and spells with the same sounds are listed earliest first, however
 test "a worst window is shown with and without its mixed seconds, and a day with none isn't" {
   visit = visit_with([("21:30", 35, 54), ("22:05", 10, 49)])
   (_, below) = details_under(rules_with_night_window(), visit).cut_text("Worst window from")
-  expect lines_with(below else "", "").first_items(4) == [
+  expect squeezed_lines(below else "").first_items(4) == [
     "Rated Mixed Measured Unmixed Rating Of the",
     "2026-06-12 22:00:00 UTC 900 s 300 s 51.4 49.0 47.2 night of 2026-06-12",
     "",
@@ -150,7 +148,7 @@ test "a penalty is stated after the correction, and is in every rating but in no
   visit =
     visit_with([("23:00", 15, 68), ("23:15", 15, 43)], [("23:05", 1)], Background { night: 33 })
   text = details_under(rules_with_night_window(), Visit { ..visit, penalty: 5 })
-  expect lines_with(text, "")[2..5] == [
+  expect squeezed_lines(text)[2..5] == [
     "Levels are in dB, after a meter correction of 0.0.",
     "Ratings include a penalty of 5.0 dB.",
     "For 840 s of those rated, the level is from a reading that includes an interruption.",
@@ -169,7 +167,7 @@ test "each period that was all excluded is named once, earliest first, after the
     [("06:40", 25), ("21:50", 24 * 60)],
   )
 
-  expect lines_with(details_of(Visit { ..visit, penalty: 1 }), "")[3..10] == [
+  expect squeezed_lines(details_of(Visit { ..visit, penalty: 1 }))[3..10] == [
     "Ratings include a penalty of 1.0 dB.",
     "For 900 s of those rated, the level is from a reading that includes an interruption.",
     "In the night of 2026-06-11, every measured second was excluded.",

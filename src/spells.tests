@@ -1,8 +1,7 @@
 import ./decibels { Decibels, Level }
-import ./helpers { usual_rules, visit_with }
+import ./helpers { on_12_june, reading_from, siren_from, usual_rules, visit_of, visit_with }
 import ./legacy { Correction }
 import ./tally { Tally }
-import ./timeline { Interruption, Reading, Span, Timeline }
 import ./visits { Visit }
 
 fn periods_of(visit: Visit, correction: Correction = 0) -> List<HeardPeriod> {
@@ -29,13 +28,9 @@ test "a long spell can outrank a louder one" {
 }
 
 test "equal spells are listed earliest first, though the later was three readings" {
-  night = helpers.instant("2026-06-12T23:00:00Z")
-  readings = [(0, 300), (600, 100), (700, 100), (800, 100)].map(((from, seconds)) => Reading {
-    span: Span { start: Instant(night + from), end: Instant(night + from + seconds) },
-    level: 50.2,
-  })
-
-  visit = Visit { ..visit_with([("12:00", 1, 50)]), timeline: Timeline(readings, []) }
+  parts = [(0, 300), (600, 100), (700, 100), (800, 100)]
+  night = on_12_june("23:00")
+  visit = visit_of(parts.map(((from, seconds)) => reading_from(night + from, seconds, 50.2)))
   expect spells_of(visit) == ["23:00 5 50.2", "23:10 5 50.2"]
 }
 
@@ -45,25 +40,15 @@ test "a gap, an interruption or the end of a period ends a spell" {
 }
 
 test "a gap of one second ends a spell" {
-  noon = helpers.instant("2026-06-12T12:00:00Z")
-  readings = [noon, noon + 61].map(start => Reading {
-    span: Span { start: Instant(start), end: Instant(start + 60) },
-    level: 50,
-  })
-
-  visit = Visit { ..visit_with([("12:00", 1, 50)]), timeline: Timeline(readings, []) }
+  noon = on_12_june("12:00")
+  visit = visit_of([reading_from(noon, 60, 50), reading_from(noon + 61, 60, 50)])
   expect spells_of(visit) == ["12:00 1 50.0", "12:01 1 50.0"]
 }
 
 // Returns a visit from noon, with a reading for each second.
 fn logged_each_second(levels: [Level]) -> Visit {
-  noon = helpers.instant("2026-06-12T12:00:00Z")
-  readings = List.filled_by(levels.size, at => Reading {
-    span: Span { start: Instant(noon + at), end: Instant(noon + at + 1) },
-    level: levels[at],
-  })
-
-  Visit { ..visit_with([("12:00", 1, 50)]), timeline: Timeline(readings, []) }
+  noon = on_12_june("12:00")
+  visit_of(List.filled_by(levels.size, at => reading_from(noon + at, 1, levels[at])))
 }
 
 test "twenty minutes of barking outrank the quiet before and after" {
@@ -124,9 +109,9 @@ test "sounds that outweigh a lull only together are joined across it" {
 }
 
 test "a lull that's partly interrupted still ends a spell" {
-  visit = with_bangs([(100, 100), (110, 100)])
-  siren = Interruption { span: visit.timeline.readings[each(101, 105, 109)].span, reason: "" }
-  expect top_seconds(Visit { ..visit, timeline: Timeline(visit.timeline.readings, [siren]) }) == 1
+  readings = with_bangs([(100, 100), (110, 100)]).timeline.readings
+  siren = siren_from(readings[each(101, 105, 109)].span.start, 1)
+  expect top_seconds(visit_of(readings, [siren])) == 1
 }
 
 test "spells cover each second once, however they're joined" (first: Level, rest: List<Level>) {

@@ -1,4 +1,4 @@
-import ./helpers { schedule_in }
+import ./helpers { reading_from, schedule_in, siren_from }
 import ./periods { Hours }
 
 // Day is from second 20 to second 40 of 1970, so that small spans cross its ends.
@@ -10,12 +10,9 @@ const first_night = Period { day_number: -1, part: :night }
 const first_day = Period { day_number: 0, part: :day }
 const second_night = Period { day_number: 0, part: :night }
 
-fn span(start: Int, end: Int) -> Span { Span { start: Instant(start), end: Instant(end) } }
-fn reading(start: Int, end: Int) -> Reading { Reading { span: span(start, end), level: 50 } }
-
-fn train(start: Int, end: Int) -> Interruption {
-  Interruption { span: span(start, end), reason: "train" }
-}
+// These take a start and an end, which is how the cuts are written.
+fn reading(start: Int, end: Int) -> Reading { reading_from(start, end - start, 50) }
+fn siren(start: Int, end: Int) -> Interruption { siren_from(start, end - start) }
 
 fn cuts(
   take readings: List<Reading>,
@@ -31,12 +28,12 @@ test "a reading is cut where a period starts" {
 }
 
 test "an interrupted reading is cut where a period starts too" {
-  expect cuts([reading(10, 50)], [train(0, 60)])
+  expect cuts([reading(10, 50)], [siren(0, 60)])
     == [(10, 20, :excluded(0)), (20, 40, :excluded(0)), (40, 50, :excluded(0))]
 }
 
 test "interruptions may be unsorted, overlap, and reach outside the readings" {
-  expect cuts([reading(22, 38)], [train(36, 90), train(26, 30), train(24, 28), train(25, 26)]) == [
+  expect cuts([reading(22, 38)], [siren(36, 90), siren(26, 30), siren(24, 28), siren(25, 26)]) == [
     (22, 24, :rated(first_day)),
     (24, 28, :excluded(0)),
     (28, 30, :excluded(2)),
@@ -46,14 +43,14 @@ test "interruptions may be unsorted, overlap, and reach outside the readings" {
 }
 
 test "a gap has no piece, even if it was interrupted" {
-  expect cuts([reading(30, 32), reading(22, 24)], [train(25, 27)])
+  expect cuts([reading(30, 32), reading(22, 24)], [siren(25, 27)])
     == [(22, 24, :rated(first_day)), (30, 32, :rated(first_day))]
 }
 
 test "readings that share a second are refused, and so is a visit with none" {
   expect cuts([reading(5, 9), reading(0, 6)], []) fails InvalidReadings.overlap(5)
   expect cuts([reading(5, 9), reading(5, 9)], []) fails InvalidReadings.overlap(5)
-  expect cuts([], [train(0, 1)]) fails InvalidReadings.no_readings
+  expect cuts([], [siren(0, 1)]) fails InvalidReadings.no_readings
 }
 
 type Gap = Int where 0 <= it <= 4
@@ -62,7 +59,7 @@ type Start = Int where 0 <= it <= 60
 
 test "each second is used as it would be if it were looked at alone" (
   steps: List<(Gap, Length)>,
-  trains: List<(Start, Length)>,
+  sirens: List<(Start, Length)>,
 ) {
   var readings: List<Reading> = [reading(0, 1)], end = 1
   for (gap, length) in steps {
@@ -71,13 +68,13 @@ test "each second is used as it would be if it were looked at alone" (
   }
 
   all_cuts =
-    cuts(readings.reversed(), trains.map(((start, length)) => train(start, start + length)))
+    cuts(readings.reversed(), sirens.map(((start, length)) => siren(start, start + length)))
   for second in 0..end + 5 {
     uses = all_cuts.filter(cut => cut.0 <= second < cut.1).map(cut => cut.2)
     period = if second < 20 { first_night } else if second < 40 { first_day } else { second_night }
     if not readings.any(one => one.span.start <= second < one.span.end) {
       expect uses.is_empty()
-    } else if trains.any(((start, length)) => start <= second < start + length) {
+    } else if sirens.any(((start, length)) => start <= second < start + length) {
       expect uses is [:excluded(_)]
     } else {
       expect uses == [:rated(period)]

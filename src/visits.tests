@@ -1,4 +1,4 @@
-import ./helpers
+import ./helpers { on_12_june, reading_from, siren_from }
 
 const entry = """
   \{ "id": "V1",
@@ -12,10 +12,6 @@ const entry = """
       \{ "start": "2026-06-12T22:00:00Z", "seconds": 60, "level": 48 }
     ] }
   """
-
-fn span(start: Str, end: Str) -> Span {
-  Span { start: helpers.instant(start), end: helpers.instant(end) }
-}
 
 fn refusal(source: Str) -> Text {
   _ = parse(source) catch e { return "{e}" }
@@ -31,13 +27,11 @@ test "a visit is read, with its readings in order whatever their offsets" {
   expect visit.meter
     == Meter { calibrator: 94, check_before: 94.1, check_after: 94.3, position: :on_facade }
   expect visit.background.during(:night) == 31.5 and visit.background.during(:day) is none
-  expect visit.timeline.readings == [
-    Reading { span: span("2026-06-12T22:00:00Z", "2026-06-12T22:01:00Z"), level: 48 },
-    Reading { span: span("2026-06-12T22:01:00Z", "2026-06-12T22:01:30Z"), level: 52.5 },
-  ]
-  expect visit.timeline.interruptions == [
-    Interruption { span: span("2026-06-12T22:00:10Z", "2026-06-12T22:00:20Z"), reason: "siren" },
-  ]
+
+  start = on_12_june("22:00")
+  expect visit.timeline.readings
+    == [reading_from(start, 60, 48), reading_from(start + 60, 30, 52.5)]
+  expect visit.timeline.interruptions == [siren_from(start + 10, 10)]
 }
 
 test "a background that wasn't measured isn't made up" {
