@@ -25,7 +25,7 @@ pub fn refused(exit_code: u8, message: Str) -> CommandResult {
 
 // Expects the command to print just what's in reports/NAME.txt, and returns that. A test goes on to
 // name the lines that it's about.
-pub fn expect_report(name: Str, rules: Str, options: Str, visits: [VisitEntry]) -> Report {
+pub fn expect_report(name: Str, rules: Str, options: Str, visits: [WrittenVisit]) -> Report {
   (_, saved) = reports.first_where(file => file.0 == "{name}.txt") else panic("that's a report")
   text = saved.utf8() else panic("a report is text")
   with_examples(() => {
@@ -56,7 +56,7 @@ fn expect_lines(text: Str, expected: [Str]) {
 }
 
 // The defaults are those of the example rules.
-pub data RulesEntry {
+pub data WrittenRules {
   time_zone: Str = "Europe/London",
   day_starts: Str = "07:00",
   night_starts: Str = "22:00",
@@ -67,7 +67,7 @@ pub data RulesEntry {
   night_window: WindowRule? = none,
 }
 
-pub fn RulesEntry.file(self) -> Text {
+pub fn WrittenRules.file(self) -> Text {
   """
     \{ "time_zone": "{@time_zone}", "min_margin": {@min_margin},
       "day": {part_object(@day_starts, @day_limit, @day_window)},
@@ -81,7 +81,7 @@ fn part_object(starts: Str, limit: Level, window: WindowRule?) -> Text {
 }
 
 // A visit as an inspector would write it. A time with no date is on 12 June 2026, in London.
-pub data VisitEntry {
+pub data WrittenVisit {
   id: Str,
   complaint: Str? = none,
   meter: Meter = true_meter,
@@ -92,9 +92,9 @@ pub data VisitEntry {
   penalty: Str? = none,                       // as it's written, so that it may be wrong
 }
 
-pub fn visits_file(visits: [VisitEntry]) -> Text { array(visits.map(visit => visit.object())) }
+pub fn visits_file(visits: [WrittenVisit]) -> Text { array(visits.map(visit => visit.object())) }
 
-fn VisitEntry.object(self) -> Text {
+fn WrittenVisit.object(self) -> Text {
   readings = @readings.map(((start, seconds, level)) => {
     object([("start", quoted_time(start)), ("seconds", "{seconds}"), ("level", "{level}")])
   })

@@ -1,10 +1,10 @@
 // A reading that has both a day and a night in it is mixed under the lower of their limits.
 
 import server/scenarios
-import ./command { RulesEntry, VisitEntry, example_rules, expect_report }
+import ./command { WrittenRules, WrittenVisit, example_rules, expect_report }
 
 test "music that stops at the curfew is inconclusive, and the report says why" with scenarios {
-  visit = VisitEntry {
+  visit = WrittenVisit {
     id: "curfew",
     readings: [("21:35:00", 900, 54), ("21:50:00", 900, 52.3), ("22:05:00", 900, 38)],
   }
@@ -19,13 +19,13 @@ test "music that stops at the curfew is inconclusive, and the report says why" w
 
 test "only a reading that runs across the boundary is mixed" with scenarios {
   visits = [
-    VisitEntry { id: "stopped", readings: [("21:45:00", 900, 54), ("22:00:00", 900, 38)] },
-    VisitEntry { id: "on-the-hour", readings: [("21:45:00", 900, 54), ("22:00:00", 900, 52)] },
-    VisitEntry { id: "one-second", readings: [("21:00:00", 3601, 50)] },
-    VisitEntry { id: "played-on", readings: [("21:50:00", 900, 52), ("22:05:00", 900, 52)] },
-    VisitEntry { id: "loud", readings: [("21:00:00", 7200, 70)] },
-    VisitEntry { id: "quiet", readings: [("21:00:00", 7200, 40)] },
-    VisitEntry { id: "dawn", readings: [("06:40:00", 900, 38), ("06:55:00", 900, 53)] },
+    WrittenVisit { id: "stopped", readings: [("21:45:00", 900, 54), ("22:00:00", 900, 38)] },
+    WrittenVisit { id: "on-the-hour", readings: [("21:45:00", 900, 54), ("22:00:00", 900, 52)] },
+    WrittenVisit { id: "one-second", readings: [("21:00:00", 3601, 50)] },
+    WrittenVisit { id: "played-on", readings: [("21:50:00", 900, 52), ("22:05:00", 900, 52)] },
+    WrittenVisit { id: "loud", readings: [("21:00:00", 7200, 70)] },
+    WrittenVisit { id: "quiet", readings: [("21:00:00", 7200, 40)] },
+    WrittenVisit { id: "dawn", readings: [("06:40:00", 900, 38), ("06:55:00", 900, 53)] },
   ]
 
   report = expect_report("boundary", example_rules, "--summary", visits)
@@ -40,8 +40,8 @@ test "only a reading that runs across the boundary is mixed" with scenarios {
 test "a night exceeds only by its unmixed readings, and is held to its least rating"
     with scenarios {
   visits = [
-    VisitEntry { id: "loud", readings: [("21:00:00", 7200, 70)] },
-    VisitEntry { id: "played-on", readings: [("21:50:00", 900, 54), ("22:05:00", 900, 49)] },
+    WrittenVisit { id: "loud", readings: [("21:00:00", 7200, 70)] },
+    WrittenVisit { id: "played-on", readings: [("21:50:00", 900, 54), ("22:05:00", 900, 49)] },
   ]
 
   report = expect_report("played_on", example_rules, "--top 0", visits)
@@ -55,14 +55,14 @@ test "a night exceeds only by its unmixed readings, and is held to its least rat
 }
 
 test "a day with the lower limit isn't held to the night's sound" with scenarios {
-  visit = VisitEntry {
+  visit = WrittenVisit {
     id: "night-market",
     readings: [("21:35:00", 900, 38), ("21:50:00", 1800, 53)],
   }
 
   report = expect_report(
     "night_market",
-    RulesEntry { day_limit: 45, night_limit: 55 }.file(),
+    WrittenRules { day_limit: 45, night_limit: 55 }.file(),
     "--top 0",
     [visit],
   )
@@ -73,8 +73,8 @@ test "a day with the lower limit isn't held to the night's sound" with scenarios
 }
 
 test "with equal limits, a reading that runs into the night isn't mixed" with scenarios {
-  visit = VisitEntry { id: "same-limit", readings: [("21:50:00", 900, 50)] }
-  report = expect_report("equal_limits", RulesEntry { day_limit: 45 }.file(), "--top 0", [visit])
+  visit = WrittenVisit { id: "same-limit", readings: [("21:50:00", 900, 50)] }
+  report = expect_report("equal_limits", WrittenRules { day_limit: 45 }.file(), "--top 0", [visit])
   report.expect_working("same-limit", [
     "day of 2026-06-12 600 s 66.7% 50.0 30.0 50.0 45.0 exceeds",
     "night of 2026-06-12 300 s 33.3% 50.0 30.0 50.0 45.0 exceeds",

@@ -3,10 +3,10 @@
 import server/scenarios
 import ../helpers { true_meter }
 import ../legacy { Meter }
-import ./command { VisitEntry, example_rules, expect_report }
+import ./command { WrittenVisit, example_rules, expect_report }
 
 test "each excluded second is listed once, and the rest are corrected and rated" with scenarios {
-  visit = VisitEntry {
+  visit = WrittenVisit {
     id: "facade",
     complaint: "A kitchen fan",
     meter: Meter {
@@ -41,7 +41,7 @@ test "each excluded second is listed once, and the rest are corrected and rated"
 }
 
 test "a siren's energy is in no rating, but the report still shows it" with scenarios {
-  visit = VisitEntry {
+  visit = WrittenVisit {
     id: "siren",
     readings: [("23:00:00", 900, 68), ("23:15:00", 900, 48)],
     interruptions: [("23:05:00", "23:06:00", "siren")],
@@ -58,7 +58,7 @@ test "a siren's energy is in no rating, but the report still shows it" with scen
 }
 
 test "with mixed readings of both kinds, the reason is the interruption" with scenarios {
-  visit = VisitEntry {
+  visit = WrittenVisit {
     id: "both",
     readings: [("21:50:00", 900, 53), ("22:05:00", 300, 66), ("22:10:00", 600, 32)],
     interruptions: [("22:06:00", "22:07:00", "siren")],
@@ -72,7 +72,7 @@ test "with mixed readings of both kinds, the reason is the interruption" with sc
 
 test "a night that only a siren puts over its limit is inconclusive from the third step on"
     with scenarios {
-  visit = VisitEntry {
+  visit = WrittenVisit {
     id: "question",
     readings: [("21:50:00", 3600, 38), ("22:50:00", 300, 70), ("22:55:00", 300, 49)],
     interruptions: [("22:51:00", "22:52:00", "siren")],
@@ -87,22 +87,22 @@ test "a night that only a siren puts over its limit is inconclusive from the thi
 
 test "a period that was all excluded is inconclusive, and the report names it" with scenarios {
   visits = [
-    VisitEntry {
+    WrittenVisit {
       id: "quiet",
       readings: [("21:45:00", 900, 50), ("22:00:00", 900, 70)],
       interruptions: [("22:00:00", "22:15:00", "siren")],
     },
-    VisitEntry {
+    WrittenVisit {
       id: "loud",
       readings: [("21:45:00", 900, 60), ("22:00:00", 900, 70)],
       interruptions: [("22:00:00", "22:15:00", "siren")],
     },
-    VisitEntry {
+    WrittenVisit {
       id: "none",
       readings: [("21:45:00", 900, 50), ("22:00:00", 900, 70)],
       interruptions: [("21:45:00", "22:15:00", "siren")],
     },
-    VisitEntry {
+    WrittenVisit {
       id: "unmeasured",
       readings: [("21:45:00", 900, 50)],
       interruptions: [("22:00:00", "22:15:00", "siren")],

@@ -4,17 +4,17 @@
 import server/scenarios
 import ../decibels { Level }
 import ../windows { WindowRule }
-import ./command { RulesEntry, VisitEntry, example_rules, expect_report, window_rules }
+import ./command { WrittenRules, WrittenVisit, example_rules, expect_report, window_rules }
 
 test "a mixed reading doesn't make a quiet night exceed by its one loud reading" with scenarios {
   visits = [
-    VisitEntry { id: "clean", readings: [("23:00:00", 2700, 36), ("23:45:00", 900, 48)] },
-    VisitEntry {
+    WrittenVisit { id: "clean", readings: [("23:00:00", 2700, 36), ("23:45:00", 900, 48)] },
+    WrittenVisit {
       id: "siren",
       readings: [("23:00:00", 2700, 60.7), ("23:45:00", 900, 48)],
       interruptions: [("23:01:40", "23:01:50", "siren")],
     },
-    VisitEntry { id: "curfew", readings: [("21:45:00", 2640, 49.5), ("22:29:00", 60, 50)] },
+    WrittenVisit { id: "curfew", readings: [("21:45:00", 2640, 49.5), ("22:29:00", 60, 50)] },
   ]
 
   report = expect_report("quiet_night", example_rules, "--top 0", visits)
@@ -29,8 +29,8 @@ test "a mixed reading doesn't make a quiet night exceed by its one loud reading"
 }
 
 // Half of the rated seconds are mixed, so the least rating is 3 dB below that of the others.
-fn half_mixed(id: Str, unmixed_level: Level) -> VisitEntry {
-  VisitEntry {
+fn half_mixed(id: Str, unmixed_level: Level) -> WrittenVisit {
+  WrittenVisit {
     id,
     readings: [("23:00:00", 910, 68), ("23:15:10", 900, unmixed_level)],
     interruptions: [("23:01:40", "23:01:50", "siren")],
@@ -41,7 +41,7 @@ test "the least rating has to be above the limit, with any penalty" with scenari
   visits = [
     half_mixed("equal", 48.1),
     half_mixed("over", 48.2),
-    VisitEntry { ..half_mixed("hum", 48.1), penalty: "0.1" },
+    WrittenVisit { ..half_mixed("hum", 48.1), penalty: "0.1" },
   ]
 
   report = expect_report("at_the_limit", example_rules, "--top 0", visits)
@@ -57,7 +57,7 @@ test "the least rating has to be above the limit, with any penalty" with scenari
 
 test "a loud minute that's enough by itself exceeds, at the least rating" with scenarios {
   visits = [
-    VisitEntry {
+    WrittenVisit {
       id: "loud",
       readings: [("23:00:00", 3540, 59.5), ("23:59:00", 60, 70)],
       interruptions: [("23:01:40", "23:01:50", "siren")],
@@ -73,22 +73,22 @@ test "a loud minute that's enough by itself exceeds, at the least rating" with s
 
 test "a window exceeds only by readings that aren't mixed" with scenarios {
   visits = [
-    VisitEntry {
+    WrittenVisit {
       id: "siren",
       readings: [("23:00:00", 900, 68), ("23:15:00", 900, 48)],
       interruptions: [("23:05:00", "23:06:00", "siren")],
     },
-    VisitEntry {
+    WrittenVisit {
       id: "minute",
       readings: [("23:00:00", 900, 68), ("23:15:00", 60, 48)],
       interruptions: [("23:05:00", "23:06:00", "siren")],
     },
-    VisitEntry {
+    WrittenVisit {
       id: "paused",
       readings: [("23:00:00", 300, 46), ("23:05:00", 300, 80), ("23:10:00", 300, 46)],
       interruptions: [("23:05:00", "23:10:00", "siren")],
     },
-    VisitEntry {
+    WrittenVisit {
       id: "curfew",
       readings: [("21:35:00", 900, 54), ("21:50:00", 900, 52.3), ("22:05:00", 900, 38)],
     },
@@ -113,7 +113,7 @@ test "passing cars don't excuse a party" with scenarios {
   minutes = List.filled_by(60, minute => "23:{minute.zero_pad(2)}")
   starts = minutes.map(minute => "{minute}:00")
   cars = minutes.chunks(2).map(pair => ("{pair[0]}:10", "{pair[0]}:12"))
-  party = VisitEntry {
+  party = WrittenVisit {
     id: "party",
     readings: starts.map(start => (start[..], 60, Level(70))),
     interruptions: cars.map(car => (car.0[..], car.1[..], "siren")),
@@ -128,12 +128,12 @@ test "passing cars don't excuse a party" with scenarios {
 
 test "a window with few unmixed seconds exceeds just when its least rating does" with scenarios {
   visits = [
-    VisitEntry {
+    WrittenVisit {
       id: "enough",
       readings: [("23:00:00", 810, 65), ("23:13:30", 90, 55.1)],
       interruptions: [("23:01:40", "23:01:41", "siren")],
     },
-    VisitEntry {
+    WrittenVisit {
       id: "short",
       readings: [("23:00:00", 810, 65), ("23:13:30", 90, 55)],
       interruptions: [("23:01:40", "23:01:41", "siren")],
@@ -151,8 +151,8 @@ test "a window with few unmixed seconds exceeds just when its least rating does"
 
 // The night's least rating is 47.8, whatever the level of the first reading. Without the siren's
 // reading, the night is 10 dB clear of its background if that level is 47, and isn't if it's 41.
-fn siren_after(id: Str, first_level: Level) -> VisitEntry {
-  VisitEntry {
+fn siren_after(id: Str, first_level: Level) -> WrittenVisit {
+  WrittenVisit {
     id,
     night_background: 40,
     readings: [("21:50:00", 3600, first_level), ("22:50:00", 300, 70), ("22:55:00", 600, 56)],
@@ -162,7 +162,7 @@ fn siren_after(id: Str, first_level: Level) -> VisitEntry {
 
 test "a night that only a siren lifts clear of its background doesn't exceed" with scenarios {
   visits = [siren_after("doubt", 41), siren_after("shown", 47)]
-  report = expect_report("lifted_clear", RulesEntry { min_margin: 10 }.file(), "--top 0", visits)
+  report = expect_report("lifted_clear", WrittenRules { min_margin: 10 }.file(), "--top 0", visits)
   report.expect_working("doubt", [
     "night of 2026-06-12 3,840 s 99.7% 58.4 40.0 - 45.0 inconclusive (an interruption may be the cause)",
   ])
@@ -171,7 +171,11 @@ test "a night that only a siren lifts clear of its background doesn't exceed" wi
 }
 
 test "a window that only a siren lifts clear of its background doesn't exceed" with scenarios {
-  rules = RulesEntry { min_margin: 10, night_window: WindowRule { seconds: 3900, min_rated: 600 } }
+  rules = WrittenRules {
+    min_margin: 10,
+    night_window: WindowRule { seconds: 3900, min_rated: 600 },
+  }
+
   visits = [siren_after("doubt", 41), siren_after("shown", 47)]
   report = expect_report("lifted_clear_window", rules.file(), "--top 0", visits)
   report.expect_working("doubt", ["rating the worst window - - inconclusive"])

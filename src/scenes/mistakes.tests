@@ -4,28 +4,30 @@ import server/scenarios { run_command, write_file }
 import ../helpers { true_meter }
 import ../legacy { Meter }
 import ./command {
-  VisitEntry, example_rules, example_visits, refused, visits_file, window_rules, with_examples,
+  WrittenVisit, example_rules, example_visits, refused, visits_file, window_rules, with_examples,
 }
 
-fn expect_refusal(visits: [VisitEntry], message: Str) {
+fn expect_refusal(visits: [WrittenVisit], message: Str) {
   with_examples(() => {
     write_file("bad", visits_file(visits))
     expect run_command("--rules rules bad") == refused(1, "bad: {message}")
   })
 }
 
-fn good_visit() -> VisitEntry { VisitEntry { id: "good", readings: [("23:00:00", 900, 40)] } }
+fn good_visit() -> WrittenVisit {
+  WrittenVisit { id: "good", readings: [("23:00:00", 900, 40)] }
+}
 
 test "a meter that drifted stops the run, even after a good visit" with scenarios {
   meter = Meter { ..true_meter, check_after: 96.1 }
   expect_refusal(
-    [good_visit(), VisitEntry { ..good_visit(), id: "drifted", meter }],
+    [good_visit(), WrittenVisit { ..good_visit(), id: "drifted", meter }],
     "visit drifted has a check that's more than 2 dB from its calibrator",
   )
 }
 
 test "two readings of one second stop the run, even after a good visit" with scenarios {
-  doubled = VisitEntry { id: "doubled", readings: [("23:00:00", 901, 40), ("23:15:00", 900, 40)] }
+  doubled = WrittenVisit { id: "doubled", readings: [("23:00:00", 901, 40), ("23:15:00", 900, 40)] }
   expect_refusal([good_visit(), doubled], "visit doubled has two readings for 2026-06-12T22:15:00Z")
 }
 
@@ -53,7 +55,7 @@ test "a window that needs more seconds than it has is a mistake" with scenarios 
 
 test "a penalty that's out of range, or has two decimal places, is a mistake" with scenarios {
   expect_refusal(
-    [VisitEntry { ..good_visit(), penalty: each("20.1", "-1", "2.55") }],
+    [WrittenVisit { ..good_visit(), penalty: each("20.1", "-1", "2.55") }],
     `"[0].penalty": must be 0 to 20, with at most one decimal place`,
   )
 }

@@ -4,10 +4,10 @@ import server/scenarios
 import ../helpers { true_meter }
 import ../legacy { Meter }
 import ../windows { WindowRule }
-import ./command { RulesEntry, VisitEntry, example_rules, expect_report, window_rules }
+import ./command { WrittenRules, WrittenVisit, example_rules, expect_report, window_rules }
 
-fn heat_pump(id: Str, penalty: Str?) -> VisitEntry {
-  VisitEntry {
+fn heat_pump(id: Str, penalty: Str?) -> WrittenVisit {
+  WrittenVisit {
     id,
     day_background: none,
     night_background: 33,
@@ -17,7 +17,7 @@ fn heat_pump(id: Str, penalty: Str?) -> VisitEntry {
 }
 
 test "a hum that's within its limit exceeds with a penalty" with scenarios {
-  visit = VisitEntry { ..heat_pump("hum", "5"), complaint: "A heat pump" }
+  visit = WrittenVisit { ..heat_pump("hum", "5"), complaint: "A heat pump" }
 
   report = expect_report("hum", example_rules, "", [visit])
   report.expect_working("hum", [
@@ -42,7 +42,7 @@ test "a sum that equals the limit is within it, and a penalty of 0 is none" with
 }
 
 test "a penalty goes on the day and the night, but not on their spells" with scenarios {
-  press = VisitEntry {
+  press = WrittenVisit {
     id: "press",
     meter: Meter { ..true_meter, position: :near_facade },
     day_background: 41,
@@ -68,13 +68,13 @@ test "a penalty goes on the day and the night, but not on their spells" with sce
 }
 
 test "a penalty goes on the worst window, of its own visit alone" with scenarios {
-  plain = VisitEntry {
+  plain = WrittenVisit {
     id: "plain",
     day_background: none,
     readings: [("22:00:00", 3600, 36), ("23:00:00", 900, 42), ("23:15:00", 2700, 36)],
   }
 
-  fan = VisitEntry { ..plain, id: "fan", penalty: "5" }
+  fan = WrittenVisit { ..plain, id: "fan", penalty: "5" }
 
   report = expect_report("fan", window_rules, "--top 0", [fan, plain])
   report.expect_working("fan", [
@@ -86,7 +86,7 @@ test "a penalty goes on the worst window, of its own visit alone" with scenarios
 }
 
 test "the summary and its totals follow the penalty" with scenarios {
-  bangs = VisitEntry {
+  bangs = WrittenVisit {
     id: "bangs",
     day_background: none,
     night_background: 33,
@@ -94,15 +94,15 @@ test "the summary and its totals follow the penalty" with scenarios {
   }
 
   visits = [
-    VisitEntry {
+    WrittenVisit {
       id: "stands",
       day_background: none,
       night_background: 42,
       readings: [("23:00:00", 900, 46)],
       penalty: "3",
     },
-    VisitEntry { ..bangs, penalty: "6" },
-    VisitEntry {
+    WrittenVisit { ..bangs, penalty: "6" },
+    WrittenVisit {
       id: "most",
       day_background: 25,
       night_background: none,
@@ -122,17 +122,17 @@ test "the summary and its totals follow the penalty" with scenarios {
 test "a hum that's too short for a window isn't cleared if its penalty puts it over"
     with scenarios {
   visits = [
-    VisitEntry {
+    WrittenVisit {
       id: "hum",
       readings: [("23:00:00", 900, 36), ("23:50:00", 599, 45)],
       penalty: "6",
     },
-    VisitEntry {
+    WrittenVisit {
       id: "equal",
       readings: [("23:00:00", 900, 36), ("23:50:00", 599, 39)],
       penalty: "6",
     },
-    VisitEntry {
+    WrittenVisit {
       id: "over",
       readings: [("23:00:00", 900, 36), ("23:50:00", 599, 39.1)],
       penalty: "6",
@@ -150,7 +150,7 @@ test "a hum that's too short for a window isn't cleared if its penalty puts it o
 }
 
 test "a penalty finds an excess among mixed readings, as the clocks go forward" with scenarios {
-  rules = RulesEntry {
+  rules = WrittenRules {
     time_zone: "America/New_York",
     day_starts: "08:00",
     night_starts: "01:30",
@@ -159,7 +159,7 @@ test "a penalty finds an excess among mixed readings, as the clocks go forward" 
     night_window: WindowRule { seconds: 900, min_rated: 600 },
   }
 
-  visit = VisitEntry {
+  visit = WrittenVisit {
     id: "club",
     day_background: 40,
     night_background: 38,

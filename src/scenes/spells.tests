@@ -1,10 +1,10 @@
 // The report lists the spells that gave each period the most energy.
 
 import server/scenarios
-import ./command { VisitEntry, example_rules, expect_report }
+import ./command { WrittenVisit, example_rules, expect_report }
 
 test "barks are one spell across a lull of 59 seconds, but not across one of 60" with scenarios {
-  visit = VisitEntry {
+  visit = WrittenVisit {
     id: "dog",
     readings: [
       ("23:00:00", 600, 36),
@@ -25,7 +25,7 @@ test "barks are one spell across a lull of 59 seconds, but not across one of 60"
 }
 
 test "equal spells are listed earliest first" with scenarios {
-  visit = VisitEntry {
+  visit = WrittenVisit {
     id: "tie",
     readings: [
       ("23:00:00", 300, 50.2),

@@ -4,11 +4,11 @@ import server/scenarios
 import ../helpers { true_meter }
 import ../legacy { Meter }
 import ../windows { WindowRule }
-import ./command { RulesEntry, VisitEntry, expect_report, window_rules }
+import ./command { WrittenRules, WrittenVisit, expect_report, window_rules }
 
 test "an hour's party exceeds, although the whole night was logged" with scenarios {
   visits = [
-    VisitEntry {
+    WrittenVisit {
       id: "party",
       readings: [
         ("22:00:00", 4037, 36),
@@ -28,9 +28,9 @@ test "an hour's party exceeds, although the whole night was logged" with scenari
 
 test "a finding needs enough rated seconds, and a sample is rated whole" with scenarios {
   visits = [
-    VisitEntry { id: "short", readings: [("23:00:00", 599, 60)] },
-    VisitEntry { id: "gap", readings: [("23:00:00", 300, 46), ("23:10:00", 300, 46)] },
-    VisitEntry {
+    WrittenVisit { id: "short", readings: [("23:00:00", 599, 60)] },
+    WrittenVisit { id: "gap", readings: [("23:00:00", 300, 46), ("23:10:00", 300, 46)] },
+    WrittenVisit {
       id: "sample",
       readings: [
         ("23:00:00", 300, 36),
@@ -38,11 +38,11 @@ test "a finding needs enough rated seconds, and a sample is rated whole" with sc
         ("2026-06-13T02:00:00+01:00", 900, 38),
       ],
     },
-    VisitEntry {
+    WrittenVisit {
       id: "stray",
       readings: [("23:00:00", 900, 40), ("2026-06-13T02:00:00+01:00", 120, 45.1)],
     },
-    VisitEntry {
+    WrittenVisit {
       id: "spot",
       readings: [("23:00:00", 900, 40), ("2026-06-13T02:00:00+01:00", 120, 45)],
     },
@@ -66,7 +66,7 @@ test "a finding needs enough rated seconds, and a sample is rated whole" with sc
 
 test "the day and the night each have their own window" with scenarios {
   visits = [
-    VisitEntry {
+    WrittenVisit {
       id: "terrace",
       readings: [
         ("18:00:00", 12600, 45),
@@ -75,13 +75,13 @@ test "the day and the night each have their own window" with scenarios {
         ("22:10:00", 3000, 36),
       ],
     },
-    VisitEntry {
+    WrittenVisit {
       id: "ends",
       readings: [("23:00:00", 120, 53), ("23:02:00", 960, 36), ("23:18:00", 120, 53)],
     },
   ]
 
-  rules = RulesEntry {
+  rules = WrittenRules {
     day_window: WindowRule { seconds: 3600, min_rated: 1800 },
     night_window: WindowRule { seconds: 900, min_rated: 600 },
   }
@@ -99,7 +99,7 @@ test "the day and the night each have their own window" with scenarios {
 
 test "it's the worst window that has to be clear of the background" with scenarios {
   visits = [
-    VisitEntry {
+    WrittenVisit {
       id: "pump",
       meter: Meter { ..true_meter, position: :near_facade },
       day_background: none,
@@ -110,13 +110,13 @@ test "it's the worst window that has to be clear of the background" with scenari
         ("2026-06-13T02:15:00+01:00", 14400, 44),
       ],
     },
-    VisitEntry {
+    WrittenVisit {
       id: "close",
       day_background: none,
       night_background: 47,
       readings: [("23:00:00", 900, 49), ("23:15:00", 900, 49.9)],
     },
-    VisitEntry {
+    WrittenVisit {
       id: "unknown",
       night_background: none,
       readings: [
@@ -143,7 +143,7 @@ test "it's the worst window that has to be clear of the background" with scenari
 
 test "a window lasts its elapsed seconds as the clocks go back" with scenarios {
   visits = [
-    VisitEntry {
+    WrittenVisit {
       id: "clocks",
       readings: [
         ("2026-10-23T23:00:00+01:00", 1800, 40),
@@ -166,8 +166,8 @@ test "a window lasts its elapsed seconds as the clocks go back" with scenarios {
 
 test "a window may reach across a gap, and rate a sample by its loudest part" with scenarios {
   visits = [
-    VisitEntry { id: "alone", readings: [("23:00:00", 840, 36), ("23:14:00", 60, 56)] },
-    VisitEntry {
+    WrittenVisit { id: "alone", readings: [("23:00:00", 840, 36), ("23:14:00", 60, 56)] },
+    WrittenVisit {
       id: "gap",
       readings: [("23:00:00", 840, 36), ("23:14:00", 60, 56), ("23:20:00", 900, 36)],
     },
