@@ -1,6 +1,6 @@
 // Rates a period by the worst of its windows.
 
-import ./decibels { Corrected, Decibels, UnitExposure }
+import ./decibels { Corrected, Decibels, Exposure, UnitExposure }
 import ./findings { Criteria, Rating }
 import ./mixed { Heard }
 import ./periods { Instant }
@@ -192,12 +192,10 @@ fn Totals.minus(self, other: Totals) -> Totals {
   }
 }
 
+fn Totals.measured(self) -> Exposure { @all.exposure() else panic("a window has a rated second") }
+
 fn Totals.heard(self) -> Heard {
-  Heard {
-    all: @all.exposure() else panic("a window has a rated second"),
-    uninterrupted: @uninterrupted.exposure(),
-    unmixed: @unmixed.exposure(),
-  }
+  Heard { all: @measured(), uninterrupted: @uninterrupted.exposure(), unmixed: @unmixed.exposure() }
 }
 
 fn Totals.rating(self, criteria: Criteria) -> Rating {
@@ -206,9 +204,8 @@ fn Totals.rating(self, criteria: Criteria) -> Rating {
   claim criteria.gives(result, @heard())
 
   // Most windows have no mixed second, and it saves time to work out only one level for them.
-  heard = @heard()
-  if @uninterrupted == @all and @unmixed == @all { return criteria.at_face_value(heard.all) }
-  criteria.rating(heard)
+  if @uninterrupted == @all and @unmixed == @all { return criteria.at_face_value(@measured()) }
+  criteria.rating(@heard())
 }
 
 // The worst window is the earliest of those for which this is greatest.
@@ -216,7 +213,7 @@ fn RatedWindow.severity(self, criteria: Criteria) -> (Bool, Decibels, i128) {
   if @rating is :level(level) and level > criteria.limit {
     (true, level, @totals.unmixed.energy)
   } else {
-    (false, @heard().all.level(), @totals.all.energy)
+    (false, @totals.measured().level(), @totals.all.energy)
   }
 }
 
