@@ -19,7 +19,11 @@ pub data RatedPeriod {
 }
 
 // Returns the rating that its finding goes by.
-pub fn RatedPeriod.rating(self) -> Rating { @by_windows?.rating else @whole_rating }
+pub fn RatedPeriod.rating(self) -> Rating {
+  claim result == if @by_windows is some(verdict) { verdict.rating } else { @whole_rating }
+
+  @by_windows?.rating else @whole_rating
+}
 
 pub fn RatedPeriod.finding(self) -> Finding { @rating().finding(@criteria.limit) }
 

@@ -119,6 +119,8 @@ pub fn UnitExposure.minus(self, other: UnitExposure) -> UnitExposure {
 
 // Returns none if it's empty.
 pub fn UnitExposure.exposure(self) -> Exposure? {
+  claim result?.seconds == if @seconds >= 1 { @seconds } else { none }
+
   if @seconds < 1 { return none }
   Exposure { seconds: @seconds, energy: F64(@energy) / units_at_zero }
 }

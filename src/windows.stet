@@ -195,6 +195,11 @@ fn Totals.minus(self, other: Totals) -> Totals {
 fn Totals.measured(self) -> Exposure { @all.exposure() else panic("a window has a rated second") }
 
 fn Totals.heard(self) -> Heard {
+  // The claims about windows rely on this too, so they wouldn't notice a swap.
+  claim identical(some(result.all), @all.exposure())
+  claim identical(result.uninterrupted, @uninterrupted.exposure())
+  claim identical(result.unmixed, @unmixed.exposure())
+
   Heard { all: @measured(), uninterrupted: @uninterrupted.exposure(), unmixed: @unmixed.exposure() }
 }
 
