@@ -5,6 +5,8 @@ import server/scenarios { CommandResult, run_command, start_command, write_file 
 import ./scenes/command { example_rules, refused, with_examples }
 
 const example_report: Str = embed "../examples/report.txt"
+const bottles: Str = embed "../examples/bottles.json"
+const readme: Str = embed "../README.md"
 
 const summary = """
   Visit  Earlier  Now           Relied on averaging  Changed by
@@ -23,6 +25,15 @@ test "the example visits are compared" with scenarios {
   with_examples(() => {
     expect run_command("--rules rules --summary visits") == CommandResult { stdout: summary }
     expect run_command("--rules rules visits") == CommandResult { stdout: example_report }
+  })
+}
+
+test "README.md's first example runs as it's shown" with scenarios {
+  with_examples(() => {
+    write_file("visits", bottles)
+    result = run_command("--rules rules visits")
+    expect result.exit_code == 0 and readme.contains("```\n{result.stdout}```")
+    expect readme.contains(example_rules) and readme.contains(bottles)
   })
 }
 
