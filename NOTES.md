@@ -31,72 +31,63 @@ None.
     have a window, or the visit has a penalty above 0.
 
 ## Other rules
+These are the rules that neither SPEC.md nor README.md gives.
+
+**The files**
+- A mistake in any visit, or a field that isn't known, stops the run before anything is printed.
+- `"window": null` and `"penalty": null` are mistakes. To have none, leave the field out.
+- `min_margin` has to be above 0, and times have to be in the years 1 to 9998.
+- A reading or an interruption includes its start and not its end.
+- Periods follow the clock in the rules' time zone, whatever offset a time was written with.
+
+**Ratings**
 - A period's measured level is rounded to 0.1 dB before the margin is tested and the background is
   subtracted, and so is the rating before it meets the limit. So the report's own numbers give its
-  findings, except under the next rule. With a background of 54.8, a level of 57.949 dB is rated 55.0
-  and not 55.1.
-- To exceed, a period or a window also has to be clear of the background and over its limit without its
-  mixed readings, and again with just the partly interrupted ones left out, whatever its least rating.
-  The report doesn't show that last level. In "separating day and night" the background doesn't count.
+  findings, unless a level that it doesn't show decides. With a background of 54.8, a level of 57.949 dB
+  is rated 55.0 and not 55.1.
 - A level that's too close to the background is inconclusive even if it's under the limit, as 32 dB is
   against 55.
-- A visit exceeds if any period does, even if another is inconclusive.
-- A day or a night with no window has no least measured time, so one rated second is enough for a
-  finding.
-- A window counts if it holds `min_rated` of a period's rated seconds, and no other window holds all of
-  those and more. Mixed seconds count toward that too.
-- A window that starts or ends inside a reading takes that reading as steady.
-- A period takes the rating, finding and reason of its worst window. But too little was measured if no
-  window counts, or if it would be within and a second above the limit is in no window that counts.
-  That second's level is corrected, has the penalty added and no background taken off, and may be from a
-  mixed reading.
-- A period that's rated by windows can be within although its quieter windows are too close to the
-  background.
-- `"window": null` and `"penalty": null` are mistakes. To have none, leave the field out.
-- A penalty goes on the ratings with and without mixed readings alike, before any of them meets the
-  limit. So it can make a period that was within inconclusive, or one that was inconclusive exceed. A
-  period that comes to exceed takes the lower rating, which may have risen by less than the penalty.
-- The worst window is chosen with the penalty, so it may not be the one that the step before went by.
-- A penalty doesn't count toward `min_margin`.
-- A rating that equals the limit is within it, and a margin that equals `min_margin` is enough.
-- `min_margin` has to be above 0. The background is always subtracted, however far below it is.
-- The background gets the same meter correction as the readings.
-- A span includes its start and not its end.
-- Each day and each night is a period of its own. A night has the date of the day before it.
-- Periods follow the clock in the rules' time zone, whatever offset a time was written with.
+- The background is always subtracted, however far below the measured level it is.
 - A visit with no rated second is inconclusive from "excluding interruptions" on. A period with an
   interruption but no measured second has no finding, and no line.
-- The lines for periods that were all excluded go by each one's first measured second.
-- The steps from "excluding interruptions" on each need a least rating above the limit to exceed. In
-  "excluding interruptions", and in the line "For 840 s of those rated…", only the partly interrupted
-  readings are mixed.
-- A period's Measured and Energy columns, and its spells, always include its mixed readings.
-- "Without mixed readings" has a row for each period with a rated second that's mixed, whatever its
-  finding, in the order of the table of periods. It's left out if it has no rows. It's always about the
-  whole period, so a worst window's rating can be higher than the one there.
-- The rest of a partly interrupted reading is rated and not excluded. One long reading with a brief
-  interruption can't exceed.
+
+**Mixed readings**
 - A reading that only starts or ends at the boundary of day and night isn't mixed.
+- One long reading with a brief interruption can't exceed.
 - If mixed readings make a period inconclusive, the reason is "an interruption may be the cause" when
   any of its rated seconds is from a partly interrupted reading. Otherwise it's "the day's sound may be
   the cause" for a night, and "the night's sound may be the cause" for a day. A window's reason goes
   by its own seconds alone.
-- The earlier finding is worked out by the C module, with the user's limit for the time when the
-  visit's first reading began. Each reading counts once there, however long it lasted.
+
+**Windows and penalties**
+- A window that starts or ends inside a reading takes that reading as steady.
+- A period that's rated by windows can be within although its quieter windows are too close to the
+  background.
+- A loud second that's in no window that counts goes by its corrected level, and may be from a mixed
+  reading.
+- A penalty can make a period that was within inconclusive, or one that was inconclusive exceed. A period
+  that comes to exceed is held to its least rating, so its rating may have risen by less than the penalty.
+- The worst window is chosen with the penalty, so it may not be the one that the step before went by.
+
+**The steps**
 - Weighting by time and averaging energy are one step. So a finding relied on averaging if either
   changes it, and even if a later step changes it back.
 - The average is changed first. So "Relied on averaging" is "yes" if it hid only a siren, and "no" if
   it hid a spell that's only over the night's limit, in a visit that began by day.
 - With several periods, a step shows the level that's highest against its limit. If several tie, it
   shows the earliest.
-- The report ranks both the days and nights, and the spells inside each.
+
+**The report**
+- The line "For 840 s of those rated…" counts only the seconds of partly interrupted readings.
+- The lines for periods that were all excluded go by each one's first measured second.
+- A period's Measured and Energy columns, and its spells, always include its mixed readings. Shares of
+  energy are of what was measured, background included.
+- "Without mixed readings" has a period's row whatever its finding, in the order of the table of periods,
+  and is left out if it has no rows. It's always about the whole period, so a worst window's rating can be
+  higher than the one there.
 - A spell is an unbroken run of rated seconds in one period that are all louder than the period's
-  measured level, or all no louder. Two loud spells and the lull between them are one, if the lull is
-  under a minute, and each of the two is still louder than that level when it's averaged with the lull.
-  Bangs that are a minute or more apart are separate spells, so a long quiet stretch can outrank each.
-- Shares of energy are of what was measured, background included.
+  measured level, or all no louder. Two loud spells are only joined across a short lull if each of them
+  is still louder than that level when it's averaged with the lull.
 - Spells or periods that had the same levels for the same numbers of seconds are listed earliest
   first, however they were split into readings.
 - A second that several interruptions cover is listed under the one that started first.
-- A mistake in any visit, or a field that isn't known, stops the run before anything is printed.
-- Times have to be in the years 1 to 9998.
