@@ -1,7 +1,6 @@
 // What one visit's days and nights are judged by. It comes partly from the rules, and partly from
 // the visit.
 
-import arrays
 import ./decibels { Level }
 import ./findings { Criteria }
 import ./legacy { Correction }
@@ -24,17 +23,21 @@ pub fn Terms.new(visit: Visit, correction: Correction, rules: Rules) -> Terms {
       and window == window_in(period, rules)
   }
 
-  [day, night] = arrays.map([Part.day, :night], part => PartTerms {
-    criteria: Criteria {
-      limit: rules.limit(part),
-      background: visit.background.during(part).map(level => level + correction),
-      min_margin: rules.min_margin,
-      penalty: visit.penalty,
-    },
-    window: rules.window(part),
-  })
+  Terms {
+    day: PartTerms(:day, visit, correction, rules),
+    night: PartTerms(:night, visit, correction, rules),
+  }
+}
 
-  Terms { day, night }
+fn PartTerms.new(part: Part, visit: Visit, correction: Correction, rules: Rules) -> PartTerms {
+  criteria = Criteria {
+    limit: rules.limit(part),
+    background: visit.background.during(part).map(level => level + correction),
+    min_margin: rules.min_margin,
+    penalty: visit.penalty,
+  }
+
+  PartTerms { criteria, window: rules.window(part) }
 }
 
 pub fn Terms.during(self, period: Period) -> PartTerms {
