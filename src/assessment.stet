@@ -50,6 +50,13 @@ pub fn assess(tallied: Tally, terms: Terms) -> Assessment {
     result.periods[at].is_rated_from(one, terms.during(one.period))
   }
 
+  claim every rated in result.periods {
+    PartTerms { criteria, window } = terms.during(rated.period)
+    if window is none {
+      (rated.finding() == :exceeds) == criteria.are_exceeded_by(rated.heard)
+    }
+  }
+
   claim (result.finding == :exceeds) == any rated in result.periods { rated.finding() == :exceeds }
   claim (result.finding == :within)
     == (result.periods.size > 0

@@ -147,6 +147,9 @@ pub fn compare(visit: Visit, rules: Rules) -> Comparison {
   correction = Legacy.correction(visit.meter)
   tallied = Tally(visit.timeline, correction, rules)
   terms = Terms(visit, correction, rules)
+
+  // This step saves the prover a long search.
+  prove terms.without_penalty() == Terms(Visit { ..visit, penalty: 0 }, correction, rules)
   var assessed = assessment.assess(tallied, terms.without_penalty())
   everything = all_that_was_read(visit, correction)
   var outcomes: List<Outcome> = [
