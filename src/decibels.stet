@@ -38,6 +38,13 @@ pub fn Exposure.plus(self, other: Exposure) -> Exposure {
   Exposure { seconds: @seconds + other.seconds, energy: @energy + other.energy }
 }
 
+// Floats that are `==` needn't be identical, so this compares their bits.
+pub fn Exposure.is_identical_to(self, other: Exposure) -> Bool {
+  claim if result { identical(self, other) }
+
+  @seconds == other.seconds and @energy.bits() == other.energy.bits()
+}
+
 // Returns none if there's nothing to add up.
 pub fn total(exposures: [Exposure]) -> Exposure? {
   claim (result is none) == exposures.is_empty()

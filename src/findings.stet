@@ -75,8 +75,12 @@ pub fn held_to_least_rating(
   // The least rating doesn't make this test needless, since only the unmixed seconds have to be
   // clear of the background for it. A quiet reading from across the boundary can bring the period
   // too close to its background, and a siren must not be what lifts it clear again.
+  // Usually there's no such reading, and it saves time not to rate the same sound twice.
   uninterrupted = heard.uninterrupted else return :mixed
-  if at_face_value(uninterrupted).finding(limit) != :exceeds { return :mixed }
+  if not uninterrupted.is_identical_to(unmixed)
+      and at_face_value(uninterrupted).finding(limit) != :exceeds {
+    return :mixed
+  }
 
   :level(min(with_all, least))
 }
